@@ -1,0 +1,111 @@
+// Searches along a direction for a step that meets the strong Wolfe conditions.
+
+import ./bracket { Bracket, Probe }
+import ./objective { Evaluation, Sample, sample_at }
+import ./vector { Vector, difference, moved }
+
+pub data LineSearch {
+  // A step has to lower the value by this fraction of what the gradient predicts. It's often c1.
+  sufficient_decrease: F64 = 1e-4,
+
+  // It has to flatten the slope to this fraction of what it was. It's often c2.
+  curvature: F64 = 0.9,
+
+  // The most evaluations that one search may make.
+  max_trials: Size = 50,
+} where 0.0 < sufficient_decrease < curvature < 1.0 and max_trials >= 1
+
+pub type SearchFailure = still_steep | not_finite | no_wolfe_step
+
+SearchFailure is Shown {
+  fn text(self) -> Text {
+    match self {
+      :still_steep => "the slope never flattened, so there may be no minimum"
+      :not_finite => "the objective stopped being finite before its slope flattened"
+      :no_wolfe_step => "no step met the Wolfe conditions, so the gradient may be wrong"
+    }
+  }
+}
+
+// Counts the calls of the objective.
+pub data Meter { used: Int, limit: Int }
+
+// `displacement` is the new point minus the old.
+pub data Step<V> { to: Sample<V>, displacement: V }
+
+pub type Finding<V> = found(Step<V>) | failed(SearchFailure) | out_of_evaluations
+
+// The first trial is from.point + direction.
+pub fn LineSearch.search<V: Vector, E>(
+  self,
+  from: Sample<V>,
+  direction: V,
+  edit meter: Meter,
+  objective: fn(V) -> Evaluation<V> fails E,
+) -> Finding<V> fails E {
+  claim if succeeds and result is :found(step) { @is_wolfe_step(from, step.to) }
+  claim if succeeds and result is :found(step) {
+    step.to.value < from.value and step.to.value.is_finite()
+  }
+
+  claim if succeeds and result is :out_of_evaluations { meter.used >= meter.limit }
+  claim meter.limit == old meter.limit
+  claim old meter.used <= meter.used <= max(old meter.used, meter.limit)
+
+  start = Probe { step: 0.0, value: from.value, slope: from.gradient.dot(direction) }
+  if not (start.slope < 0.0 and start.is_finite()) { return :failed(:no_wolfe_step) }
+
+  var bracket = Bracket { short: start }, step = 1.0
+  for _ in 0..@max_trials {
+    if meter.used >= meter.limit { return :out_of_evaluations }
+    meter.used += 1
+    to = sample_at(moved(from.point, step, direction), objective)
+
+    // Rounding can make the real displacement differ from step * direction, so the real one is
+    // what gets judged.
+    displacement = difference(to.point, from.point)
+    before = Probe { step: 0.0, value: from.value, slope: from.gradient.dot(displacement) }
+    after = Probe { step: 1.0, value: to.value, slope: to.gradient.dot(displacement) }
+    if @accepts(before, after) { return :found(Step { to, displacement }) }
+
+    probe = Probe { step, value: to.value, slope: to.gradient.dot(direction) }
+    if @is_too_short(start, probe) { bracket.short = probe } else { bracket.long = probe }
+    step = bracket.next_step() else break
+  }
+
+  long = bracket.long else return :failed(:still_steep)
+  :failed(if long.is_finite() { :no_wolfe_step } else { :not_finite })
+}
+
+fn LineSearch.accepts(self, start: Probe, probe: Probe) -> Bool {
+  // The value is also compared directly, since a small enough decrease rounds away in the ceiling.
+  probe.is_finite()
+    and probe.value < start.value
+    and probe.value <= @ceiling(start, probe.step)
+    and @is_level(start, probe)
+}
+
+fn LineSearch.is_too_short(self, start: Probe, probe: Probe) -> Bool {
+  probe.is_finite()
+    and probe.value <= @ceiling(start, probe.step)
+    and probe.slope < @curvature * start.slope
+}
+
+// The highest value that counts as a sufficient decrease.
+fn LineSearch.ceiling(self, start: Probe, step: F64) -> F64 {
+  start.value + @sufficient_decrease * (step * start.slope)
+}
+
+fn LineSearch.is_level(self, start: Probe, probe: Probe) -> Bool {
+  start.slope < 0.0 and probe.slope.abs() <= @curvature * start.slope.abs()
+}
+
+// The strong Wolfe conditions, as a user would check them from the two ends of a step.
+pub spec fn LineSearch.is_wolfe_step<V: Vector>(self, from: Sample<V>, to: Sample<V>) -> Bool {
+  displacement = difference(to.point, from.point)
+  slope_before = from.gradient.dot(displacement)
+  slope_after = to.gradient.dot(displacement)
+  slope_before < 0.0
+    and to.value <= from.value + @sufficient_decrease * slope_before
+    and slope_after.abs() <= @curvature * slope_before.abs()
+}

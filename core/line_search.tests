@@ -1,0 +1,93 @@
+import math { pi }
+
+fn at(value: F64, gradient: F64) -> Evaluation<F64> { Evaluation { value, gradient } }
+
+fn search_from(
+  x: F64,
+  direction: F64,
+  objective: fn(F64) -> Evaluation<F64>,
+  rules: LineSearch = LineSearch {},
+) -> Finding<F64> {
+  var meter = Meter { used: 0, limit: 1000 }
+  rules.search(sample_at(x, objective), direction, edit meter, objective)
+}
+
+fn parabola(x: F64) -> Evaluation<F64> { at((x - 3.0) * (x - 3.0), 2.0 * (x - 3.0)) }
+
+// The six test functions of Moré and Thuente (1994).
+fn published(number: Int, x: F64) -> Evaluation<F64> {
+  match number {
+    1 => at(-x / (x * x + 2.0), (x * x - 2.0) / (x * x + 2.0).powi(2))
+    2 => {
+      t = x + 0.004
+      at(t.powi(5) - 2.0 * t.powi(4), 5.0 * t.powi(4) - 8.0 * t.powi(3))
+    }
+    3 => rippled_valley(x)
+    4 => nearly_flat(x, 0.001, 0.001)
+    5 => nearly_flat(x, 0.01, 0.001)
+    else => nearly_flat(x, 0.001, 0.01)
+  }
+}
+
+fn rippled_valley(x: F64) -> Evaluation<F64> {
+  t = x - 1.0
+  valley = if t.abs() > 0.01 { at(t.abs(), t.sign()) } else { at(50.0 * t * t + 0.005, 100.0 * t) }
+  rate = 39.0 * pi / 2.0
+  at(valley.value + 0.99 / rate * (rate * x).sin(), valley.gradient + 0.99 * (rate * x).cos())
+}
+
+fn nearly_flat(x: F64, a: F64, b: F64) -> Evaluation<F64> {
+  (left, right) = (x.hypot(a), (1.0 - x).hypot(b))
+  (weight_a, weight_b) = (a.hypot(1.0) - a, b.hypot(1.0) - b)
+  at(weight_a * right + weight_b * left, weight_a * (x - 1.0) / right + weight_b * x / left)
+}
+
+test "it finds a Wolfe step on each published function, from near or far" {
+  number = each(1..=6)
+  curvature = each(0.9, 0.1, 0.001)
+  direction = each(1e-3, 1e-1, 1e1, 1e3)
+  finding = search_from(0.0, direction, x => published(number, x), LineSearch { curvature })
+  :found(step) = finding else panic("function {number} has a Wolfe step")
+
+  (before, after) = (published(number, 0.0), published(number, step.to.point))
+  expect step.displacement == step.to.point
+  expect at(step.to.value, step.to.gradient) == after
+  expect after.value <= before.value + 1e-4 * before.gradient * step.displacement
+  expect after.gradient.abs() <= curvature * before.gradient.abs()
+}
+
+test "a good first trial costs one evaluation" {
+  var meter = Meter { used: 0, limit: 1 }
+  finding = LineSearch {}.search(sample_at(0.0, parabola), 2.0, edit meter, parabola)
+  expect finding is :found(step) and step.to.point == 2.0 and meter.used == 1
+}
+
+test "it stops when the evaluations run out" {
+  var meter = Meter { used: 5, limit: 7 }
+  finding = LineSearch {}.search(sample_at(0.0, parabola), 1e-6, edit meter, parabola)
+  expect finding is :out_of_evaluations and meter.used == 7
+}
+
+test "it backs out of a region where the objective isn't finite" {
+  bad = each(F64.nan(), F64.infinity(), -F64.infinity())
+  outside = each(at(bad, 0.0), at(-1.0, bad))
+  finding = search_from(0.0, 1000.0, x => if x < 4.0 { parabola(x) } else { outside })
+  expect finding is :found(step) and step.to.point < 4.0
+}
+
+test "it goes on from a step that's too short to move the point" {
+  expect search_from(1e20, -1.0, x => at(x * x, 2.0 * x)) is :found(_)
+}
+
+test "it passes over a level place that's no lower" {
+  // The first trial lands on the next peak but one, where the slope is zero.
+  finding = search_from(0.5, 4.0 * pi - 0.5, x => at(x.cos(), -x.sin()))
+  expect finding is :found(step) and step.to.value < 0.5.cos()
+}
+
+test "a failure says what went wrong" {
+  expect search_from(0.0, 1.0, x => at(-x, -1.0)) is :failed(:still_steep)
+  expect search_from(0.0, 1.0, x => at(-x.exp(), -x.exp())) is :failed(:not_finite)
+  expect search_from(0.0, 1.0, x => at(x, -1.0)) is :failed(:no_wolfe_step)
+  expect search_from(0.0, -1.0, parabola) is :failed(:no_wolfe_step)
+}
