@@ -1,0 +1,56 @@
+// The last few steps, which stand in for the inverse of the objective's Hessian.
+
+import ./vector { Vector, norm, scaled }
+
+// These are s, y and s·y in the literature.
+data Pair<V> { displacement: V, gradient_change: V, curvature: F64 }
+
+pub type History<V: Vector> {
+  pub readonly capacity: Size,
+  pairs: Deque<Pair<V>>,  // The oldest is first.
+
+  // The inverse Hessian starts as this multiple of the identity, before the pairs update it.
+  scale: F64,
+}
+  claim @pairs.size <= @capacity
+
+pub fn History.new(capacity: Size) -> History<V> {
+  History { capacity, pairs: Deque<Pair<V>>(), scale: 1.0 }
+}
+
+pub fn History.is_empty(self) -> Bool { @pairs.is_empty() }
+
+pub fn History.clear(edit self) { @pairs.clear() }
+
+// Adds a step, and forgets the oldest if there are too many.
+pub fn History.remember(edit self, take displacement: V, take gradient_change: V) {
+  curvature = displacement.dot(gradient_change)
+  length = norm(gradient_change)
+  scale = curvature / length / length
+
+  // A Wolfe step's curvature is positive, unless the arithmetic overflows or rounds it away. Such a
+  // pair would make later directions point uphill.
+  if not (scale > 0.0 and scale.is_finite()) { return }
+
+  @scale = scale
+  @pairs.push_back(Pair { displacement, gradient_change, curvature })
+  if @pairs.size > @capacity { @pairs.pop_front() }
+}
+
+// Returns the quasi-Newton step, by the two-loop recursion (Nocedal and Wright, algorithm 7.4).
+pub fn History.direction(self, gradient: V) -> V {
+  var direction = scaled(gradient, -1.0), weights = List.filled(@pairs.size, 0.0)
+  for i in reverse 0..@pairs.size {
+    pair = @pairs[i]
+    weights[i] = pair.displacement.dot(direction) / pair.curvature
+    direction.add_scaled(-weights[i], pair.gradient_change)
+  }
+
+  direction.scale(@scale)
+  for i, pair in @pairs {
+    overlap = pair.gradient_change.dot(direction) / pair.curvature
+    direction.add_scaled(weights[i] - overlap, pair.displacement)
+  }
+
+  direction
+}
