@@ -27,23 +27,25 @@ SearchFailure is Shown {
   }
 }
 
-// Counts the calls of the objective.
+// How much of a budget has gone.
 pub data Meter { used: Int, limit: Int }
+
+pub fn Meter.is_spent(self) -> Bool { @used >= @limit }
 
 // `displacement` is the new point minus the old.
 pub data Step<V> { to: Sample<V>, displacement: V }
 
 pub type Finding<V> = found(Step<V>) | failed(SearchFailure) | out_of_evaluations
 
-// The first trial is from.point + direction.
-pub fn LineSearch.search<V: Vector, E>(
-  self,
+// The first trial is from.point + direction. As a method, this would be exported with LineSearch.
+pub fn search<V: Vector, E>(
+  rules: LineSearch,
   from: Sample<V>,
   direction: V,
   edit meter: Meter,
   objective: fn(V) -> Evaluation<V> fails E,
 ) -> Finding<V> fails E {
-  claim if succeeds and result is :found(step) { @is_wolfe_step(from, step.to) }
+  claim if succeeds and result is :found(step) { rules.is_wolfe_step(from, step.to) }
   claim if succeeds and result is :found(step) {
     step.to.value < from.value and step.to.value.is_finite()
   }
@@ -56,8 +58,8 @@ pub fn LineSearch.search<V: Vector, E>(
   if not (start.slope < 0.0 and start.is_finite()) { return :failed(:no_wolfe_step) }
 
   var bracket = Bracket { short: start }, step = 1.0
-  for _ in 0..@max_trials {
-    if meter.used >= meter.limit { return :out_of_evaluations }
+  for _ in 0..rules.max_trials {
+    if meter.is_spent() { return :out_of_evaluations }
     meter.used += 1
     to = sample_at(moved(from.point, step, direction), objective)
 
@@ -66,10 +68,10 @@ pub fn LineSearch.search<V: Vector, E>(
     displacement = difference(to.point, from.point)
     before = Probe { step: 0.0, value: from.value, slope: from.gradient.dot(displacement) }
     after = Probe { step: 1.0, value: to.value, slope: to.gradient.dot(displacement) }
-    if @accepts(before, after) { return :found(Step { to, displacement }) }
+    if rules.accepts(before, after) { return :found(Step { to, displacement }) }
 
     probe = Probe { step, value: to.value, slope: to.gradient.dot(direction) }
-    if @is_too_short(start, probe) { bracket.short = probe } else { bracket.long = probe }
+    if rules.is_too_short(start, probe) { bracket.short = probe } else { bracket.long = probe }
     step = bracket.next_step() else break
   }
 

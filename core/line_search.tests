@@ -9,7 +9,7 @@ fn search_from(
   rules: LineSearch = LineSearch {},
 ) -> Finding<F64> {
   var meter = Meter { used: 0, limit: 1000 }
-  rules.search(sample_at(x, objective), direction, edit meter, objective)
+  search(rules, sample_at(x, objective), direction, edit meter, objective)
 }
 
 fn parabola(x: F64) -> Evaluation<F64> { at((x - 3.0) * (x - 3.0), 2.0 * (x - 3.0)) }
@@ -58,13 +58,13 @@ test "it finds a Wolfe step on each published function, from near or far" {
 
 test "a good first trial costs one evaluation" {
   var meter = Meter { used: 0, limit: 1 }
-  finding = LineSearch {}.search(sample_at(0.0, parabola), 2.0, edit meter, parabola)
+  finding = search(LineSearch {}, sample_at(0.0, parabola), 2.0, edit meter, parabola)
   expect finding is :found(step) and step.to.point == 2.0 and meter.used == 1
 }
 
 test "it stops when the evaluations run out" {
   var meter = Meter { used: 5, limit: 7 }
-  finding = LineSearch {}.search(sample_at(0.0, parabola), 1e-6, edit meter, parabola)
+  finding = search(LineSearch {}, sample_at(0.0, parabola), 1e-6, edit meter, parabola)
   expect finding is :out_of_evaluations and meter.used == 7
 }
 

@@ -1,5 +1,7 @@
 // What the user's objective returns.
 
+import ./vector { Vector, norm }
+
 pub data Evaluation<V> { value: F64, gradient: V }
 
 // A point, with what the objective returned there.
@@ -10,4 +12,23 @@ pub fn sample_at<V: Owned, E>(take point: V, objective: fn(V) -> Evaluation<V> f
     fails E {
   Evaluation { value, gradient } = objective(point)
   Sample { point, value, gradient }
+}
+
+// What wasn't finite at the point that the caller gave.
+pub type NotFinite = point | value | gradient
+
+NotFinite is Shown {
+  fn text(self) -> Text { "the starting {@name} isn't finite" }
+}
+
+// Evaluates the objective at a point that the caller gave, and refuses one that can't be used.
+pub fn first_sample<V: Vector, E>(
+  take point: V,
+  objective: fn(V) -> Evaluation<V> fails E,
+) -> Sample<V> fails E | NotFinite {
+  if not norm(point).is_finite() { fail NotFinite.point }
+  sample = sample_at(point, objective)
+  if not sample.value.is_finite() { fail NotFinite.value }
+  if not norm(sample.gradient).is_finite() { fail NotFinite.gradient }
+  sample
 }
