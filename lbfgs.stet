@@ -5,7 +5,7 @@ pub module
 import ./core/history { History }
 import ./core/line_search { Finding, search }
 import ./core/objective as objectives { first_sample }
-import ./core/vector { difference, norm, scaled }
+import ./core/vector { difference, norm, scale_by_ratio }
 
 pub trait Vector = vector.Vector
 pub type Evaluation<V> = objectives.Evaluation<V>
@@ -146,6 +146,7 @@ fn Minimiser.find_step<V: Vector, E>(
     @history.clear()
   }
 
-  downhill = scaled(@current.gradient, -@options.first_step / norm(@current.gradient))
+  var downhill = copy @current.gradient
+  scale_by_ratio(edit downhill, -@options.first_step, norm(@current.gradient))
   search(@options.line_search, @current, downhill, edit @evaluations, objective)
 }

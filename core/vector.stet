@@ -72,6 +72,21 @@ pub fn scaled<V: Vector>(take vector: V, factor: F64) -> V {
   product
 }
 
+// Scales by numerator / denominator, even if that quotient would overflow or underflow.
+pub fn scale_by_ratio<V: Vector>(edit vector: V, numerator: F64, denominator: F64) {
+  ratio = numerator / denominator
+  if 1e-280 < ratio.abs() < 1e280 {
+    vector.scale(ratio)
+    return
+  }
+
+  (top, top_exponent) = numerator.frexp()
+  (bottom, bottom_exponent) = denominator.frexp()
+  exponent = top_exponent - bottom_exponent
+  vector.scale((top / bottom).ldexp(exponent / 2))
+  vector.scale(1.0.ldexp(exponent - exponent / 2))
+}
+
 // A power of two, so scaling by it is exact. It brings any square back into an F64's range.
 const rescaling = 2.0.powi(600)
 

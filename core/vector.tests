@@ -41,6 +41,13 @@ test "a norm is exact however large or small the vector is" {
   expect norm([3.0 * unit, -4.0 * unit]) == 5.0 * unit
 }
 
+test "a ratio needn't fit in a float" {
+  (from, to) = (1.0.ldexp(each(-1060, -701, 0, 700)), 1.0.ldexp(each(-700, 0, 701)))
+  var x = 8.0 * from
+  scale_by_ratio(edit x, -3.0 * to, 2.0 * from)
+  expect x == -12.0 * to
+}
+
 expect norm([0.0, 0.0]) == 0.0 and norm(List<F64>()) == 0.0
 expect norm([1.0, F64.nan()]).is_nan()
 expect norm([1.0, -F64.infinity()]) == F64.infinity()
