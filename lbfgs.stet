@@ -2,6 +2,7 @@
 
 pub module
 
+import bytes { Bytes }
 import ./core/history { History }
 import ./core/line_search { Finding, search }
 import ./core/objective as objectives { first_sample }
@@ -73,7 +74,8 @@ pub fn minimise<V: Vector, E>(
   Outcome { stop, point, value, gradient, iterations, evaluations }
 }
 
-// A run that's between two iterations. Give each of its calls the same objective.
+// A run that's between two iterations. It's all of the run's state, so it can be kept, copied or
+// saved, and resumed later. Give each of its calls the same objective.
 pub type Minimiser<V: Vector> {
   pub readonly options: Options,
   pub readonly current: Sample<V>,
@@ -84,6 +86,8 @@ pub type Minimiser<V: Vector> {
   // Set once the line search has given up, so that asking again doesn't repeat the search.
   failure: SearchFailure?,
 }
+
+pub Minimiser<V: Vector + Bytes<For>> is Bytes
 
 // Evaluates the objective once, at the start.
 pub fn Minimiser.new<V: Vector, E>(
@@ -100,6 +104,13 @@ pub fn Minimiser.new<V: Vector, E>(
     history: History<V>.new(options.history_size),
     failure: none,
   }
+}
+
+// Replaces the limits, so that a run whose budget was spent can go on. What it has used still
+// counts. A line search that the old budget cut short begins again.
+pub fn Minimiser.set_budget(edit self, budget: Budget) {
+  @iterations.limit = budget.iterations
+  @evaluations.limit = budget.evaluations
 }
 
 // Takes steps until there's a reason to stop.

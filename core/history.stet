@@ -1,5 +1,6 @@
 // The last few steps, which stand in for the inverse of the objective's Hessian.
 
+import bytes { Bytes }
 import ./vector { Vector, norm, scale_by_ratio, scaled }
 
 // These are s, y and s·y in the literature.
@@ -15,6 +16,8 @@ pub type History<V: Vector> {
   change: F64,
 }
   claim @pairs.size <= @capacity
+
+pub History<V: Vector + Bytes<For>> is Bytes
 
 pub fn History.new(capacity: Size) -> History<V> {
   History { capacity, pairs: Deque<Pair<V>>(), distance: 1.0, change: 1.0 }

@@ -1,5 +1,6 @@
 // Searches along a direction for a step that meets the strong Wolfe conditions.
 
+import bytes { Bytes }
 import ./bracket { Bracket, Probe }
 import ./objective { Evaluation, Sample, sample_at }
 import ./vector { Vector, difference, moved }
@@ -16,6 +17,8 @@ pub data LineSearch {
 } where 0.0 < sufficient_decrease < curvature < 1.0 and max_trials >= 1
 
 pub type SearchFailure = still_steep | not_finite | no_wolfe_step
+
+SearchFailure is Bytes
 
 SearchFailure is Shown {
   fn text(self) -> Text {

@@ -1,0 +1,108 @@
+import bytes
+import lbfgs { Budget, Minimiser, Options, Sample, minimise }
+import ./problems { Point, Problem }
+
+// A tolerance of 0 makes most runs end in a failed line search, and a short history soon fills.
+const options = Options { gradient_tolerance: 0.0, history_size: 3 }
+
+fn begin(problem: Problem) -> Minimiser<Point> {
+  Minimiser<Point>.new(problem.start.list(), x => problem.evaluate(x), options) catch _ {
+    panic("the start is finite")
+  }
+}
+
+// Runs to the end, and returns each point that was tried.
+fn finish(edit minimiser: Minimiser<Point>, problem: Problem) -> List<Point> {
+  var trials = List<Point>()
+  _ = minimiser.run(x => {
+    trials.push(x)
+    problem.evaluate(x)
+  })
+
+  trials
+}
+
+test "a run that's saved and restored at every step tries the same points as an unbroken one" {
+  problem = each(Problem.all)
+  var unbroken = begin(problem), saved = bytes.encode(unbroken), trials = List<Point>()
+  loop {
+    var restored = bytes.try_decode<Minimiser<Point>>(saved) else panic("it reads back")
+    stop = restored.step(x => {
+      trials.push(x)
+      problem.evaluate(x)
+    })
+
+    saved = bytes.encode(restored)
+    if stop is not none { break }
+  }
+
+  expect trials == finish(edit unbroken, problem)
+  expect saved == bytes.encode(unbroken)
+}
+
+test "pausing by the budget of iterations changes nothing" {
+  problem = each(Problem.all)
+  var unbroken = begin(problem), paused = begin(problem)
+  paused.set_budget(Budget { iterations: each(0, 1, 4) })
+  first_part = finish(edit paused, problem)
+  expect paused.step(x => problem.evaluate(x)) == :iterations_spent
+
+  paused.set_budget(Budget {})
+  expect first_part + finish(edit paused, problem) == finish(edit unbroken, problem)
+  expect bytes.encode(paused) == bytes.encode(unbroken)
+}
+
+// Takes one step at a time, and returns each point that was accepted.
+fn path_of(problem: Problem, step: fn(edit Minimiser<Point>) -> Bool) -> List<Sample<Point>> {
+  var minimiser = begin(problem), path = [minimiser.current].list()
+  while step(edit minimiser) { path.push(minimiser.current) }
+  path.dedup()
+  path
+}
+
+fn unbroken_path(problem: Problem) -> List<Sample<Point>> {
+  path_of(problem, (edit minimiser) => minimiser.step(x => problem.evaluate(x)) is none)
+}
+
+test "running out of evaluations partway through a search doesn't change the path" {
+  problem = each(Problem.all)
+  spare = each(1, 2)
+  path = path_of(problem, (edit minimiser) => {
+    minimiser.set_budget(Budget { evaluations: minimiser.evaluations.used + spare })
+    var stop = minimiser.step(x => problem.evaluate(x))
+    minimiser.set_budget(Budget {})
+    if stop == :evaluations_spent { stop = minimiser.step(x => problem.evaluate(x)) }
+    stop is none
+  })
+
+  expect path == unbroken_path(problem)
+}
+
+data Interrupted {}
+
+test "nor does a failure of the objective, at any call" {
+  problem = Problem.rosenbrock
+  failing_call = each(2..70)
+  var calls = 1
+  path = path_of(problem, (edit minimiser) => {
+    stop = minimiser.step(x => {
+      calls += 1
+      if calls == failing_call { fail Interrupted {} }
+      problem.evaluate(x)
+    }) catch _ {
+      none
+    }
+
+    expect minimiser.evaluations.used == calls
+    stop is none
+  })
+
+  expect path == unbroken_path(problem)
+}
+
+test "minimise ends where the steps do" {
+  problem = each(Problem.all)
+  outcome = minimise(problem.start.list(), x => problem.evaluate(x), options)
+  path = unbroken_path(problem)
+  expect outcome.point == path[path.size - 1].point and outcome.iterations == path.size - 1
+}
