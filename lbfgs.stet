@@ -4,7 +4,7 @@ pub module
 
 import bytes { Bytes }
 import ./core/history { History }
-import ./core/line_search { Finding, search }
+import ./core/line_search { DeadEnd, Finding, search }
 import ./core/objective as objectives { first_sample }
 import ./core/vector { difference, norm, scale_by_ratio }
 
@@ -36,6 +36,7 @@ pub data Budget { iterations: Int = 10_000, evaluations: Int = 100_000 }
 // Why a run ended.
 pub type Stop =
   | small_gradient
+  | precision_limit
   | line_search_failed(SearchFailure)
   | iterations_spent
   | evaluations_spent
@@ -44,6 +45,7 @@ Stop is Shown {
   fn text(self) -> Text {
     match self {
       :small_gradient => "the gradient is within its tolerance"
+      :precision_limit => "rounding error hides any further progress"
       :line_search_failed(why) => "the line search failed: {why}"
       :iterations_spent => "the budget of iterations is spent"
       :evaluations_spent => "the budget of evaluations is spent"
@@ -84,7 +86,7 @@ pub type Minimiser<V: Vector> {
   history: History<V>,
 
   // Set once the line search has given up, so that asking again doesn't repeat the search.
-  failure: SearchFailure?,
+  dead_end: DeadEnd?,
 }
 
 pub Minimiser<V: Vector + Bytes<For>> is Bytes
@@ -102,7 +104,7 @@ pub fn Minimiser.new<V: Vector, E>(
     iterations: Meter { used: 0, limit: budget.iterations },
     evaluations: Meter { used: 1, limit: budget.evaluations },
     history: History<V>.new(options.history_size),
-    failure: none,
+    dead_end: none,
   }
 }
 
@@ -126,7 +128,7 @@ pub fn Minimiser.run<V: Vector, E>(edit self, objective: fn(V) -> Evaluation<V> 
 pub fn Minimiser.step<V: Vector, E>(edit self, objective: fn(V) -> Evaluation<V> fails E) -> Stop?
     fails E {
   if norm(@current.gradient) <= @options.gradient_tolerance { return :small_gradient }
-  if @failure is some(why) { return :line_search_failed(why) }
+  if @dead_end is some(why) { return stop_for(why) }
   if @iterations.is_spent() { return :iterations_spent }
 
   match @find_step(objective) {
@@ -136,9 +138,9 @@ pub fn Minimiser.step<V: Vector, E>(edit self, objective: fn(V) -> Evaluation<V>
       @iterations.used += 1
       none
     }
-    :failed(why) => {
-      @failure = why
-      :line_search_failed(why)
+    :dead_end(why) => {
+      @dead_end = why
+      stop_for(why)
     }
     :out_of_evaluations => :evaluations_spent
   }
@@ -153,11 +155,18 @@ fn Minimiser.find_step<V: Vector, E>(
   if not @history.is_empty() {
     direction = @history.direction(@current.gradient)
     finding = search(@options.line_search, @current, direction, edit @evaluations, objective)
-    if finding is not :failed(_) { return finding }
+    if finding is not :dead_end(_) { return finding }
     @history.clear()
   }
 
   var downhill = copy @current.gradient
   scale_by_ratio(edit downhill, -@options.first_step, norm(@current.gradient))
   search(@options.line_search, @current, downhill, edit @evaluations, objective)
+}
+
+fn stop_for(dead_end: DeadEnd) -> Stop {
+  match dead_end {
+    :precision_limit => :precision_limit
+    :failed(why) => :line_search_failed(why)
+  }
 }

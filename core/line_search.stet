@@ -3,7 +3,7 @@
 import bytes { Bytes }
 import ./bracket { Bracket, Probe }
 import ./objective { Evaluation, Sample, sample_at }
-import ./vector { Vector, difference, moved }
+import ./vector { Vector, difference, moved, norm }
 
 pub data LineSearch {
   // A step has to lower the value by this fraction of what the gradient predicts. It's often c1.
@@ -14,7 +14,10 @@ pub data LineSearch {
 
   // The most evaluations that one search may make.
   max_trials: Size = 50,
-} where 0.0 < sufficient_decrease < curvature < 1.0 and max_trials >= 1
+
+  // A change of up to this fraction of the value, or of the point, may be only rounding error.
+  precision: F64 = 1e-12,
+} where 0.0 < sufficient_decrease < curvature < 1.0, max_trials >= 1 and 0.0 <= precision < 1.0
 
 pub type SearchFailure = still_steep | not_finite | no_wolfe_step
 
@@ -38,7 +41,10 @@ pub fn Meter.is_spent(self) -> Bool { @used >= @limit }
 // `displacement` is the new point minus the old.
 pub data Step<V> { to: Sample<V>, displacement: V }
 
-pub type Finding<V> = found(Step<V>) | failed(SearchFailure) | out_of_evaluations
+// Why there's no step to take in some direction.
+pub type DeadEnd = precision_limit | failed(SearchFailure)
+
+pub type Finding<V> = found(Step<V>) | dead_end(DeadEnd) | out_of_evaluations
 
 // The first trial is from.point + direction. As a method, this would be exported with LineSearch.
 pub fn search<V: Vector, E>(
@@ -58,9 +64,9 @@ pub fn search<V: Vector, E>(
   claim old meter.used <= meter.used <= max(old meter.used, meter.limit)
 
   start = Probe { step: 0.0, value: from.value, slope: from.gradient.dot(direction) }
-  if not (start.slope < 0.0 and start.is_finite()) { return :failed(:no_wolfe_step) }
+  if not (start.slope < 0.0 and start.is_finite()) { return :dead_end(:failed(:no_wolfe_step)) }
 
-  var bracket = Bracket { short: start }, step = 1.0
+  var bracket = Bracket { short: start }, step = 1.0, is_minimum_adjacent = false
   for _ in 0..rules.max_trials {
     if meter.is_spent() { return :out_of_evaluations }
     meter.used += 1
@@ -73,13 +79,23 @@ pub fn search<V: Vector, E>(
     after = Probe { step: 1.0, value: to.value, slope: to.gradient.dot(displacement) }
     if rules.accepts(before, after) { return :found(Step { to, displacement }) }
 
+    if after.is_finite() and before.slope < 0.0 and not rules.is_steep(before, after) {
+      // The line's minimum is about this close, or closer.
+      if rules.is_lost_in_rounding(before, after) { return :dead_end(:precision_limit) }
+      if norm(displacement) <= rules.precision * norm(from.point) { is_minimum_adjacent = true }
+    }
+
     probe = Probe { step, value: to.value, slope: to.gradient.dot(direction) }
     if rules.is_too_short(start, probe) { bracket.short = probe } else { bracket.long = probe }
     step = bracket.next_step() else break
   }
 
-  long = bracket.long else return :failed(:still_steep)
-  :failed(if long.is_finite() { :no_wolfe_step } else { :not_finite })
+  // This doesn't end the search early, since a step that's tiny beside the whole point can still
+  // matter to its smaller coordinates.
+  if is_minimum_adjacent { return :dead_end(:precision_limit) }
+
+  long = bracket.long else return :dead_end(:failed(:still_steep))
+  :dead_end(:failed(if long.is_finite() { :no_wolfe_step } else { :not_finite }))
 }
 
 fn LineSearch.accepts(self, start: Probe, probe: Probe) -> Bool {
@@ -90,15 +106,27 @@ fn LineSearch.accepts(self, start: Probe, probe: Probe) -> Bool {
     and @is_level(start, probe)
 }
 
+// Whether the change in value, and the fall that the gradient predicts, may both be only rounding.
+fn LineSearch.is_lost_in_rounding(self, start: Probe, probe: Probe) -> Bool {
+  -start.slope * probe.step <= @noise(start) and (probe.value - start.value).abs() <= @noise(start)
+}
+
+// A rise that may be only rounding is ignored here, since the slope is then the better guide.
 fn LineSearch.is_too_short(self, start: Probe, probe: Probe) -> Bool {
   probe.is_finite()
-    and probe.value <= @ceiling(start, probe.step)
-    and probe.slope < @curvature * start.slope
+    and probe.value <= @ceiling(start, probe.step) + @noise(start)
+    and @is_steep(start, probe)
 }
 
 // The highest value that counts as a sufficient decrease.
 fn LineSearch.ceiling(self, start: Probe, step: F64) -> F64 {
   start.value + @sufficient_decrease * (step * start.slope)
+}
+
+fn LineSearch.noise(self, start: Probe) -> F64 { @precision * start.value.abs() }
+
+fn LineSearch.is_steep(self, start: Probe, probe: Probe) -> Bool {
+  probe.slope < @curvature * start.slope
 }
 
 fn LineSearch.is_level(self, start: Probe, probe: Probe) -> Bool {

@@ -86,8 +86,8 @@ test "it passes over a level place that's no lower" {
 }
 
 test "a failure says what went wrong" {
-  expect search_from(0.0, 1.0, x => at(-x, -1.0)) is :failed(:still_steep)
-  expect search_from(0.0, 1.0, x => at(-x.exp(), -x.exp())) is :failed(:not_finite)
-  expect search_from(0.0, 1.0, x => at(x, -1.0)) is :failed(:no_wolfe_step)
-  expect search_from(0.0, -1.0, parabola) is :failed(:no_wolfe_step)
+  expect search_from(0.0, 1.0, x => at(-x, -1.0)) is :dead_end(:failed(:still_steep))
+  expect search_from(0.0, 1.0, x => at(-x.exp(), -x.exp())) is :dead_end(:failed(:not_finite))
+  expect search_from(0.0, 1.0, x => at(x, -1.0)) is :dead_end(:failed(:no_wolfe_step))
+  expect search_from(0.0, -1.0, parabola) is :dead_end(:failed(:no_wolfe_step))
 }
