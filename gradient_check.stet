@@ -1,0 +1,150 @@
+// Compares an objective's gradient with finite differences of its value.
+
+pub module
+
+import ./core/objective { Sample, first_sample, sample_at }
+import ./core/vector { difference, moved, norm, scaled }
+import ./lbfgs { Evaluation, NotFinite, Vector }
+
+pub data CheckOptions {
+  // Two slopes agree if they differ by at most this fraction of the gradient's slope, plus
+  // absolute_tolerance. A slope of zero can only be confirmed by the second.
+  relative_tolerance: F64 = 1e-5,
+  absolute_tolerance: F64 = 0.0,
+
+  // The first step is this multiple of the direction. Each later one is a quarter as long.
+  first_step: F64 = 0.01,
+  max_steps: Size = 14,
+
+  // The objective's rounding error is taken to be at least this fraction of its value.
+  precision: F64 = 1e-14,
+}
+  where 0.0 <= relative_tolerance < 1.0 and 0.0 <= absolute_tolerance < F64.infinity(),
+    0.0 < first_step < F64.infinity() and max_steps >= 2 and 0.0 <= precision < 1.0
+
+// A check is inconclusive if the differences were too rough to tell.
+pub type Verdict = agrees | disagrees | inconclusive
+
+// A slope that was measured from the objective's values, and an estimate of its error.
+pub data Measurement { slope: F64, error: F64 }
+
+pub data DirectionCheck {
+  verdict: Verdict,
+  gradient_slope: F64,     // The gradient's dot product with the direction.
+  measured: Measurement?,  // This is none if no slope could be measured.
+}
+
+// `directions` is in the caller's order. The verdict is `disagrees` if any of theirs is, and
+// `agrees` if there's at least one and they all agree.
+pub data GradientCheck { verdict: Verdict, directions: List<DirectionCheck> }
+
+// Checks the gradient at a point. Each direction should be about as long as a change that makes a
+// real difference to the objective, and costs at most 2 * max_steps evaluations.
+pub fn check_gradient<V: Vector, E>(
+  point: V,
+  objective: fn(V) -> Evaluation<V> fails E,
+  directions: [V],
+  options: CheckOptions = CheckOptions {},
+) -> GradientCheck fails E | NotFinite {
+  centre = first_sample(point, objective)
+  checks = directions.map(direction => check_direction(centre, direction, objective, options))
+  GradientCheck { verdict: overall_verdict(checks), directions: checks }
+}
+
+fn overall_verdict(checks: [DirectionCheck]) -> Verdict {
+  if checks.any(check => check.verdict == :disagrees) { return :disagrees }
+  if checks.is_empty() or checks.any(check => check.verdict != :agrees) { return :inconclusive }
+  :agrees
+}
+
+const shrinkage = 0.25
+
+// Long steps are spoiled by curvature, and short ones by rounding. No one step suits every
+// objective, so this goes down a ladder of them.
+fn check_direction<V: Vector, E>(
+  centre: Sample<V>,
+  direction: V,
+  objective: fn(V) -> Evaluation<V> fails E,
+  options: CheckOptions,
+) -> DirectionCheck fails E {
+  gradient_slope = centre.gradient.dot(direction)
+  tolerance = options.relative_tolerance * gradient_slope.abs() + options.absolute_tolerance
+  var measurements = List<Measurement>(), previous: Difference? = none
+  for rung in 0..options.max_steps {
+    step = options.first_step * shrinkage.powi(rung)
+    latest = central_difference(centre, direction, step, objective, options.precision)
+    if previous is some(coarse) and latest is some(fine) {
+      measured = measurement(coarse, fine)
+      if measured.confirms(gradient_slope, tolerance) {
+        return DirectionCheck { verdict: :agrees, gradient_slope, measured }
+      }
+
+      measurements.push(measured)
+    }
+
+    previous = latest
+  }
+
+  unconfirmed(gradient_slope, tolerance, measurements)
+}
+
+// Judges a slope that no measurement confirmed, by the sharpest of them.
+fn unconfirmed(gradient_slope: F64, tolerance: F64, measurements: [Measurement]) -> DirectionCheck {
+  sharpest = measurements.min_by(measured => measured.error)
+    else return DirectionCheck { verdict: :inconclusive, gradient_slope, measured: none }
+
+  // Differences can look sharp and be wrong, as when they step right over a narrow peak. So the
+  // gradient isn't blamed if another measurement takes its side against the sharpest.
+  is_disputed = measurements.any(
+    other => other.allows(gradient_slope, tolerance) and not other.allows(sharpest.slope, 0.0)
+  )
+
+  // An error is only an estimate, so a near miss isn't enough either.
+  is_wrong =
+    not sharpest.allows(gradient_slope, tolerance + 3.0 * sharpest.error) and not is_disputed
+  verdict: Verdict = if is_wrong { :disagrees } else { :inconclusive }
+  DirectionCheck { verdict, gradient_slope, measured: sharpest }
+}
+
+// Whether every slope that this may stand for is within the tolerance of the given one.
+fn Measurement.confirms(self, slope: F64, tolerance: F64) -> Bool {
+  slope.is_finite() and (@slope - slope).abs() + @error <= tolerance
+}
+
+// Whether any of them is.
+fn Measurement.allows(self, slope: F64, tolerance: F64) -> Bool {
+  (@slope - slope).abs() <= @error + tolerance
+}
+
+// `bend` is half of the slope ahead of the point minus the slope behind it.
+data Difference { slope: F64, bend: F64, rounding: F64 }
+
+// Over steps that are short enough, the slope stays the same and the bend shrinks with the step.
+// Any departure from that counts as error. The bend is what shows a kink or a narrow peak, which
+// both steps may straddle.
+fn measurement(coarse: Difference, fine: Difference) -> Measurement {
+  roughness = (fine.slope - coarse.slope).abs() + (fine.bend - shrinkage * coarse.bend).abs()
+  Measurement { slope: fine.slope, error: fine.rounding + roughness }
+}
+
+// Returns none if the step is lost in rounding the point, or the objective isn't finite at both of
+// its ends.
+fn central_difference<V: Vector, E>(
+  centre: Sample<V>,
+  direction: V,
+  step: F64,
+  objective: fn(V) -> Evaluation<V> fails E,
+  precision: F64,
+) -> Difference? fails E {
+  (front, back) = (moved(centre.point, step, direction), moved(centre.point, -step, direction))
+
+  // How far the direction that's really taken is from the one that was asked for.
+  drift = difference(scaled(difference(front, back), 0.5 / step), direction)
+  if not (norm(drift) < 0.5 * norm(direction)) { return none }
+
+  (ahead, behind) = (sample_at(front, objective).value, sample_at(back, objective).value)
+  slope = (ahead - behind) / (2.0 * step)
+  bend = ((ahead - centre.value) - (centre.value - behind)) / (2.0 * step)
+  rounding = precision * max(ahead.abs(), behind.abs()) / step + centre.gradient.dot(drift).abs()
+  if (slope + bend + rounding).is_finite() { Difference { slope, bend, rounding } } else { none }
+}
