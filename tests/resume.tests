@@ -106,3 +106,16 @@ test "minimise ends where the steps do" {
   path = unbroken_path(problem)
   expect outcome.point == path[path.size - 1].point and outcome.iterations == path.size - 1
 }
+
+test "a run's state stops growing once its history is full" {
+  problem = Problem.singular
+  var minimiser = begin(problem)
+  for _ in 0..options.history_size { _ = minimiser.step(x => problem.evaluate(x)) }
+  full_size = bytes.encode(minimiser).size
+
+  // The two counters may each take a byte more.
+  for _ in 0..100 {
+    expect minimiser.step(x => problem.evaluate(x)) is none
+    expect bytes.encode(minimiser).size <= full_size + 2
+  }
+}
