@@ -46,6 +46,13 @@ pub fn check_gradient<V: Vector, E>(
   directions: [V],
   options: CheckOptions = CheckOptions {},
 ) -> GradientCheck fails E | NotFinite {
+  claim if succeeds { result.directions.size == directions.size }
+
+  // A pass means that something was checked, and that every slope was really measured.
+  claim if succeeds and result.verdict is :agrees {
+    directions.size > 0 and every check in result.directions { is_confirmed(check, options) }
+  }
+
   centre = first_sample(point, objective)
   checks = directions.map(direction => check_direction(centre, direction, objective, options))
   GradientCheck { verdict: overall_verdict(checks), directions: checks }
@@ -67,6 +74,8 @@ fn check_direction<V: Vector, E>(
   objective: fn(V) -> Evaluation<V> fails E,
   options: CheckOptions,
 ) -> DirectionCheck fails E {
+  claim if succeeds and result.verdict is :agrees { is_confirmed(result, options) }
+
   gradient_slope = centre.gradient.dot(direction)
   tolerance = options.relative_tolerance * gradient_slope.abs() + options.absolute_tolerance
   var measurements = List<Measurement>(), previous: Difference? = none
@@ -147,4 +156,12 @@ fn central_difference<V: Vector, E>(
   bend = ((ahead - centre.value) - (centre.value - behind)) / (2.0 * step)
   rounding = precision * max(ahead.abs(), behind.abs()) / step + centre.gradient.dot(drift).abs()
   if (slope + bend + rounding).is_finite() { Difference { slope, bend, rounding } } else { none }
+}
+
+// The measured slope, with all of its estimated error, is within the tolerance of the gradient's.
+spec fn is_confirmed(check: DirectionCheck, options: CheckOptions) -> Bool {
+  check.measured is some(measured)
+    and check.gradient_slope.is_finite()
+    and (measured.slope - check.gradient_slope).abs() + measured.error
+      <= options.relative_tolerance * check.gradient_slope.abs() + options.absolute_tolerance
 }

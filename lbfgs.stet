@@ -4,8 +4,8 @@ pub module
 
 import bytes { Bytes }
 import ./core/history { History }
-import ./core/line_search { DeadEnd, Finding, search }
-import ./core/objective as objectives { first_sample }
+import ./core/line_search { DeadEnd, Finding, is_wolfe_step, search }
+import ./core/objective as objectives { first_sample, is_true_sample }
 import ./core/vector { difference, norm, scale_by_ratio }
 
 pub trait Vector = vector.Vector
@@ -69,6 +69,25 @@ pub fn minimise<V: Vector, E>(
   options: Options = Options {},
   budget: Budget = Budget {},
 ) -> Outcome<V> fails E | NotFinite {
+  claim terminates
+
+  // The answer is never worse than the start, and is the start itself unless it's better.
+  claim if succeeds and objective(old start) returns first {
+    result.value.is_finite() and (result.value < first.value or identical(result.point, old start))
+  }
+
+  claim if succeeds and objective(result.point) returns last {
+    identical(result.value, last.value) and identical(result.gradient, last.gradient)
+  }
+
+  claim if succeeds {
+    (result.stop is :small_gradient) == (norm(result.gradient) <= options.gradient_tolerance)
+      and result.iterations <= budget.iterations
+      and result.evaluations <= budget.evaluations
+      and (result.stop is not :iterations_spent or result.iterations == budget.iterations)
+      and (result.stop is not :evaluations_spent or result.evaluations == budget.evaluations)
+  }
+
   var minimiser = Minimiser<V>.new(start, objective, options, budget)
   stop = minimiser.run(objective)
   Sample { point, value, gradient } = take minimiser.current
@@ -88,6 +107,8 @@ pub type Minimiser<V: Vector> {
   // Set once the line search has given up, so that asking again doesn't repeat the search.
   dead_end: DeadEnd?,
 }
+  claim @current.value.is_finite()
+  claim @history.capacity == @options.history_size
 
 pub Minimiser<V: Vector + Bytes<For>> is Bytes
 
@@ -98,6 +119,10 @@ pub fn Minimiser.new<V: Vector, E>(
   options: Options = Options {},
   budget: Budget = Budget {},
 ) -> Minimiser<V> fails E | NotFinite {
+  claim if succeeds {
+    identical(result.current.point, old start) and is_true_sample(result.current, objective)
+  }
+
   Minimiser {
     options,
     current: first_sample(start, objective),
@@ -118,7 +143,16 @@ pub fn Minimiser.set_budget(edit self, budget: Budget) {
 // Takes steps until there's a reason to stop.
 pub fn Minimiser.run<V: Vector, E>(edit self, objective: fn(V) -> Evaluation<V> fails E) -> Stop
     fails E {
+  claim terminates
+  claim @has_progressed_from(old self)
+  claim if succeeds { @is_true_reason(result) }
+  claim if is_true_sample(old @current, objective) { is_true_sample(@current, objective) }
+
   loop {
+    decreases max(@iterations.limit - @iterations.used, 0)
+    invariant @has_progressed_from(old self)
+    invariant if is_true_sample(old @current, objective) { is_true_sample(@current, objective) }
+
     if @step(objective) is some(stop) { return stop }
   }
 }
@@ -127,6 +161,18 @@ pub fn Minimiser.run<V: Vector, E>(edit self, objective: fn(V) -> Evaluation<V> 
 // it stays where it is too, and a later call tries the same step again.
 pub fn Minimiser.step<V: Vector, E>(edit self, objective: fn(V) -> Evaluation<V> fails E) -> Stop?
     fails E {
+  claim if succeeds and result is none {
+    is_wolfe_step(@options.line_search, old @current, @current)
+      and @current.value < old @current.value
+      and is_true_sample(@current, objective)
+      and @iterations.used == old @iterations.used + 1
+  } else {
+    identical(@current, old @current) and @iterations.used == old @iterations.used
+  }
+
+  claim @has_progressed_from(old self)
+  claim if succeeds and result is some(stop) { @is_true_reason(stop) }
+
   if norm(@current.gradient) <= @options.gradient_tolerance { return :small_gradient }
   if @dead_end is some(why) { return stop_for(why) }
   if @iterations.is_spent() { return :iterations_spent }
@@ -168,5 +214,31 @@ fn stop_for(dead_end: DeadEnd) -> Stop {
   match dead_end {
     :precision_limit => :precision_limit
     :failed(why) => :line_search_failed(why)
+  }
+}
+
+// The claims above are written in terms of these, which are never compiled.
+
+// The run is where it was, or somewhere lower, and has kept within the same limits.
+spec fn Minimiser.has_progressed_from(self, earlier: Minimiser<V>) -> Bool {
+  (@current.value < earlier.current.value or identical(@current, earlier.current))
+    and identical(@options, earlier.options)
+    and is_within_limit(@iterations, earlier.iterations)
+    and is_within_limit(@evaluations, earlier.evaluations)
+}
+
+// `set_budget` can put a limit below what's already used, and then no more may be.
+spec fn is_within_limit(meter: Meter, earlier: Meter) -> Bool {
+  meter.limit == earlier.limit and earlier.used <= meter.used <= max(earlier.used, meter.limit)
+}
+
+// A small gradient is reported whenever there is one.
+spec fn Minimiser.is_true_reason(self, stop: Stop) -> Bool {
+  is_small = norm(@current.gradient) <= @options.gradient_tolerance
+  match stop {
+    :small_gradient => is_small
+    :iterations_spent => not is_small and @iterations.used >= @iterations.limit
+    :evaluations_spent => not is_small and @evaluations.used >= @evaluations.limit
+    :precision_limit | :line_search_failed(_) => not is_small
   }
 }

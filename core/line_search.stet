@@ -2,7 +2,7 @@
 
 import bytes { Bytes }
 import ./bracket { Bracket, Probe }
-import ./objective { Evaluation, Sample, sample_at }
+import ./objective { Evaluation, Sample, is_true_sample, sample_at }
 import ./vector { Vector, difference, moved, norm }
 
 pub data LineSearch {
@@ -54,7 +54,8 @@ pub fn search<V: Vector, E>(
   edit meter: Meter,
   objective: fn(V) -> Evaluation<V> fails E,
 ) -> Finding<V> fails E {
-  claim if succeeds and result is :found(step) { rules.is_wolfe_step(from, step.to) }
+  claim if succeeds and result is :found(step) { is_wolfe_step(rules, from, step.to) }
+  claim if succeeds and result is :found(step) { is_true_sample(step.to, objective) }
   claim if succeeds and result is :found(step) {
     step.to.value < from.value and step.to.value.is_finite()
   }
@@ -98,29 +99,30 @@ pub fn search<V: Vector, E>(
   :dead_end(:failed(if long.is_finite() { :no_wolfe_step } else { :not_finite }))
 }
 
+// Here and in is_lost_in_rounding, the slopes are along the whole step.
 fn LineSearch.accepts(self, start: Probe, probe: Probe) -> Bool {
   // The value is also compared directly, since a small enough decrease rounds away in the ceiling.
   probe.is_finite()
     and probe.value < start.value
-    and probe.value <= @ceiling(start, probe.step)
+    and probe.value <= @ceiling(start.value, start.slope)
     and @is_level(start, probe)
 }
 
 // Whether the change in value, and the fall that the gradient predicts, may both be only rounding.
 fn LineSearch.is_lost_in_rounding(self, start: Probe, probe: Probe) -> Bool {
-  -start.slope * probe.step <= @noise(start) and (probe.value - start.value).abs() <= @noise(start)
+  -start.slope <= @noise(start) and (probe.value - start.value).abs() <= @noise(start)
 }
 
 // A rise that may be only rounding is ignored here, since the slope is then the better guide.
 fn LineSearch.is_too_short(self, start: Probe, probe: Probe) -> Bool {
   probe.is_finite()
-    and probe.value <= @ceiling(start, probe.step) + @noise(start)
+    and probe.value <= @ceiling(start.value, probe.step * start.slope) + @noise(start)
     and @is_steep(start, probe)
 }
 
 // The highest value that counts as a sufficient decrease.
-fn LineSearch.ceiling(self, start: Probe, step: F64) -> F64 {
-  start.value + @sufficient_decrease * (step * start.slope)
+fn LineSearch.ceiling(self, value: F64, predicted_change: F64) -> F64 {
+  value + @sufficient_decrease * predicted_change
 }
 
 fn LineSearch.noise(self, start: Probe) -> F64 { @precision * start.value.abs() }
@@ -134,11 +136,11 @@ fn LineSearch.is_level(self, start: Probe, probe: Probe) -> Bool {
 }
 
 // The strong Wolfe conditions, as a user would check them from the two ends of a step.
-pub spec fn LineSearch.is_wolfe_step<V: Vector>(self, from: Sample<V>, to: Sample<V>) -> Bool {
+pub spec fn is_wolfe_step<V: Vector>(rules: LineSearch, from: Sample<V>, to: Sample<V>) -> Bool {
   displacement = difference(to.point, from.point)
   slope_before = from.gradient.dot(displacement)
   slope_after = to.gradient.dot(displacement)
   slope_before < 0.0
-    and to.value <= from.value + @sufficient_decrease * slope_before
-    and slope_after.abs() <= @curvature * slope_before.abs()
+    and to.value <= from.value + rules.sufficient_decrease * slope_before
+    and slope_after.abs() <= rules.curvature * slope_before.abs()
 }

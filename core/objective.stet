@@ -32,3 +32,13 @@ pub fn first_sample<V: Vector, E>(
   if not norm(sample.gradient).is_finite() { fail NotFinite.gradient }
   sample
 }
+
+// Whether a sample has the objective's own value and gradient for its point.
+pub spec fn is_true_sample<V: Vector, E>(
+  sample: Sample<V>,
+  objective: fn(V) -> Evaluation<V> fails E,
+) -> Bool {
+  objective(sample.point) returns evaluation
+    and identical(sample.value, evaluation.value)
+    and identical(sample.gradient, evaluation.gradient)
+}

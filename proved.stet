@@ -1,0 +1,23 @@
+// A generic function is proved for the types that the package gives it. This file gives it the
+// usual one, with an objective that isn't known. The package's users can't import it.
+
+import ./gradient_check { CheckOptions, GradientCheck, check_gradient }
+import ./lbfgs { Budget, Evaluation, Options, Outcome, minimise }
+
+pub fn minimise_list(
+  start: List<F64>,
+  objective: fn(List<F64>) -> Evaluation<List<F64>>,
+  options: Options,
+  budget: Budget,
+) -> Outcome<List<F64>> {
+  minimise(start, objective, options, budget)
+}
+
+pub fn check_list(
+  point: List<F64>,
+  objective: fn(List<F64>) -> Evaluation<List<F64>>,
+  directions: [List<F64>],
+  options: CheckOptions,
+) -> GradientCheck {
+  check_gradient(point, objective, directions, options)
+}
