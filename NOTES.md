@@ -4,6 +4,8 @@
 - SPEC.md says "the Wolfe conditions". This package uses the strong ones, which imply the weak ones.
 - SPEC.md doesn't say what happens when the start, or the value or gradient there, isn't finite.
   No run begins: the call fails, and says which of the three it was.
+- Rule 6 can't hold for every function, since finite differences only see a few values. README.md
+  says where the checker can be fooled, and it answers `inconclusive` where it can tell.
 
 ## Rules that must always hold
 1. Every step that's taken meets the Wolfe conditions, and strictly lowers my objective to a finite
@@ -14,3 +16,16 @@
 5. Apart from my objective, an iteration's memory and time grow with vector size times history
    length, however long the run has been going.
 6. The gradient checker doesn't pass a wrong gradient, or blame a right one.
+
+## Other rules
+- A step is judged by where the point really moved to, after rounding.
+- When a search in the quasi-Newton direction finds no step, the history is dropped and one more
+  search goes straight downhill. The run stops only if that finds none either.
+- Once a run has stopped at a failed line search or the precision limit, it stays stopped, and makes
+  no more evaluations.
+- If several reasons to stop apply, a small gradient comes first, then a search that has given up,
+  then the iterations, and then the evaluations.
+- A trial that's lower but isn't a Wolfe step is never returned, even when the run ends there.
+- The start's evaluation counts against the budget, and so does one that fails.
+- A line search that's cut short, by the budget or by the objective's failure, begins again when
+  the run resumes. The path is the same, but the repeated trials count against the budget.

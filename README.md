@@ -1,3 +1,128 @@
 # lbfgs
 
-Searches for a local minimum of a smooth function of many variables, by limited-memory BFGS.
+Searches for a local minimum of a smooth function of many variables, by limited-memory BFGS. You
+bring a vector type, and a function that returns the objective's value and gradient.
+
+Add it to a Stet program with `stet add PATH/TO/THIS/FOLDER numeric/lbfgs`.
+
+```stet
+import numeric/lbfgs { Evaluation, minimise }
+import numeric/lbfgs/gradient_check { check_gradient }
+
+fn bowl(p: List<F64>) -> Evaluation<List<F64>> {
+  (x, y) = (p[0] - 3.0, p[1] + 1.0)
+  Evaluation { value: x * x + 10.0 * y * y, gradient: [2.0 * x, 20.0 * y] }
+}
+
+fn main() -> u8 {
+  start: List<F64> = [0.0, 0.0]
+  check = check_gradient(start, bowl, [[1.0, 0.0].list(), [0.0, 1.0].list()])
+  Console.print("gradient check: {check.verdict}")
+
+  outcome = minimise(start, bowl)
+  if outcome.stop is not :small_gradient | :precision_limit {
+    Log.line("no minimum was found: {outcome.stop}")
+    return 1
+  }
+
+  Console.print("minimum at {outcome.point[0].to_fixed(3)}, {outcome.point[1].to_fixed(3)}")
+  0
+}
+```
+
+demo/regression fits a logistic regression, and demo/molecule relaxes a cluster of atoms.
+
+## Vectors and objectives
+`F64` is a `Vector`, and so is a List or an array of any `Vector`. For a type of your own, write
+`add`, `scale` and `dot`, as demo/molecule does. If it's large, write `add_scaled` too, which saves
+a copy. A gradient or a direction that's a List of the wrong size causes a panic.
+
+The objective may be a closure. It may use ports, and if it fails, its failure is passed on to you.
+Outside its domain it can return NaN or an infinity, and the line search backs away. But if the
+start, or the value or gradient there, isn't finite, the call fails with `NotFinite`.
+
+## Why a run stops
+| `Stop` | Meaning |
+|-|-|
+| `small_gradient` | The gradient's Euclidean length is at most `gradient_tolerance`. |
+| `precision_limit` | Straight downhill, the lowest point is too close to tell from rounding error. This is usually as good as floats allow, but if your variables have very different scales, look at the gradient. |
+| `line_search_failed(:still_steep)` | The slope never flattened, so there may be no minimum. |
+| `line_search_failed(:not_finite)` | The objective stopped being finite before its slope flattened. |
+| `line_search_failed(:no_wolfe_step)` | No step met the Wolfe conditions. Check the gradient. |
+| `iterations_spent`, `evaluations_spent` | The budget ran out. |
+
+Whatever the reason, the `Outcome` has the last accepted `point`, its `value` and `gradient`, and
+the counts of `iterations` and `evaluations`.
+
+`minimise(start, objective, options, budget)` has these defaults.
+
+| Record | Field | Default | What it sets |
+|-|-|-|-|
+| `Options` | `gradient_tolerance` | 1e-6 | It's absolute, so choose it for your units. |
+| | `history_size` | 10 | How many steps are remembered. |
+| | `first_step` | 1 | How far the first trial moves the point. |
+| | `line_search` | | A `LineSearch`. |
+| `LineSearch` | `sufficient_decrease`, `curvature` | 1e-4, 0.9 | The strong Wolfe conditions' c1 and c2. |
+| | `max_trials` | 50 | The most evaluations in one search. |
+| | `precision` | 1e-12 | The relative change that may be only rounding. Raise it for a noisy objective. |
+| `Budget` | `iterations`, `evaluations` | 10,000, 100,000 | The limits for the whole run. |
+
+A run holds about `2 * history_size + 6` vectors. With a million variables and the defaults, that's
+about 200 MB, and an iteration took about 25 ms on one core.
+
+## Pausing and resuming
+A `Minimiser` is the whole state of a run, as a plain value. `step` takes one step and returns none,
+or else returns the reason to stop. `run` goes on to the end, and `set_budget` lets a spent run
+continue. If your vector type can be saved as bytes, so can a `Minimiser`.
+
+```stet
+var minimiser = lbfgs.Minimiser<List<F64>>.new(start, bowl)
+if minimiser.step(bowl) is none { Console.print("down to {minimiser.current.value}") }
+saved = bytes.encode(minimiser)
+
+var resumed = bytes.try_decode<lbfgs.Minimiser<List<F64>>>(saved) else panic("it was just saved")
+Console.print("stopped because {resumed.run(bowl)}")
+```
+
+The path is the same as an unbroken run's, as long as the objective always gives the same answer at
+the same point.
+
+## Checking a gradient
+`check_gradient(point, objective, directions, options)` compares the gradient's slope along each
+direction with central differences, over ever shorter steps. It gives both slopes and a verdict for
+each direction, and a verdict for them all.
+
+- `agrees`: the slopes match to `relative_tolerance` (1e-5), even allowing for the estimated error.
+- `disagrees`: they differ by well over that error.
+- `inconclusive`: the differences were too rough to tell. A slope of zero usually gives this unless
+  you set `absolute_tolerance`, so check away from the minimum.
+
+The first step is a hundredth of the direction, so make each direction about as long as the
+objective's features. A much narrower feature can leave the check inconclusive, and one that's
+also close to rounding error can get a right gradient blamed.
+
+## What's proved
+These are proved for calls that return, with `List<F64>` and an objective that doesn't fail, has no
+effects and always gives the same answer at the same point.
+- Every step meets the strong Wolfe conditions, as computed in floats from its two ends, and
+  strictly lowers the value to a finite one. A call of `step` that stops leaves the point alone.
+- `minimise` returns the start or a point with a lower value, with the objective's own value and
+  gradient there.
+- A run ends if its objective's calls do, and its counts stay within the budget.
+- It reports `small_gradient` exactly when the gradient's computed length is within the tolerance,
+  and a spent budget only when that count has reached its limit.
+- The history never holds more than `history_size` steps.
+- A gradient check only passes if it had a direction, and each of its results has a measured slope
+  that, with its estimated error, is within the tolerance.
+
+## What's only tested
+- That runs find a minimum: on standard problems, two published results and a million variables.
+  Directions are compared with dense BFGS.
+- The vector arithmetic and lengths that the proofs rely on, and that the count of evaluations is
+  the number of calls.
+- That pausing, saving, a new budget or a failing objective leaves the path unchanged.
+- The choice between `precision_limit` and each kind of failed line search.
+- The gradient checker's slopes and error estimates, and so whether its verdict is right.
+
+Time and memory were measured by hand. The ranges of options are checked at run time, and one that's
+out of range causes a panic.
