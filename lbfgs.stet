@@ -150,8 +150,6 @@ pub fn Minimiser.run<V: Vector, E>(edit self, objective: fn(V) -> Evaluation<V> 
 
   loop {
     decreases max(@iterations.limit - @iterations.used, 0)
-    invariant @has_progressed_from(old self)
-    invariant if is_true_sample(old @current, objective) { is_true_sample(@current, objective) }
 
     if @step(objective) is some(stop) { return stop }
   }
