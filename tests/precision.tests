@@ -73,5 +73,5 @@ test "nor is a wrong gradient" {
   offset = each(0.0, 1.0, 1e6)
   factor = each(-1.0, 1e6)
   outcome = minimise([3.0].list(), x => at(offset + x[0] * x[0], [factor * 2.0 * x[0]]))
-  expect outcome.stop == :line_search_failed(:no_wolfe_step)
+  expect outcome.stop == :line_search_failed(:no_wolfe_step) and outcome.point == [3.0]
 }
