@@ -1,6 +1,8 @@
-// Regressions for the tests to fit.
+// Regressions for the tests to fit, and a way to their minimum that shares nothing with the
+// package.
 
 import lbfgs { Evaluation }
+import random
 
 pub type Model = least_squares | logistic | poisson
 
@@ -9,8 +11,11 @@ data Loss { value: F64, slope: F64, bend: F64 }
 
 fn Model.loss(self, z: F64, response: F64) -> Loss {
   match self {
-    :least_squares =>
-      Loss { value: (z - response) * (z - response) / 2.0, slope: z - response, bend: 1.0 }
+    :least_squares => Loss {
+      value: (z - response) * (z - response) / 2.0,
+      slope: z - response,
+      bend: 1.0,
+    }
     :logistic => {
       chance = 1.0 / (1.0 + (-z).exp())
       value = max(z, 0.0) + (-z.abs()).exp().log1p() - response * z
@@ -40,4 +45,95 @@ fn predict(columns: [F64], weights: [F64]) -> F64 {
   var z = 0.0
   for j, x in columns { z += x * weights[j] }
   z
+}
+
+// How the columns' scales are spread between the smallest and the largest.
+pub type Spread = anywhere | at_both_ends | one_large
+
+// Draws a regression whose first column is all ones, and whose last is about `ratio` times as
+// large.
+pub fn draw(seed: Int, model: Model, column_count: Int, ratio: F64) -> Regression {
+  var rng = random.new(seed)
+  spread = Spread.all[rng.below(Spread.all.size)]
+  scales = List.filled_by(column_count, j => ratio.pow(match spread {
+    _ if j == column_count - 1 => 1.0
+    :anywhere => rng.float()
+    :at_both_ends => F64(j % 2)
+    :one_large => 0.25 * rng.float()
+  }))
+
+  // A column may be as uneven as incomes are, or nearly as constant as a year.
+  unevenness = List.filled_by(column_count, _ => [6.0, 2.0, 2.0, 0.02][rng.below(4)])
+  truth = List.filled_by(column_count, _ => (4.0 * rng.float() - 2.0) / F64(column_count).sqrt())
+  (size, scatter) = (1e3.pow(rng.float()), 1e-4.pow(rng.float()))
+  rows = List.filled_by(column_count * (4 + rng.below(8)), i => {
+    plain = List.filled_by(column_count, j => if j == 0 {
+      1.0
+    } else {
+      (-unevenness[j] * rng.float()).exp()
+    })
+
+    z = predict(plain, truth)
+    response = match model {
+      :least_squares => size * (z + scatter * rng.float())
+      // A few ties make sure that there's a minimum.
+      :logistic if i < column_count => 0.5
+      :logistic => F64(Int(rng.float() < 1.0 / (1.0 + (-z).exp())))
+      :poisson => (size * z.exp() * (0.5 + rng.float())).ceil()
+    }
+
+    Row {
+      columns: List.filled_by(column_count, j => if j == 0 { 1.0 } else { plain[j] * scales[j] }),
+      response,
+    }
+  })
+
+  Regression { model, rows }
+}
+
+// How far a value is from the least one, as a fraction of that, or of 1 if that's larger.
+pub fn Regression.miss(self, value: F64) -> F64 {
+  least = @least_value()
+  (value - least).abs() / max(least.abs(), 1.0)
+}
+
+// Newton's method, which the columns' scales don't affect.
+fn Regression.least_value(self) -> F64 {
+  var weights = @zeros(), step = @newton_step(weights), fraction = 1.0
+  var least = @evaluate(weights).value
+  while fraction > 1e-6 {
+    trial = List.filled_by(weights.size, j => weights[j] + fraction * step[j])
+    value = @evaluate(trial).value
+    if value < least {
+      (weights, least) = (trial, value)
+      (step, fraction) = (@newton_step(weights), 1.0)
+    } else {
+      fraction /= 2.0
+    }
+  }
+
+  least
+}
+
+// Solves for the step by Gauss-Jordan elimination.
+fn Regression.newton_step(self, weights: [F64]) -> List<F64> {
+  size = weights.size
+  var hessian = List.filled(size, @zeros()), gradient = @evaluate(weights).gradient
+  for row in @rows {
+    bend = @model.loss(predict(row.columns, weights), row.response).bend
+    for j, x in row.columns {
+      for k, y in row.columns { hessian[j][k] += bend * x * y }
+    }
+  }
+
+  for pivot in 0..size {
+    for j in 0..size {
+      if j == pivot { continue }
+      factor = hessian[j][pivot] / hessian[pivot][pivot]
+      for k in 0..size { hessian[j][k] -= factor * hessian[pivot][k] }
+      gradient[j] -= factor * gradient[pivot]
+    }
+  }
+
+  List.filled_by(size, j => -gradient[j] / hessian[j][j])
 }

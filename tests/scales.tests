@@ -1,0 +1,23 @@
+// Whatever units its columns are in, a fit has to end where Newton's method does.
+
+import lbfgs { minimise }
+import ./regression { Model, draw }
+
+type ColumnCount = Int where 2 <= it <= 6
+type Digits = Int where 0 <= it <= 10
+
+fn check_fit(seed: u32, model: Model, column_count: Int, ratio: F64) {
+  regression = draw(seed, model, column_count, ratio)
+  outcome = minimise(regression.zeros(), w => regression.evaluate(w))
+  expect outcome.stop is :small_gradient | :precision_limit
+  expect regression.miss(outcome.value) <= 1e-10
+}
+
+test "a fit reaches its minimum, however far apart its scales are" (
+  seed: u32,
+  model: Model,
+  column_count: ColumnCount,
+  digits: Digits,
+) {
+  check_fit(seed, model, column_count, 10.0.powi(digits))
+}
