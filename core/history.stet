@@ -4,7 +4,7 @@ import bytes { Bytes }
 import ./vector { Vector, norm, scale_by_ratio, scaled }
 
 // These are s, y and s·y in the literature.
-data Pair<V> { displacement: V, gradient_change: V, curvature: F64 }
+pub data Pair<V> { displacement: V, gradient_change: V, curvature: F64 }
 
 pub type History<V: Vector> {
   pub readonly capacity: Size,

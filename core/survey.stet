@@ -1,0 +1,180 @@
+// Looks for a way down that the usual directions miss.
+//
+// When variables have very different scales, the objective is a narrow valley. The gradient points
+// almost straight across it, where there's nothing to gain, however far the floor falls. So a
+// survey stays at one point, measures how the gradient changes along a series of conjugate
+// directions, and builds a quadratic model from that. No probe has to lower the value, so rounding
+// doesn't end it.
+//
+// It only proposes a direction: core/line_search decides whether there's a step to take.
+
+import ./history { Pair }
+import ./line_search { LineSearch, Meter }
+import ./objective { Evaluation, Sample, sample_at }
+import ./vector { Vector, difference, moved, norm, scale_by_ratio, scaled }
+
+// A displacement, and how far the value should fall over it.
+data Lead<V> { displacement: V, fall: F64 }
+
+pub type Survey<V> = promising(V) | nothing | out_of_evaluations
+
+// In exact arithmetic, a survey would need one for each variable. This bounds its cost in a large
+// problem, and leaves room for rounding in a small one.
+const max_directions = 100
+
+// The first probe is `first_step` long. At most `capacity` pairs are kept, besides the latest.
+pub fn survey<V: Vector, E>(
+  rules: LineSearch,
+  from: Sample<V>,
+  first_step: F64,
+  gradient_tolerance: F64,
+  capacity: Size,
+  edit meter: Meter,
+  objective: fn(V) -> Evaluation<V> fails E,
+) -> Survey<V> fails E {
+  claim if succeeds and result is :out_of_evaluations { meter.used >= meter.limit }
+  claim meter.limit == old meter.limit
+  claim old meter.used <= meter.used <= max(old meter.used, meter.limit)
+
+  noise = max(rules.precision, F64.epsilon()) * from.value.abs()
+
+  // The tolerance gets a margin, since a gradient that's within it can still hide a gentle fall.
+  negligible = max(1e-3 * gradient_tolerance, F64.epsilon() * norm(from.gradient))
+  var model = Model<V>.new(from.gradient, capacity)
+  var prober = Prober<V> { noise, max_trials: rules.max_trials, length: first_step, lowest: none }
+  for _ in 0..max_directions {
+    if not (norm(model.gradient) > negligible) { break }
+    direction = model.next_direction() else break
+    match take prober.measure(from, direction, edit meter, objective) {
+      :curved(pair) => if not model.add(pair) { break }
+      :unclear => break
+      :out_of_evaluations => return :out_of_evaluations
+    }
+  }
+
+  // The model leaves out a floor that's straight or curves down, but a probe sees it fall.
+  best = if prober.lowest is some(lowest) and lowest.fall > model.minimum.fall {
+    lowest
+  } else {
+    model.minimum
+  }
+
+  if best.fall > noise { :promising(best.displacement) } else { :nothing }
+}
+
+// A quadratic that matches the objective along the directions that have been measured.
+type Model<V: Vector> {
+  minimum: Lead<V>,
+  gradient: V,  // This is at the minimum.
+  capacity: Size,
+
+  // Each one's displacement is at right angles to every other's change in gradient.
+  pairs: List<Pair<V>>,
+}
+
+fn Model.new(gradient: V, capacity: Size) -> Model<V> {
+  minimum = Lead { displacement: scaled(gradient, 0.0), fall: 0.0 }
+  Model { minimum, gradient, capacity, pairs: [] }
+}
+
+// Returns a unit vector that's downhill from the minimum, and conjugate to the earlier directions.
+fn Model.next_direction(self) -> V? {
+  var direction = scaled(@gradient, -1.0)
+  for pair in @pairs {
+    direction.add_scaled(-pair.gradient_change.dot(direction) / pair.curvature, pair.displacement)
+  }
+
+  length = norm(direction)
+  if not (0.0 < length < F64.infinity()) { return none }
+  scale_by_ratio(edit direction, 1.0, length)
+  direction
+}
+
+// Adds a direction, and moves the minimum. Returns false, and does neither, if over a tenth of its
+// curvature belongs to the earlier ones. Rounding chose such a direction, so there are no more.
+fn Model.add(edit self, take measured: Pair<V>) -> Bool {
+  var latest = measured, overlap = 0.0
+  for pair in @pairs {
+    share = pair.displacement.dot(latest.gradient_change) / pair.curvature
+    latest.gradient_change.add_scaled(-share, pair.gradient_change)
+    overlap += share * share * pair.curvature
+  }
+
+  if not (overlap <= 0.1 * latest.curvature) { return false }
+
+  // The first directions are the most sharply curved, so they're the ones that mustn't creep back.
+  @pairs.truncate(@capacity)
+  @pairs.push(latest)
+
+  // Going over the earlier pairs too takes out what rounding has left along them.
+  for pair in reverse @pairs {
+    step = -pair.displacement.dot(@gradient) / pair.curvature
+    @gradient.add_scaled(step, pair.gradient_change)
+    @minimum.displacement.add_scaled(step, pair.displacement)
+    @minimum.fall += step * step * pair.curvature / 2.0
+  }
+
+  true
+}
+
+type Prober<V: Vector> {
+  noise: F64,  // How much of the value may be rounding error.
+  max_trials: Size,
+  length: F64,       // Each direction begins with the length that the last one ended with.
+  lowest: Lead<V>?,  // The probe that fell furthest, of those that the gradients bear out.
+}
+
+type Shape<V> = curved(Pair<V>) | unclear | out_of_evaluations
+
+// These are multiples of the value's noise. A smaller curvature or fall could be rounding, and so
+// could a larger curvature's agreement with the values.
+const least_curvature = 1e2
+const greatest_curvature = 1e14
+const least_fall = 1e4
+
+// Tries ever shorter probes, and then ever longer ones, for one that's long enough to rise above
+// rounding, and short enough to fit a parabola.
+fn Prober.measure<V: Vector, E>(
+  edit self,
+  from: Sample<V>,
+  direction: V,
+  edit meter: Meter,
+  objective: fn(V) -> Evaluation<V> fails E,
+) -> Shape<V> fails E {
+  claim if succeeds and result is :out_of_evaluations { meter.used >= meter.limit }
+  claim meter.limit == old meter.limit
+  claim old meter.used <= meter.used <= max(old meter.used, meter.limit)
+
+  var is_growing = false
+  for _ in 0..@max_trials {
+    if meter.is_spent() { return :out_of_evaluations }
+    meter.used += 1
+    to = sample_at(moved(from.point, @length, direction), objective)
+    displacement = difference(to.point, from.point)
+    gradient_change = difference(to.gradient, from.gradient)
+    curvature = displacement.dot(gradient_change)
+    fall = from.value - to.value
+
+    // On a parabola, the two gradients give the fall exactly.
+    error = (fall + from.gradient.dot(displacement) + curvature / 2.0).abs()
+    is_measurable = least_curvature * @noise < curvature < greatest_curvature * @noise
+    if is_measurable and @is_harmless(error, curvature) {
+      return :curved(Pair { displacement, gradient_change, curvature })
+    }
+
+    fall_to_beat = @lowest?.fall else least_fall * @noise
+    if fall_to_beat < fall < F64.infinity() and @is_harmless(error, fall) {
+      @lowest = Lead { displacement, fall }
+    }
+
+    if curvature.abs() <= least_curvature * @noise { is_growing = true }
+    if is_growing and not (curvature.abs() < greatest_curvature * @noise) { break }
+    @length *= if is_growing { 10.0 } else { 0.1 }
+  }
+
+  :unclear
+}
+
+// Where the curvature is `size`, a slope that's off by `error` promises a fall of about
+// error² / size that isn't there. That has to be within the noise.
+fn Prober.is_harmless(self, error: F64, size: F64) -> Bool { error <= @noise.sqrt() * size.sqrt() }

@@ -1,0 +1,45 @@
+type Point = [F64; 2]
+
+fn survey_from(
+  point: Point,
+  objective: fn(Point) -> Evaluation<Point>,
+  limit: Int = 1000,
+) -> Survey<Point> {
+  var meter = Meter { used: 0, limit }
+  survey(LineSearch {}, sample_at(point, objective), 1.0, 0.0, 10, edit meter, objective)
+}
+
+// A narrow valley whose floor is at y = 1e-8 * x. There, it has this value and slope by x.
+fn valley(p: Point, floor: F64, slope: F64) -> Evaluation<Point> {
+  across = 1e8 * p[1] - p[0]
+  Evaluation { value: floor + across * across / 2.0, gradient: [slope - across, 1e8 * across] }
+}
+
+fn bowl(p: Point) -> Evaluation<Point> { valley(p, 1.0 + (p[0] - 5.0).powi(2), 2.0 * (p[0] - 5.0)) }
+
+// This is a little off the floor, so the gradient points across the valley.
+const start = [0.0, 1e-14]
+
+test "it points at the minimum of a quadratic" {
+  :promising(step) = survey_from(start, bowl) else panic("the floor falls by 25")
+  expect step[0].is_near(5.0, 1e-6) and step[1].is_near(5e-8 - 1e-14, 1e-14)
+}
+
+test "it finds nothing where the rest of the fall is only rounding" {
+  expect survey_from([5.0 + 1e-7, 5e-8], bowl) is :nothing
+}
+
+test "it follows a floor that's straight, or curves down" {
+  bend = each(0.0, -1.0)
+  found =
+    survey_from(start, p => valley(p, 1.0 - p[0] + bend * p[0] * p[0], 2.0 * bend * p[0] - 1.0))
+  expect found is :promising(step) and step[0] > 0.0
+}
+
+test "it doesn't trust a gradient that the values contradict" {
+  expect survey_from(start, p => valley(p, 1.0 + p[0] + p[0] * p[0], 2.0 * p[0] - 1.0)) is :nothing
+}
+
+test "it stops when the evaluations run out" {
+  expect survey_from(start, bowl, each(0..5)) is :out_of_evaluations
+}
