@@ -16,16 +16,22 @@
 5. Apart from my objective, an iteration's memory and time grow with vector size times history
    length, however long the run has been going.
 6. The gradient checker doesn't pass a wrong gradient, or blame a right one.
+7. Within the limit that README.md gives, a fit that stops for lack of precision is at its minimum,
+   as nearly as rounding allows.
 
 ## Other rules
 - A step is judged by where the point really moved to, after rounding.
 - When a search in the quasi-Newton direction finds no step, the history is dropped and one more
-  search goes straight downhill. The run stops only if that finds none either.
+  search goes straight downhill. If that finds none either, the run makes a survey, and searches
+  where that points. It stops only if all three fail.
+- The reason is then the downhill search's, unless the last search found the slope never flattening,
+  or the objective ceasing to be finite first.
 - Once a run has stopped at a failed line search or the precision limit, it stays stopped, and makes
   no more evaluations.
 - If several reasons to stop apply, a small gradient comes first, then a search that has given up,
   then the iterations, and then the evaluations.
 - A trial that's lower but isn't a Wolfe step is never returned, even when the run ends there.
 - The start's evaluation counts against the budget, and so does one that fails.
-- A line search that's cut short, by the budget or by the objective's failure, begins again when
-  the run resumes. The path is the same, but the repeated trials count against the budget.
+- A line search or a survey that's cut short, by the budget or by the objective's failure, begins
+  again when the run resumes, as does the downhill search before that survey. The path is the same,
+  but the repeated trials count against the budget.

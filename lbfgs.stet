@@ -6,6 +6,7 @@ import bytes { Bytes }
 import ./core/history { History }
 import ./core/line_search { DeadEnd, Finding, is_wolfe_step, search }
 import ./core/objective as objectives { first_sample, is_true_sample }
+import ./core/survey { survey }
 import ./core/vector { difference, norm, scale_by_ratio }
 
 pub trait Vector = vector.Vector
@@ -191,7 +192,7 @@ pub fn Minimiser.step<V: Vector, E>(edit self, objective: fn(V) -> Evaluation<V>
 }
 
 // Searches in the quasi-Newton direction. If that fails, the history may be misleading, so this
-// drops it and searches straight downhill.
+// drops it and searches straight downhill. If that fails too, a survey has the last word.
 fn Minimiser.find_step<V: Vector, E>(
   edit self,
   objective: fn(V) -> Evaluation<V> fails E,
@@ -205,7 +206,34 @@ fn Minimiser.find_step<V: Vector, E>(
 
   var downhill = copy @current.gradient
   scale_by_ratio(edit downhill, -@options.first_step, norm(@current.gradient))
-  search(@options.line_search, @current, downhill, edit @evaluations, objective)
+  finding = search(@options.line_search, @current, downhill, edit @evaluations, objective)
+  if finding is not :dead_end(_) { return finding }
+  @find_step_by_survey(objective) else finding
+}
+
+// Searches in the direction that a survey proposes. Returns none if that shows nothing new.
+fn Minimiser.find_step_by_survey<V: Vector, E>(
+  edit self,
+  objective: fn(V) -> Evaluation<V> fails E,
+) -> Finding<V>? fails E {
+  Options { line_search: rules, first_step, gradient_tolerance, history_size } = @options
+  direction = match take survey(
+    rules,
+    @current,
+    first_step,
+    gradient_tolerance,
+    history_size,
+    edit @evaluations,
+    objective,
+  ) {
+    :promising(proposed) => proposed
+    :nothing => return none
+    :out_of_evaluations => return :out_of_evaluations
+  }
+
+  // The proposal may have come from rounding, so it's no grounds for blaming the gradient.
+  finding = search(rules, @current, direction, edit @evaluations, objective)
+  if finding is :dead_end(:precision_limit | :failed(:no_wolfe_step)) { none } else { finding }
 }
 
 fn stop_for(dead_end: DeadEnd) -> Stop {

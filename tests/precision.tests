@@ -75,3 +75,12 @@ test "nor is a wrong gradient" {
   outcome = minimise([3.0].list(), x => at(offset + x[0] * x[0], [factor * 2.0 * x[0]]))
   expect outcome.stop == :line_search_failed(:no_wolfe_step) and outcome.point == [3.0]
 }
+
+test "nor is a narrow valley whose floor falls for ever" {
+  outcome = minimise([0.0, 1e-7].list(), p => {
+    across = 1e8 * p[1]
+    at(50.0 - 1e-3 * p[0] + across.hypot(1.0), [-1e-3, 1e8 * across / across.hypot(1.0)])
+  })
+
+  expect outcome.stop == :line_search_failed(:still_steep)
+}

@@ -21,3 +21,15 @@ test "a fit reaches its minimum, however far apart its scales are" (
 ) {
   check_fit(seed, model, column_count, 10.0.powi(digits))
 }
+
+// Along the line of minima, only rounding changes the value, and a run mustn't follow that.
+test "an indicator column and its opposite don't spoil a fit" (seed: u32, model: Model) {
+  var regression = draw(seed, model, 3, 1e8)
+  for i, edit row in regression.rows { row.columns[1] = F64(i % 2) }
+  var redundant = copy regression
+  for edit row in redundant.rows { row.columns.push(1.0 - row.columns[1]) }
+
+  outcome = minimise(redundant.zeros(), w => redundant.evaluate(w))
+  expect outcome.stop is :small_gradient | :precision_limit
+  expect regression.miss(outcome.value) <= 1e-10
+}
