@@ -80,8 +80,12 @@ fn Model.new(gradient: V, capacity: Size) -> Model<V> {
 // Returns a unit vector that's downhill from the minimum, and conjugate to the earlier directions.
 fn Model.next_direction(self) -> V? {
   var direction = scaled(@gradient, -1.0)
-  for pair in @pairs {
-    direction.add_scaled(-pair.gradient_change.dot(direction) / pair.curvature, pair.displacement)
+
+  // What rounding leaves of a sharply curved direction can swamp a gentle one, so this goes twice.
+  for _ in 0..2 {
+    for pair in @pairs {
+      direction.add_scaled(-pair.gradient_change.dot(direction) / pair.curvature, pair.displacement)
+    }
   }
 
   length = norm(direction)

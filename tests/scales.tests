@@ -6,7 +6,7 @@ import ./regression { Model, draw }
 type ColumnCount = Int where 2 <= it <= 6
 type Digits = Int where 0 <= it <= 10
 
-fn check_fit(seed: u32, model: Model, column_count: Int, ratio: F64) {
+fn check_fit(seed: Int, model: Model, column_count: Int, ratio: F64) {
   regression = draw(seed, model, column_count, ratio)
   outcome = minimise(regression.zeros(), w => regression.evaluate(w))
   expect outcome.stop is :small_gradient | :precision_limit
@@ -20,6 +20,12 @@ test "a fit reaches its minimum, however far apart its scales are" (
   digits: Digits,
 ) {
   check_fit(seed, model, column_count, 10.0.powi(digits))
+}
+
+// These have three large columns, which are hard to keep out of the later directions.
+test "even if several of its columns are large" {
+  seed = each(388, 1076, 1159)
+  check_fit(seed, Model.all[seed % 3], 6, 1e10)
 }
 
 // Along the line of minima, only rounding changes the value, and a run mustn't follow that.
