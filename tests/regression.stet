@@ -1,7 +1,7 @@
 // Regressions for the tests to fit, and a way to their minimum that shares nothing with the
 // package.
 
-import lbfgs { Evaluation }
+import lbfgs { Evaluation, Stop }
 import random
 
 pub type Model = least_squares | logistic | poisson
@@ -89,6 +89,13 @@ pub fn draw(seed: Int, model: Model, column_count: Int, ratio: F64) -> Regressio
   })
 
   Regression { model, rows }
+}
+
+// How far above or below its minimum a fit that ends this way may be, as `miss` measures it. A
+// gradient within the default tolerance can leave more than rounding does, if a column barely
+// varies.
+pub fn allowed_miss(stop: Stop) -> F64 {
+  if stop is :small_gradient { 1e-8 } else { 1e-10 }
 }
 
 // How far a value is from the least one, as a fraction of that, or of 1 if that's larger.

@@ -1,7 +1,7 @@
 // Whatever units its columns are in, a fit has to end where Newton's method does.
 
 import lbfgs { minimise }
-import ./regression { Model, draw }
+import ./regression { Model, allowed_miss, draw }
 
 type ColumnCount = Int where 2 <= it <= 6
 type Digits = Int where 0 <= it <= 10
@@ -10,7 +10,7 @@ fn check_fit(seed: Int, model: Model, column_count: Int, ratio: F64) {
   regression = draw(seed, model, column_count, ratio)
   outcome = minimise(regression.zeros(), w => regression.evaluate(w))
   expect outcome.stop is :small_gradient | :precision_limit
-  expect regression.miss(outcome.value) <= 1e-10
+  expect regression.miss(outcome.value) <= allowed_miss(outcome.stop)
 }
 
 test "a fit reaches its minimum, however far apart its scales are" (
@@ -21,6 +21,8 @@ test "a fit reaches its minimum, however far apart its scales are" (
 ) {
   check_fit(seed, model, column_count, 10.0.powi(digits))
 }
+
+test "even if one of its columns barely varies" { check_fit(4041, :least_squares, 6, 1e4) }
 
 // These have three large columns, which are hard to keep out of the later directions.
 test "even if several of its columns are large" {
@@ -37,5 +39,5 @@ test "an indicator column and its opposite don't spoil a fit" (seed: u32, model:
 
   outcome = minimise(redundant.zeros(), w => redundant.evaluate(w))
   expect outcome.stop is :small_gradient | :precision_limit
-  expect regression.miss(outcome.value) <= 1e-10
+  expect regression.miss(outcome.value) <= allowed_miss(outcome.stop)
 }
