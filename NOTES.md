@@ -26,6 +26,8 @@
   where that points. It stops only if all three fail.
 - The reason is then the downhill search's, unless the last search found the slope never flattening,
   or the objective ceasing to be finite first.
+- After every 1,000th iteration a run makes a survey first. It steps where that points only if the
+  survey ran out of directions to measure before its limit of 100.
 - Once a run has stopped at a failed line search or the precision limit, it stays stopped, and makes
   no more evaluations.
 - If several reasons to stop apply, a small gradient comes first, then a search that has given up,

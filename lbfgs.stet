@@ -191,12 +191,22 @@ pub fn Minimiser.step<V: Vector, E>(edit self, objective: fn(V) -> Evaluation<V>
   }
 }
 
+// With more scales than its history can hold, a run crawls, and may never reach a dead end. So it
+// also makes a survey after every this many iterations.
+const survey_interval = 1000
+
 // Searches in the quasi-Newton direction. If that fails, the history may be misleading, so this
 // drops it and searches straight downhill. If that fails too, a survey has the last word.
 fn Minimiser.find_step<V: Vector, E>(
   edit self,
   objective: fn(V) -> Evaluation<V> fails E,
 ) -> Finding<V> fails E {
+  if @iterations.used > 0 and @iterations.used % survey_interval == 0 {
+    // Half a survey is no better than the history, whose progress such a step would upset.
+    finding = @find_step_by_survey(objective, must_finish: true)
+    if finding is some(news) and news is not :dead_end(_) { return news }
+  }
+
   if not @history.is_empty() {
     direction = @history.direction(@current.gradient)
     finding = search(@options.line_search, @current, direction, edit @evaluations, objective)
@@ -208,13 +218,14 @@ fn Minimiser.find_step<V: Vector, E>(
   scale_by_ratio(edit downhill, -@options.first_step, norm(@current.gradient))
   finding = search(@options.line_search, @current, downhill, edit @evaluations, objective)
   if finding is not :dead_end(_) { return finding }
-  @find_step_by_survey(objective) else finding
+  @find_step_by_survey(objective, must_finish: false) else finding
 }
 
 // Searches in the direction that a survey proposes. Returns none if that shows nothing new.
 fn Minimiser.find_step_by_survey<V: Vector, E>(
   edit self,
   objective: fn(V) -> Evaluation<V> fails E,
+  must_finish: Bool,
 ) -> Finding<V>? fails E {
   Options { line_search: rules, first_step, gradient_tolerance, history_size } = @options
   direction = match take survey(
@@ -227,7 +238,8 @@ fn Minimiser.find_step_by_survey<V: Vector, E>(
     objective,
   ) {
     :promising(proposed) => proposed
-    :nothing => return none
+    :unfinished(proposed) if not must_finish => proposed
+    :unfinished(_) | :nothing => return none
     :out_of_evaluations => return :out_of_evaluations
   }
 

@@ -9,6 +9,49 @@ test "a misleading history is dropped, and the run goes on" {
   expect minimiser.run(parabola) == :small_gradient
 }
 
+// The energy of a chain of springs that's held at one end, and pulled at the other.
+fn chain(x: List<F64>) -> Evaluation<List<F64>> {
+  var value = -x[x.size - 1], gradient = List.filled(x.size, 0.0)
+  gradient[x.size - 1] = -1.0
+  for i in 0..x.size {
+    stretch = x[i] - if i == 0 { 0.0 } else { x[i - 1] }
+    value += stretch * stretch / 2.0
+    gradient[i] += stretch
+    if i > 0 { gradient[i - 1] -= stretch }
+  }
+
+  Evaluation { value, gradient }
+}
+
+// A run that has taken a few steps, and is counted as having taken this many.
+fn chain_run(size: Int, iterations: Int) -> Minimiser<List<F64>> {
+  var minimiser = Minimiser<List<F64>>.new(List.filled(size, 0.0), chain)
+  for _ in 0..3 { _ = minimiser.step(chain) }
+  minimiser.iterations.used = iterations
+  minimiser
+}
+
+test "a long run's survey is ignored if it doesn't finish" {
+  var surveyed = chain_run(300, survey_interval), usual = chain_run(300, 3)
+  expect surveyed.step(chain) is none and usual.step(chain) is none
+  expect surveyed.evaluations.used > usual.evaluations.used and surveyed.current == usual.current
+}
+
+test "and is followed if it does, even after a pause" {
+  var unbroken = chain_run(8, survey_interval), paused = copy unbroken
+  expect unbroken.step(chain) is none and unbroken.current.value.is_near(-4.0, 1e-12)
+
+  paused.set_budget(Budget {
+    evaluations: each(paused.evaluations.used..unbroken.evaluations.used),
+  })
+
+  expect paused.step(chain) == :evaluations_spent
+  paused.set_budget(Budget {})
+  expect paused.step(chain) is none and paused.current == unbroken.current
+  expect paused.history.direction(paused.current.point)
+    == unbroken.history.direction(paused.current.point)
+}
+
 test "each reason reads as a phrase" {
   expect "{Stop.precision_limit}" == "rounding error hides any further progress"
   expect "{Stop.iterations_spent}" == "the budget of iterations is spent"

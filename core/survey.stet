@@ -16,7 +16,8 @@ import ./vector { Vector, difference, moved, norm, scale_by_ratio, scaled }
 // A displacement, and how far the value should fall over it.
 data Lead<V> { displacement: V, fall: F64 }
 
-pub type Survey<V> = promising(V) | nothing | out_of_evaluations
+// It's `unfinished` if there were more directions to measure than it may.
+pub type Survey<V> = promising(V) | unfinished(V) | nothing | out_of_evaluations
 
 // In exact arithmetic, a survey would need one for each variable. This bounds its cost in a large
 // problem, and leaves room for rounding in a small one.
@@ -42,7 +43,10 @@ pub fn survey<V: Vector, E>(
   negligible = max(1e-3 * gradient_tolerance, F64.epsilon() * norm(from.gradient))
   var model = Model<V>.new(from.gradient, capacity)
   var prober = Prober<V> { noise, max_trials: rules.max_trials, length: first_step, lowest: none }
-  for _ in 0..max_directions {
+  var directions = 0
+  while directions < max_directions {
+    decreases max_directions - directions
+
     if not (norm(model.gradient) > negligible) { break }
     direction = model.next_direction() else break
     match take prober.measure(from, direction, edit meter, objective) {
@@ -50,6 +54,8 @@ pub fn survey<V: Vector, E>(
       :unclear => break
       :out_of_evaluations => return :out_of_evaluations
     }
+
+    directions += 1
   }
 
   // The model leaves out a floor that's straight or curves down, but a probe sees it fall.
@@ -59,7 +65,12 @@ pub fn survey<V: Vector, E>(
     model.minimum
   }
 
-  if best.fall > noise { :promising(best.displacement) } else { :nothing }
+  if not (best.fall > noise) { return :nothing }
+  if directions < max_directions {
+    :promising(best.displacement)
+  } else {
+    :unfinished(best.displacement)
+  }
 }
 
 // A quadratic that matches the objective along the directions that have been measured.

@@ -30,6 +30,12 @@ test "even if several of its columns are large" {
   check_fit(seed, Model.all[seed % 3], 6, 1e10)
 }
 
+// Left to its history, each of these crawls until its iterations are spent.
+test "even if it has more scales than the history can hold" {
+  seed = each(16, 51)
+  check_fit(seed, Model.all[seed % 3], 10, 1e4)
+}
+
 // Along the line of minima, only rounding changes the value, and a run mustn't follow that.
 test "an indicator column and its opposite don't spoil a fit" (seed: u32, model: Model) {
   var regression = draw(seed, model, 3, 1e8)
