@@ -46,7 +46,7 @@ Stop is Shown {
   fn text(self) -> Text {
     match self {
       :small_gradient => "the gradient is within its tolerance"
-      :precision_limit => "rounding error hides any further progress"
+      :precision_limit => "no further progress was found that could be told from rounding error"
       :line_search_failed(why) => "the line search failed: {why}"
       :iterations_spent => "the budget of iterations is spent"
       :evaluations_spent => "the budget of evaluations is spent"

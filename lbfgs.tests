@@ -53,7 +53,8 @@ test "and is followed if it does, even after a pause" {
 }
 
 test "each reason reads as a phrase" {
-  expect "{Stop.precision_limit}" == "rounding error hides any further progress"
+  expect "{Stop.precision_limit}"
+    == "no further progress was found that could be told from rounding error"
   expect "{Stop.iterations_spent}" == "the budget of iterations is spent"
   expect "{Stop.evaluations_spent}" == "the budget of evaluations is spent"
   expect "{Stop.line_search_failed(:still_steep)}"
