@@ -16,7 +16,7 @@ import ./vector { Vector, difference, moved, norm, scale_by_ratio, scaled }
 // A displacement, and how far the value should fall over it.
 data Lead<V> { displacement: V, fall: F64 }
 
-// It's `unfinished` if there were more directions to measure than it may.
+// A direction to search in is `unfinished` if the survey stopped at max_directions.
 pub type Survey<V> = promising(V) | unfinished(V) | nothing | out_of_evaluations
 
 // In exact arithmetic, a survey would need one for each variable. This bounds its cost in a large
@@ -147,6 +147,9 @@ const least_curvature = 1e2
 const greatest_curvature = 1e14
 const least_fall = 1e4
 
+// The ratio between the lengths of one probe and the next.
+const growth = 10.0
+
 // Tries ever shorter probes, and then ever longer ones, for one that's long enough to rise above
 // rounding, and short enough to fit a parabola.
 fn Prober.measure<V: Vector, E>(
@@ -160,7 +163,7 @@ fn Prober.measure<V: Vector, E>(
   claim meter.limit == old meter.limit
   claim old meter.used <= meter.used <= max(old meter.used, meter.limit)
 
-  var is_growing = false
+  var is_growing = false, shorter_error = 0.0
   for _ in 0..@max_trials {
     if meter.is_spent() { return :out_of_evaluations }
     meter.used += 1
@@ -172,8 +175,11 @@ fn Prober.measure<V: Vector, E>(
 
     // On a parabola, the two gradients give the fall exactly.
     error = (fall + from.gradient.dot(displacement) + curvature / 2.0).abs()
+
+    // Rounding grows with a probe's length, so the shorter one before is a second look at it.
+    is_borne_out = @is_harmless(max(error, growth * shorter_error), curvature)
     is_measurable = least_curvature * @noise < curvature < greatest_curvature * @noise
-    if is_measurable and @is_harmless(error, curvature) {
+    if is_measurable and is_borne_out {
       return :curved(Pair { displacement, gradient_change, curvature })
     }
 
@@ -184,7 +190,8 @@ fn Prober.measure<V: Vector, E>(
 
     if curvature.abs() <= least_curvature * @noise { is_growing = true }
     if is_growing and not (curvature.abs() < greatest_curvature * @noise) { break }
-    @length *= if is_growing { 10.0 } else { 0.1 }
+    if is_growing { shorter_error = error }
+    @length *= if is_growing { growth } else { 1.0 / growth }
   }
 
   :unclear

@@ -37,7 +37,7 @@ test "even if it has more scales than the history can hold" {
 }
 
 // Along the line of minima, only rounding changes the value, and a run mustn't follow that.
-test "an indicator column and its opposite don't spoil a fit" (seed: u32, model: Model) {
+fn check_redundant_fit(seed: u32, model: Model) {
   var regression = draw(seed, model, 3, 1e8)
   for i, edit row in regression.rows { row.columns[1] = F64(i % 2) }
   var redundant = copy regression
@@ -46,4 +46,12 @@ test "an indicator column and its opposite don't spoil a fit" (seed: u32, model:
   outcome = minimise(redundant.zeros(), w => redundant.evaluate(w))
   expect outcome.stop is :small_gradient | :precision_limit
   expect regression.miss(outcome.value) <= allowed_miss(outcome.stop)
+}
+
+test "an indicator column and its opposite don't spoil a fit" (seed: u32, model: Model) {
+  check_redundant_fit(seed, model)
+}
+
+test "even if rounding looks like a parabola at one probe" {
+  check_redundant_fit(1644463282, :poisson)
 }
