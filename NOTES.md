@@ -6,6 +6,9 @@
   No run begins: the call fails, and says which of the three it was.
 - Rule 6 can't hold for every function, since finite differences only see a few values. README.md
   says where the checker can be fooled, and it answers `inconclusive` where it can tell.
+- Rule 7 can't hold for every function either, so README.md's limit is a measured one. Besides the
+  scales, it bounds the number of columns, and leaves out a few kinds of objective. "As nearly as
+  rounding allows" is taken as ten digits of the value, or ten places if that's below 1.
 
 ## Rules that must always hold
 1. Every step that's taken meets the Wolfe conditions, and strictly lowers my objective to a finite
@@ -28,6 +31,8 @@
   or the objective ceasing to be finite first.
 - After every 1,000th iteration a run makes a survey first. It steps where that points only if the
   survey ran out of directions to measure before its limit of 100.
+- A survey looks no further once the gradient that it leaves unexplained is a thousandth of
+  `gradient_tolerance`, and proposes nothing unless it expects a fall of more than `precision`.
 - Once a run has stopped at a failed line search or the precision limit, it stays stopped, and makes
   no more evaluations.
 - If several reasons to stop apply, a small gradient comes first, then a search that has given up,

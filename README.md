@@ -19,6 +19,7 @@ fn main() -> u8 {
   check = check_gradient(start, bowl, [[1.0, 0.0].list(), [0.0, 1.0].list()])
   Console.print("gradient check: {check.verdict}")
 
+  // Before you take the precision limit for a minimum, read "Variables of different scales".
   outcome = minimise(start, bowl)
   if outcome.stop is not :small_gradient | :precision_limit {
     Log.line("no minimum was found: {outcome.stop}")
@@ -45,7 +46,7 @@ start, or the value or gradient there, isn't finite, the call fails with `NotFin
 | `Stop` | Meaning |
 |-|-|
 | `small_gradient` | The gradient's Euclidean length is at most `gradient_tolerance`. |
-| `precision_limit` | Straight downhill, the lowest point is too close to tell from rounding error. This is usually as good as floats allow, but if your variables have very different scales, look at the gradient. |
+| `precision_limit` | No further progress was found that could be told from rounding error. Within the limits in the next section, that's the minimum. Beyond them, something lower may exist. |
 | `line_search_failed(:still_steep)` | The slope never flattened, so there may be no minimum. |
 | `line_search_failed(:not_finite)` | The objective stopped being finite before its slope flattened. |
 | `line_search_failed(:no_wolfe_step)` | No step met the Wolfe conditions. Check the gradient. |
@@ -63,12 +64,45 @@ the counts of `iterations` and `evaluations`.
 | | `first_step` | 1 | How far the first trial moves the point. |
 | | `line_search` | | A `LineSearch`. |
 | `LineSearch` | `sufficient_decrease`, `curvature` | 1e-4, 0.9 | The strong Wolfe conditions' c1 and c2. |
-| | `max_trials` | 50 | The most evaluations in one search. |
+| | `max_trials` | 50 | The most evaluations in one search, or in one direction of a survey. |
 | | `precision` | 1e-12 | The relative change that may be only rounding. Raise it for a noisy objective. |
 | `Budget` | `iterations`, `evaluations` | 10,000, 100,000 | The limits for the whole run. |
 
 A run holds about `2 * history_size + 6` vectors. With a million variables and the defaults, that's
-about 200 MB, and an iteration took about 25 ms on one core.
+about 200 MB, and an iteration took about 25 ms on one core. The survey after every 1,000th
+iteration briefly needs about twice the memory.
+
+## Variables of different scales
+A column of dollars beside a column of ones makes a narrow valley, whose floor a search straight
+downhill can't see. So before a run gives up, and after every 1,000th iteration, it makes a
+*survey*. That measures the curvature in up to 100 directions, and then the run searches where they
+point. Its evaluations count against the budget.
+
+**With the default options, a fit may have up to 15 columns, whose scales are up to 1e10 apart.**
+Within that limit, every fit that was measured reached its minimum. At the precision limit, its
+value was within 1e-10 of the least (relative, or absolute below 1).
+
+slow/scales.stet draws least-squares, logistic and Poisson fits, starts them at zero, and compares
+them with Newton's method. Of 1,000 fits in each cell, the first number stopped as if at the minimum
+when they weren't, and the second gave another reason, such as a spent budget.
+
+| Columns | 1e4 apart | 1e8 | 1e10 | 1e12 | 1e16 |
+|-|-|-|-|-|-|
+| 3 | 0, 0 | 0, 0 | 0, 0 | 0, 0 | 0, 0 |
+| 6 | 0, 0 | 0, 0 | 0, 0 | 0, 0 | 1, 0 |
+| 10 | 0, 0 | 0, 0 | 0, 0 | 0, 0 | 1, 0 |
+| 15 | 0, 0 | 0, 0 | 0, 0 | 0, 0 | 6, 0 |
+| 20 | 0, 69 | 0, 146 | 0, 78 | 19, 49 | 139, 48 |
+
+These are outside the limit too, and have been seen to stop short when their scales are far apart:
+- A large column that's the sum of others, such as a total beside its parts. Drop one of them.
+- A value that has a large constant added, or one subtracted to bring it to about zero, since
+  rounding is judged from the value's size. Leave the constant out.
+- A loss that's nearly straight between sharp bends, such as Huber's.
+
+**Beyond the limit, rescale.** Divide each column by its typical size, fit, and divide each
+coefficient by the same number. That's also quicker. The gradient's length won't tell you whether a
+fit is right, since it depends on the units.
 
 ## Pausing and resuming
 A `Minimiser` is the whole state of a run, as a plain value. `step` takes one step and returns none,
@@ -118,6 +152,8 @@ effects and always gives the same answer at the same point.
 ## What's only tested
 - That runs find a minimum: on standard problems, two published results and a million variables.
   Directions are compared with dense BFGS.
+- That a fit at the precision limit is at its minimum, and all of the survey but its count of
+  evaluations. Drawn regressions are compared with Newton's method.
 - The vector arithmetic and lengths that the proofs rely on, and that the count of evaluations is
   the number of calls.
 - That pausing, saving, a new budget or a failing objective leaves the path unchanged.
