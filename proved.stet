@@ -1,8 +1,9 @@
 // A generic function is proved for the types that the package gives it. This file gives it the
 // usual one, with an objective that isn't known. The package's users can't import it.
 
+import bytes { Bytes }
 import ./gradient_check { CheckOptions, GradientCheck, check_gradient }
-import ./lbfgs { Budget, Evaluation, Options, Outcome, minimise }
+import ./lbfgs { Budget, Evaluation, Minimiser, Options, Outcome, minimise }
 
 pub fn minimise_list(
   start: List<F64>,
@@ -21,3 +22,7 @@ pub fn check_list(
 ) -> GradientCheck {
   check_gradient(point, objective, directions, options)
 }
+
+// `stet accept` only records a generic type where another holds it. With this one on record, every
+// build checks that it could still read a saved run.
+pub data SavedRun is Bytes { minimiser: Minimiser<List<F64>> }
