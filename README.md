@@ -61,7 +61,7 @@ the counts of `iterations` and `evaluations`.
 |-|-|-|-|
 | `Options` | `gradient_tolerance` | 1e-6 | It's absolute, so choose it for your units. |
 | | `history_size` | 10 | How many steps are remembered. |
-| | `first_step` | 1 | How far the first trial moves the point. |
+| | `first_step` | 1 | How far the first trial moves the point, and a survey's first probe. |
 | | `line_search` | | A `LineSearch`. |
 | `LineSearch` | `sufficient_decrease`, `curvature` | 1e-4, 0.9 | The strong Wolfe conditions' c1 and c2. |
 | | `max_trials` | 50 | The most evaluations in one search, or in one direction of a survey. |
@@ -71,6 +71,15 @@ the counts of `iterations` and `evaluations`.
 A run holds about `2 * history_size + 6` vectors. With a million variables and the defaults, that's
 about 200 MB, and an iteration took about 25 ms on one core. The survey after every 1,000th
 iteration briefly needs about twice the memory.
+
+## How far from the point your objective is called
+A survey's probes (see the next section) go no further from the current point than `first_step`, or
+that point's own length if that's more. So keep a molecule near the origin.
+
+A line search has no such limit. Its first trial goes where the history or a survey puts the
+minimum, and it goes further while the slope stays steep. In 1,000 relaxations of 4 to 13 atoms, one
+trial put an atom 98 units away. So return NaN where your objective has no value, and don't fail.
+If it does fail, `minimise` passes that on, while a `Minimiser` still has the last point.
 
 ## Variables of different scales
 A column of dollars beside a column of ones makes a narrow valley, whose floor a search straight

@@ -23,7 +23,8 @@ pub type Survey<V> = promising(V) | unfinished(V) | nothing | out_of_evaluations
 // problem, and leaves room for rounding in a small one.
 const max_directions = 100
 
-// The first probe is `first_step` long. At most `capacity` pairs are kept, besides the latest.
+// The first probe is `first_step` long, and none is longer than both that and the point itself.
+// At most `capacity` pairs are kept, besides the latest.
 pub fn survey<V: Vector, E>(
   rules: LineSearch,
   from: Sample<V>,
@@ -42,8 +43,9 @@ pub fn survey<V: Vector, E>(
   // The tolerance gets a margin, since a gradient that's within it can still hide a gentle fall.
   negligible = max(1e-3 * gradient_tolerance, F64.epsilon() * norm(from.gradient))
   var model = Model<V>.new(from.gradient, capacity)
-  var prober = Prober<V> { noise, max_trials: rules.max_trials, length: first_step, lowest: none }
-  var directions = 0
+  reach = max(first_step, norm(from.point))
+  var prober = Prober<V> { noise, reach, max_trials: rules.max_trials, length: first_step }
+  var directions = 0, last_resort: Survey<V> = :nothing
   while directions < max_directions {
     decreases max_directions - directions
 
@@ -51,6 +53,10 @@ pub fn survey<V: Vector, E>(
     direction = model.next_direction() else break
     match take prober.measure(from, direction, edit meter, objective) {
       :curved(pair) => if not model.add(pair) { break }
+      :still_falling(displacement) => {
+        last_resort = :promising(displacement)
+        break
+      }
       :unclear => break
       :out_of_evaluations => return :out_of_evaluations
     }
@@ -65,7 +71,7 @@ pub fn survey<V: Vector, E>(
     model.minimum
   }
 
-  if not (best.fall > noise) { return :nothing }
+  if not (best.fall > noise) { return last_resort }
   if directions < max_directions {
     :promising(best.displacement)
   } else {
@@ -134,12 +140,14 @@ fn Model.add(edit self, take measured: Pair<V>) -> Bool {
 
 type Prober<V: Vector> {
   noise: F64,  // How much of the value may be rounding error.
+  reach: F64,  // No probe is longer, or one along a flat direction would grow without end.
   max_trials: Size,
-  length: F64,       // Each direction begins with the length that the last one ended with.
-  lowest: Lead<V>?,  // The probe that fell furthest, of those that the gradients bear out.
+  length: F64,              // Each direction begins with the length that the last one ended with.
+  lowest: Lead<V>? = none,  // The probe that fell furthest, of those that the gradients bear out.
 }
 
-type Shape<V> = curved(Pair<V>) | unclear | out_of_evaluations
+// A direction is `still_falling` if its curvature is out of reach, but its slope promises a fall.
+type Shape<V> = curved(Pair<V>) | still_falling(V) | unclear | out_of_evaluations
 
 // These are multiples of the value's noise. A smaller curvature or fall could be rounding, and so
 // could a larger curvature's agreement with the values.
@@ -163,7 +171,7 @@ fn Prober.measure<V: Vector, E>(
   claim meter.limit == old meter.limit
   claim old meter.used <= meter.used <= max(old meter.used, meter.limit)
 
-  var is_growing = false, shorter_error = 0.0
+  var is_growing = false, shorter_error = 0.0, shorter_curvature = 0.0
   for _ in 0..@max_trials {
     if meter.is_spent() { return :out_of_evaluations }
     meter.used += 1
@@ -174,7 +182,8 @@ fn Prober.measure<V: Vector, E>(
     fall = from.value - to.value
 
     // On a parabola, the two gradients give the fall exactly.
-    error = (fall + from.gradient.dot(displacement) + curvature / 2.0).abs()
+    slope = from.gradient.dot(displacement)
+    error = (fall + slope + curvature / 2.0).abs()
 
     // Rounding grows with a probe's length, so the shorter one before is a second look at it.
     is_borne_out = @is_harmless(max(error, growth * shorter_error), curvature)
@@ -188,13 +197,34 @@ fn Prober.measure<V: Vector, E>(
       @lowest = Lead { displacement, fall }
     }
 
-    if curvature.abs() <= least_curvature * @noise { is_growing = true }
+    can_grow = @length * growth <= @reach
+    if is_growing and not can_grow {
+      if not (error <= @noise) { break }
+
+      // A column of tiny numbers curves too gently for the values to show, but the gradients do.
+      if has_grown(growth * growth, shorter_curvature, curvature) {
+        return :curved(Pair { displacement, gradient_change, curvature })
+      }
+
+      if slope < 0.0 and not @is_harmless(-slope, curvature.abs()) {
+        return :still_falling(displacement)
+      }
+
+      break
+    }
+
+    if can_grow and curvature.abs() <= least_curvature * @noise { is_growing = true }
     if is_growing and not (curvature.abs() < greatest_curvature * @noise) { break }
-    if is_growing { shorter_error = error }
+    if is_growing { (shorter_error, shorter_curvature) = (error, curvature) }
     @length *= if is_growing { growth } else { 1.0 / growth }
   }
 
   :unclear
+}
+
+// Whether something positive has grown by about this factor, which rounding error seldom does.
+fn has_grown(factor: F64, from: F64, to: F64) -> Bool {
+  0.9 * factor * from < to < 1.1 * factor * from
 }
 
 // Where the curvature is `size`, a slope that's off by `error` promises a fall of about

@@ -43,3 +43,31 @@ test "it doesn't trust a gradient that the values contradict" {
 test "it stops when the evaluations run out" {
   expect survey_from(start, bowl, each(0..5)) is :out_of_evaluations
 }
+
+// The values can't show a curve this gentle unless a probe goes 10,000 times as far as it may.
+test "it points at a minimum that's far beyond its reach" {
+  found = survey_from(start, p => {
+    x = 1e-9 * p[0] - 1.0
+    Evaluation { value: 1.0 + x * x + p[1] * p[1], gradient: [2e-9 * x, 2.0 * p[1]] }
+  })
+
+  expect found is :promising(step) and step[0].is_near(1e9, 1e3)
+}
+
+test "it follows a straight floor whose fall is too slight to show within its reach" {
+  found =
+    survey_from([0.0, 0.0], p => Evaluation { value: 1.0 - 1e-13 * p[0], gradient: [-1e-13, 0.0] })
+  expect found is :promising(step) and 0.0 < step[0] <= 1.0
+}
+
+// Along x, the value is level, and the gradient is only rounding error.
+test "no probe is longer than both the first step and the point" {
+  point = [each(0.0, 0.5, 30.0, 1e9), 0.0]
+  var farthest = 0.0
+  found = survey_from(point, p => {
+    farthest = max(farthest, (p[0] - point[0]).hypot(p[1]))
+    Evaluation { value: 1.0 + p[1] * p[1], gradient: [1e-30 * (p[0] + 1.0).sin(), 2.0 * p[1]] }
+  })
+
+  expect found is :nothing and 0.0 < farthest <= max(1.0, point[0])
+}
