@@ -31,8 +31,9 @@
   or the objective ceasing to be finite first.
 - After every 1,000th iteration a run makes a survey first. It steps where that points only if the
   survey ran out of directions to measure before its limit of 100.
-- A survey looks no further once the gradient that it leaves unexplained is a thousandth of
-  `gradient_tolerance`, and proposes nothing unless it expects a fall of more than `precision`.
+- That survey looks no further once the gradient that it leaves unexplained is a thousandth of
+  `gradient_tolerance`. The one before a run gives up ignores the tolerance.
+- A survey proposes nothing unless it expects a fall of more than `precision`.
 - Once a run has stopped at a failed line search or the precision limit, it stays stopped, and makes
   no more evaluations.
 - If several reasons to stop apply, a small gradient comes first, then a search that has given up,

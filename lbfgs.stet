@@ -228,11 +228,14 @@ fn Minimiser.find_step_by_survey<V: Vector, E>(
   must_finish: Bool,
 ) -> Finding<V>? fails E {
   Options { line_search: rules, first_step, gradient_tolerance, history_size } = @options
+
+  // A slope far within the tolerance can hide a long fall, so the last word leaves none out.
+  negligible_gradient = if must_finish { 1e-3 * gradient_tolerance } else { 0.0 }
   direction = match take survey(
     rules,
     @current,
     first_step,
-    gradient_tolerance,
+    negligible_gradient,
     history_size,
     edit @evaluations,
     objective,

@@ -24,12 +24,13 @@ pub type Survey<V> = promising(V) | unfinished(V) | nothing | out_of_evaluations
 const max_directions = 100
 
 // The first probe is `first_step` long, and none is longer than both that and the point itself.
-// At most `capacity` pairs are kept, besides the latest.
+// At most `capacity` pairs are kept, besides the latest. It looks no further once the gradient
+// that's left unexplained is negligible.
 pub fn survey<V: Vector, E>(
   rules: LineSearch,
   from: Sample<V>,
   first_step: F64,
-  gradient_tolerance: F64,
+  negligible_gradient: F64,
   capacity: Size,
   edit meter: Meter,
   objective: fn(V) -> Evaluation<V> fails E,
@@ -39,9 +40,7 @@ pub fn survey<V: Vector, E>(
   claim old meter.used <= meter.used <= max(old meter.used, meter.limit)
 
   noise = max(rules.precision, F64.epsilon()) * from.value.abs()
-
-  // The tolerance gets a margin, since a gradient that's within it can still hide a gentle fall.
-  negligible = max(1e-3 * gradient_tolerance, F64.epsilon() * norm(from.gradient))
+  negligible = max(negligible_gradient, F64.epsilon() * norm(from.gradient))
   var model = Model<V>.new(from.gradient, capacity)
   reach = max(first_step, norm(from.point))
   var prober = Prober<V> { noise, reach, max_trials: rules.max_trials, length: first_step }

@@ -1,6 +1,6 @@
 // Whatever units its columns are in, a fit has to end where Newton's method does.
 
-import lbfgs { minimise }
+import lbfgs { Options, minimise }
 import ./regression { Model, allowed_miss, draw }
 
 type ColumnCount = Int where 2 <= it <= 6
@@ -54,4 +54,36 @@ test "an indicator column and its opposite don't spoil a fit" (seed: u32, model:
 
 test "even if rounding looks like a parabola at one probe" {
   check_redundant_fit(1644463282, :poisson)
+}
+
+// A tiny column's slope is tiny too, so a small gradient says little here. The precision limit
+// still has to mean the minimum, whatever the tolerance is.
+fn check_tiny_columns(seed: Int, model: Model, column_count: Int, digits: Int) {
+  regression = draw(seed, model, column_count, 10.0.powi(-digits))
+  options = Options { gradient_tolerance: each(1e-6, 0.0) }
+  outcome = minimise(regression.zeros(), w => regression.evaluate(w), options)
+  if outcome.stop == :small_gradient and options.gradient_tolerance > 0.0 { return }
+
+  expect outcome.stop is :small_gradient | :precision_limit
+  expect regression.miss(outcome.value) <= 1e-10
+}
+
+test "columns that are far smaller than 1 don't stop a fit short" (
+  seed: u32,
+  model: Model,
+  column_count: ColumnCount,
+  digits: Digits,
+) {
+  check_tiny_columns(seed, model, column_count, digits)
+}
+
+test "even if their slopes are a thousandth of the tolerance" {
+  seed = each(0..40)
+  check_tiny_columns(seed, Model.all[seed % 3], 6, 10)
+}
+
+// Each has a column that's fitted already and too gently curved to measure, and then a smaller one.
+test "even if a survey can't reach their curvature" {
+  seed = each(641, 1133, 1567, 1671)
+  check_tiny_columns(seed, Model.all[seed % 3], 3, 10)
 }
