@@ -6,7 +6,7 @@ import bytes { Bytes }
 import ./core/history { History }
 import ./core/line_search { DeadEnd, Finding, is_wolfe_step, search }
 import ./core/objective as objectives { first_sample, is_true_sample }
-import ./core/survey { survey }
+import ./core/survey { is_real_fall, survey }
 import ./core/vector { difference, norm, scale_by_ratio }
 
 pub trait Vector = vector.Vector
@@ -231,7 +231,7 @@ fn Minimiser.find_step_by_survey<V: Vector, E>(
 
   // A slope far within the tolerance can hide a long fall, so the last word leaves none out.
   negligible_gradient = if must_finish { 1e-3 * gradient_tolerance } else { 0.0 }
-  direction = match take survey(
+  (direction, is_faint) = match take survey(
     rules,
     @current,
     first_step,
@@ -240,14 +240,16 @@ fn Minimiser.find_step_by_survey<V: Vector, E>(
     edit @evaluations,
     objective,
   ) {
-    :promising(proposed) => proposed
-    :unfinished(proposed) if not must_finish => proposed
+    :promising(proposed) => (proposed, false)
+    :unfinished(proposed) if not must_finish => (proposed, false)
+    :faint(proposed) => (proposed, true)
     :unfinished(_) | :nothing => return none
     :out_of_evaluations => return :out_of_evaluations
   }
 
   // The proposal may have come from rounding, so it's no grounds for blaming the gradient.
   finding = search(rules, @current, direction, edit @evaluations, objective)
+  if is_faint and finding is :found(step) and not is_real_fall(@current, step) { return none }
   if finding is :dead_end(:precision_limit | :failed(:no_wolfe_step)) { none } else { finding }
 }
 

@@ -9,15 +9,16 @@
 // It only proposes a direction: core/line_search decides whether there's a step to take.
 
 import ./history { Pair }
-import ./line_search { LineSearch, Meter }
+import ./line_search { LineSearch, Meter, Step }
 import ./objective { Evaluation, Sample, sample_at }
 import ./vector { Vector, difference, moved, norm, scale_by_ratio, scaled }
 
 // A displacement, and how far the value should fall over it.
 data Lead<V> { displacement: V, fall: F64 }
 
-// A direction to search in is `unfinished` if the survey stopped at max_directions.
-pub type Survey<V> = promising(V) | unfinished(V) | nothing | out_of_evaluations
+// A direction to search in is `unfinished` if the survey stopped at max_directions. It's `faint` if
+// only the gradients show a fall along it, so a step that's found there needs `is_real_fall`.
+pub type Survey<V> = promising(V) | unfinished(V) | faint(V) | nothing | out_of_evaluations
 
 // In exact arithmetic, a survey would need one for each variable. This bounds its cost in a large
 // problem, and leaves room for rounding in a small one.
@@ -53,7 +54,7 @@ pub fn survey<V: Vector, E>(
     match take prober.measure(from, direction, edit meter, objective) {
       :curved(pair) => if not model.add(pair) { break }
       :still_falling(displacement) => {
-        last_resort = :promising(displacement)
+        last_resort = :faint(displacement)
         break
       }
       :unclear => break
@@ -76,6 +77,14 @@ pub fn survey<V: Vector, E>(
   } else {
     :unfinished(best.displacement)
   }
+}
+
+// Rounding can give a gradient a steady slope along a level line, and far enough out it lowers the
+// value too. But that fall is slight, and isn't the one that the slopes at the two ends predict.
+pub fn is_real_fall<V: Vector>(from: Sample<V>, step: Step<V>) -> Bool {
+  fall = from.value - step.to.value
+  slopes = from.gradient.dot(step.displacement) + step.to.gradient.dot(step.displacement)
+  fall > 1e-6 * from.value.abs() or (fall + slopes / 2.0).abs() <= 0.01 * fall
 }
 
 // A quadratic that matches the objective along the directions that have been measured.

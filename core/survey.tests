@@ -57,7 +57,7 @@ test "it points at a minimum that's far beyond its reach" {
 test "it follows a straight floor whose fall is too slight to show within its reach" {
   found =
     survey_from([0.0, 0.0], p => Evaluation { value: 1.0 - 1e-13 * p[0], gradient: [-1e-13, 0.0] })
-  expect found is :promising(step) and 0.0 < step[0] <= 1.0
+  expect found is :faint(step) and 0.0 < step[0] <= 1.0
 }
 
 // Along x, the value is level, and the gradient is only rounding error.

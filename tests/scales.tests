@@ -56,6 +56,10 @@ test "even if rounding looks like a parabola at one probe" {
   check_redundant_fit(1644463282, :poisson)
 }
 
+test "or like a steady slope" {
+  check_redundant_fit(each(10107, 107070, 128112), :least_squares)
+}
+
 // A tiny column's slope is tiny too, so a small gradient says little here. The precision limit
 // still has to mean the minimum, whatever the tolerance is.
 fn check_tiny_columns(seed: Int, model: Model, column_count: Int, digits: Int) {
@@ -86,4 +90,9 @@ test "even if their slopes are a thousandth of the tolerance" {
 test "even if a survey can't reach their curvature" {
   seed = each(641, 1133, 1567, 1671)
   check_tiny_columns(seed, Model.all[seed % 3], 3, 10)
+}
+
+test "even if the fall that's out of reach is slight, or is far from a parabola" {
+  seed = each(4132, 11221, 943, 9097)
+  check_tiny_columns(seed, Model.all[seed % 3], 2, 10)
 }
