@@ -13,7 +13,8 @@
 ## Rules that must always hold
 1. Every step that's taken meets the Wolfe conditions, and strictly lowers my objective to a finite
    value. So the point that I get back is never worse than my start.
-2. The value and gradient that I'm given are my objective's, at the point that I'm given.
+2. The value and gradient that I'm given are my objective's, at the point that I'm given. That point
+   and gradient are finite.
 3. Every run ends, within its budget, and the reason that it gives is true.
 4. If I pause between iterations and resume, I get the same path as an unbroken run.
 5. Apart from my objective, an iteration's memory and time grow with vector size times history
@@ -24,6 +25,7 @@
 
 ## Other rules
 - A step is judged by where the point really moved to, after rounding.
+- A point or a gradient whose length overflows counts as not finite, at the start and at a step.
 - When a search in the quasi-Newton direction finds no step, the history is dropped and one more
   search goes straight downhill. If that finds none either, the run makes a survey, and searches
   where that points. It stops only if all three fail.

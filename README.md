@@ -149,6 +149,8 @@ These are proved for calls that return, with `List<F64>` and an objective that d
 effects and always gives the same answer at the same point.
 - Every step meets the strong Wolfe conditions, as computed in floats from its two ends, and
   strictly lowers the value to a finite one. A call of `step` that stops leaves the point alone.
+- The point and the gradient have finite lengths, at the start and after every step. Each is checked
+  before it's accepted. That a length is only finite if every coordinate is, is only tested.
 - `minimise` returns the start or a point with a lower value, with the objective's own value and
   gradient there.
 - A run ends if its objective's calls do, and its counts stay within the budget.

@@ -77,6 +77,8 @@ pub fn minimise<V: Vector, E>(
     result.value.is_finite() and (result.value < first.value or identical(result.point, old start))
   }
 
+  claim if succeeds { are_finite(result.point, result.gradient) }
+
   claim if succeeds and objective(result.point) returns last {
     identical(result.value, last.value) and identical(result.gradient, last.gradient)
   }
@@ -124,6 +126,8 @@ pub fn Minimiser.new<V: Vector, E>(
     identical(result.current.point, old start) and is_true_sample(result.current, objective)
   }
 
+  claim if succeeds { are_finite(result.current.point, result.current.gradient) }
+
   Minimiser {
     options,
     current: first_sample(start, objective),
@@ -148,6 +152,9 @@ pub fn Minimiser.run<V: Vector, E>(edit self, objective: fn(V) -> Evaluation<V> 
   claim @has_progressed_from(old self)
   claim if succeeds { @is_true_reason(result) }
   claim if is_true_sample(old @current, objective) { is_true_sample(@current, objective) }
+  claim if are_finite(old @current.point, old @current.gradient) {
+    are_finite(@current.point, @current.gradient)
+  }
 
   loop {
     decreases max(@iterations.limit - @iterations.used, 0)
@@ -164,6 +171,7 @@ pub fn Minimiser.step<V: Vector, E>(edit self, objective: fn(V) -> Evaluation<V>
     is_wolfe_step(@options.line_search, old @current, @current)
       and @current.value < old @current.value
       and is_true_sample(@current, objective)
+      and are_finite(@current.point, @current.gradient)
       and @iterations.used == old @iterations.used + 1
   } else {
     identical(@current, old @current) and @iterations.used == old @iterations.used
@@ -261,6 +269,11 @@ fn stop_for(dead_end: DeadEnd) -> Stop {
 }
 
 // The claims above are written in terms of these, which are never compiled.
+
+// A length is only finite if each coordinate is.
+spec fn are_finite<V: Vector>(point: V, gradient: V) -> Bool {
+  norm(point).is_finite() and norm(gradient).is_finite()
+}
 
 // The run is where it was, or somewhere lower, and has kept within the same limits.
 spec fn Minimiser.has_progressed_from(self, earlier: Minimiser<V>) -> Bool {

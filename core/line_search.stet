@@ -2,7 +2,7 @@
 
 import bytes { Bytes }
 import ./bracket { Bracket, Probe }
-import ./objective { Evaluation, Sample, is_true_sample, sample_at }
+import ./objective { Evaluation, Sample, is_finite_sample, is_true_sample, sample_at }
 import ./vector { Vector, difference, moved, norm }
 
 pub data LineSearch {
@@ -57,7 +57,7 @@ pub fn search<V: Vector, E>(
   claim if succeeds and result is :found(step) { is_wolfe_step(rules, from, step.to) }
   claim if succeeds and result is :found(step) { is_true_sample(step.to, objective) }
   claim if succeeds and result is :found(step) {
-    step.to.value < from.value and step.to.value.is_finite()
+    step.to.value < from.value and is_finite_sample(step.to)
   }
 
   claim if succeeds and result is :out_of_evaluations { meter.used >= meter.limit }
@@ -78,7 +78,14 @@ pub fn search<V: Vector, E>(
     displacement = difference(to.point, from.point)
     before = Probe { step: 0.0, value: from.value, slope: from.gradient.dot(displacement) }
     after = Probe { step: 1.0, value: to.value, slope: to.gradient.dot(displacement) }
-    if rules.accepts(before, after) { return :found(Step { to, displacement }) }
+    if rules.accepts(before, after) {
+      if is_finite_sample(to) { return :found(Step { to, displacement }) }
+
+      // The slopes are finite, but the point's length or the gradient's overflows.
+      bracket.long = Probe { step, value: F64.infinity(), slope: F64.infinity() }
+      step = bracket.next_step() else break
+      continue
+    }
 
     if after.is_finite() and before.slope < 0.0 and not rules.is_steep(before, after) {
       // The line's minimum is about this close, or closer.

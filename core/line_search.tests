@@ -91,3 +91,36 @@ test "a failure says what went wrong" {
   expect search_from(0.0, 1.0, x => at(x, -1.0)) is :dead_end(:failed(:no_wolfe_step))
   expect search_from(0.0, -1.0, parabola) is :dead_end(:failed(:no_wolfe_step))
 }
+
+// Searches from `start` along its first coordinate.
+fn point_found(
+  start: [F64; 3],
+  distance: F64,
+  objective: fn([F64; 3]) -> Evaluation<[F64; 3]>,
+) -> [F64; 3]? {
+  var meter = Meter { used: 0, limit: 1000 }
+  from = sample_at(start, objective)
+  finding = search(LineSearch {}, from, [distance, 0.0, 0.0], edit meter, objective)
+  if finding is :found(step) { step.to.point } else { none }
+}
+
+// In these two, the first trial is at the line's minimum, and half of it is a Wolfe step too.
+test "a step is never taken to where the gradient, or just its length, isn't finite" {
+  wall = each(F64.nan(), F64.infinity(), 1.5e308)
+  found = point_found([0.0, 0.0, 0.0], 3.0, p => {
+    Evaluation { value, gradient } = parabola(p[0])
+    other = if p[0] < 2.5 { 0.0 } else { wall }
+    Evaluation { value, gradient: [gradient, other, other] }
+  })
+
+  expect found == [1.5, 0.0, 0.0]
+}
+
+test "or to where the point's length isn't" {
+  found = point_found([0.0, 1.5e308, 0.0], 1.5e308, p => {
+    x = p[0] / 1.5e308 - 1.0
+    Evaluation { value: 1e300 * x * x, gradient: [2e300 * x / 1.5e308, 0.0, 0.0] }
+  })
+
+  expect found == [0.75e308, 1.5e308, 0.0]
+}

@@ -7,6 +7,11 @@ pub data Evaluation<V> { value: F64, gradient: V }
 // A point, with what the objective returned there.
 pub data Sample<V> { point: V, value: F64, gradient: V }
 
+// Whether a run could start from this sample.
+pub fn is_finite_sample<V: Vector>(sample: Sample<V>) -> Bool {
+  sample.value.is_finite() and norm(sample.point).is_finite() and norm(sample.gradient).is_finite()
+}
+
 // Every call of the user's objective is made here.
 pub fn sample_at<V: Owned, E>(take point: V, objective: fn(V) -> Evaluation<V> fails E) -> Sample<V>
     fails E {

@@ -51,3 +51,13 @@ test "a ratio needn't fit in a float" {
 expect norm([0.0, 0.0]) == 0.0 and norm(List<F64>()) == 0.0
 expect norm([1.0, F64.nan()]).is_nan()
 expect norm([1.0, -F64.infinity()]) == F64.infinity()
+
+// The proofs only say that lengths are finite, and std's sums take several items at a time.
+test "a length isn't finite if any one item isn't" {
+  size = each(1..=70)
+  bad = each(F64.nan(), F64.infinity(), -F64.infinity())
+  other = each(0.0, 1.0)
+  for place in 0..size {
+    expect not norm(List.filled_by(size, i => if i == place { bad } else { other })).is_finite()
+  }
+}
