@@ -156,7 +156,11 @@ effects and always gives the same answer at the same point.
 - A run ends if its objective's calls do, and its counts stay within the budget.
 - It reports `small_gradient` exactly when the gradient's computed length is within the tolerance,
   and a spent budget only when that count has reached its limit.
-- The history never holds more than `history_size` steps.
+- The history never holds more than `history_size` steps. Each step's real changes in point and
+  gradient are added to it, unless their curvature isn't positive and finite. It then loses only its
+  oldest step, when it's full, or else all the earlier ones.
+- The direction that the history gives is BFGS's formula for those steps, as computed in floats.
+  That a step searches there first is only tested.
 - A gradient check only passes if it had a direction, and each of its results has a measured slope
   that, with its estimated error, is within the tolerance.
 

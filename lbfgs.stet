@@ -177,6 +177,7 @@ pub fn Minimiser.step<V: Vector, E>(edit self, objective: fn(V) -> Evaluation<V>
     identical(@current, old @current) and @iterations.used == old @iterations.used
   }
 
+  claim if succeeds and result is none { @remembers_step_from(old self) }
   claim @has_progressed_from(old self)
   claim if succeeds and result is some(stop) { @is_true_reason(stop) }
 
@@ -281,6 +282,14 @@ spec fn Minimiser.has_progressed_from(self, earlier: Minimiser<V>) -> Bool {
     and identical(@options, earlier.options)
     and is_within_limit(@iterations, earlier.iterations)
     and is_within_limit(@evaluations, earlier.evaluations)
+}
+
+// The step that was really taken has been added to the history, which may have been dropped first.
+spec fn Minimiser.remembers_step_from(self, earlier: Minimiser<V>) -> Bool {
+  s = difference(@current.point, earlier.current.point)
+  y = difference(@current.gradient, earlier.current.gradient)
+  @history.is_after_step(earlier.history, s, y)
+    or @history.is_after_step(earlier.history.cleared(), s, y)
 }
 
 // `set_budget` can put a limit below what's already used, and then no more may be.

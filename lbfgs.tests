@@ -31,6 +31,21 @@ fn chain_run(size: Int, iterations: Int) -> Minimiser<List<F64>> {
   minimiser
 }
 
+test "a step's first trial is where the history points" {
+  var minimiser = chain_run(30, 3)
+  for _ in 0..20 {
+    Sample { point, gradient, .. } = copy minimiser.current
+    expected = vector.moved(point, 1.0, minimiser.history.direction(gradient))
+    var trials = List<List<F64>>()
+    stop = minimiser.step(x => {
+      trials.push(x)
+      chain(x)
+    })
+
+    expect stop is none and trials[0] == expected
+  }
+}
+
 test "a long run's survey is ignored if it doesn't finish" {
   var surveyed = chain_run(300, survey_interval), usual = chain_run(300, 3)
   expect surveyed.step(chain) is none and usual.step(chain) is none

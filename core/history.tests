@@ -51,6 +51,21 @@ test "the direction is dense BFGS's, from just the latest steps" (seed: u32) {
   }
 }
 
+// These two are what BFGS is for, so they'd catch a mistake that its formula was copied with.
+test "the direction is downhill, and undoes the latest change in gradient" (seed: u32) {
+  var rng = random.new(seed), history = History<Column>.new(each(1, 3, 8))
+  for _ in 0..10 {
+    s = random_column(edit rng)
+    var y = s
+    for edit item in y { item *= 0.5 + 4.0 * rng.float() }
+    history.remember(s, y)
+
+    gradient = random_column(edit rng)
+    expect inner(history.direction(gradient), gradient) < 0.0
+    for i, item in history.direction(y) { expect item.is_near(-s[i], 1e-12) }
+  }
+}
+
 test "a step without positive, finite curvature is left out" {
   var history = History<F64>.new(1)
   history.remember(1.0, 2.0)

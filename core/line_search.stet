@@ -57,6 +57,10 @@ pub fn search<V: Vector, E>(
   claim if succeeds and result is :found(step) { is_wolfe_step(rules, from, step.to) }
   claim if succeeds and result is :found(step) { is_true_sample(step.to, objective) }
   claim if succeeds and result is :found(step) {
+    identical(step.displacement, difference(step.to.point, from.point))
+  }
+
+  claim if succeeds and result is :found(step) {
     step.to.value < from.value and is_finite_sample(step.to)
   }
 
