@@ -161,6 +161,7 @@ effects and always gives the same answer at the same point.
   oldest step, when it's full, or else all the earlier ones.
 - The direction that the history gives is BFGS's formula for those steps, as computed in floats.
   That a step searches there first is only tested.
+- A run that's saved as bytes is read back with all of its state, bit for bit.
 - A gradient check only passes if it had a direction, and each of its results has a measured slope
   that, with its estimated error, is within the tolerance.
 

@@ -26,3 +26,10 @@ pub fn check_list(
 // `stet accept` only records a generic type where another holds it. With this one on record, every
 // build checks that it could still read a saved run.
 pub data SavedRun is Bytes { minimiser: Minimiser<List<F64>> }
+
+type Run = Minimiser<List<F64>>
+
+// Every bit of a run comes back, so whatever it goes on to do is the same.
+pub proof fn saving_loses_nothing(run: Run) {
+  claim bytes.try_decode<Run>(bytes.encode(run)) is some(restored) and identical(restored, run)
+}

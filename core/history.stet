@@ -8,7 +8,7 @@ pub data Pair<V> { displacement: V, gradient_change: V, curvature: F64 }
 
 pub type History<V: Vector> {
   pub readonly capacity: Size,
-  pairs: Deque<Pair<V>>,  // The oldest is first.
+  pairs: List<Pair<V>>,  // The oldest is first.
 
   // Before the pairs update it, the inverse Hessian is s·y / y·y of the newest, times the identity.
   // That may not fit in a float, so it's kept as the ratio of these, which are s·y / |y| and |y|.
@@ -20,7 +20,7 @@ pub type History<V: Vector> {
 pub History<V: Vector + Bytes<For>> is Bytes
 
 pub fn History.new(capacity: Size) -> History<V> {
-  History { capacity, pairs: Deque<Pair<V>>(), distance: 1.0, change: 1.0 }
+  History { capacity, pairs: [], distance: 1.0, change: 1.0 }
 }
 
 pub fn History.is_empty(self) -> Bool { @pairs.is_empty() }
@@ -36,8 +36,8 @@ pub fn History.remember(edit self, take displacement: V, take gradient_change: V
   claim @is_after_step(old self, old displacement, old gradient_change)
 
   // Dividing by a curvature of zero, or of the wrong sign, would spoil every later direction.
-  claim if every pair in (old @pairs).items() { pair.curvature > 0.0 } {
-    every pair in @pairs.items() { pair.curvature > 0.0 }
+  claim if every pair in old @pairs { pair.curvature > 0.0 } {
+    every pair in @pairs { pair.curvature > 0.0 }
   }
 
   curvature = displacement.dot(gradient_change)
@@ -50,8 +50,8 @@ pub fn History.remember(edit self, take displacement: V, take gradient_change: V
 
   @distance = distance
   @change = change
-  @pairs.push_back(Pair { displacement, gradient_change, curvature })
-  if @pairs.size > @capacity { @pairs.pop_front() }
+  @pairs.push(Pair { displacement, gradient_change, curvature })
+  if @pairs.size > @capacity { @pairs.remove(0) }
 }
 
 // Returns the quasi-Newton step, by the two-loop recursion (Nocedal and Wright, algorithm 7.4).
@@ -90,8 +90,8 @@ pub spec fn History.is_after_step(self, earlier: History<V>, s: V, y: V) -> Bool
   distance = s.dot(y) / norm(y)
   if not (0.0 < distance < F64.infinity()) { return identical(self, earlier) }
 
-  all = earlier.pairs.items() + [Pair { displacement: s, gradient_change: y, curvature: s.dot(y) }]
-  identical(@pairs.items(), all[max(all.size - @capacity, 0)..])
+  all = earlier.pairs + [Pair { displacement: s, gradient_change: y, curvature: s.dot(y) }]
+  identical(@pairs, all[max(all.size - @capacity, 0)..])
     and @capacity == earlier.capacity
     and identical(@distance, distance)
     and identical(@change, norm(y))
