@@ -161,6 +161,8 @@ effects and always gives the same answer at the same point.
   oldest step, when it's full, or else all the earlier ones.
 - The direction that the history gives is BFGS's formula for those steps, as computed in floats.
   That a step searches there first is only tested.
+- `run` ends just where calls of `step` would. A run that's paused by its budget of iterations, and
+  then given a larger one, reaches the same state as an unbroken run, with the same counts and reason.
 - A run that's saved as bytes is read back with all of its state, bit for bit.
 - A gradient check only passes if it had a direction, and each of its results has a measured slope
   that, with its estimated error, is within the tolerance.
@@ -172,7 +174,9 @@ effects and always gives the same answer at the same point.
   evaluations. Drawn regressions are compared with Newton's method.
 - The vector arithmetic and lengths that the proofs rely on, and that the count of evaluations is
   the number of calls.
-- That pausing, saving, a new budget or a failing objective leaves the path unchanged.
+- That the path stays the same if the budget of evaluations is changed or runs out, or the objective
+  fails.
+- That a run which the first version saved can be resumed. Every build also checks the layout.
 - The choice between `precision_limit` and each kind of failed line search.
 - The gradient checker's slopes and error estimates, and so whether its verdict is right.
 

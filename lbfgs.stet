@@ -141,6 +141,14 @@ pub fn Minimiser.new<V: Vector, E>(
 // Replaces the limits, so that a run whose budget was spent can go on. What it has used still
 // counts. A line search that the old budget cut short begins again.
 pub fn Minimiser.set_budget(edit self, budget: Budget) {
+  claim @iterations == Meter { used: old @iterations.used, limit: budget.iterations }
+  claim @evaluations == Meter { used: old @evaluations.used, limit: budget.evaluations }
+  claim identical(self, Minimiser {
+    ..old self,
+    iterations: @iterations,
+    evaluations: @evaluations,
+  })
+
   @iterations.limit = budget.iterations
   @evaluations.limit = budget.evaluations
 }
@@ -154,6 +162,11 @@ pub fn Minimiser.run<V: Vector, E>(edit self, objective: fn(V) -> Evaluation<V> 
   claim if is_true_sample(old @current, objective) { is_true_sample(@current, objective) }
   claim if are_finite(old @current.point, old @current.gradient) {
     are_finite(@current.point, @current.gradient)
+  }
+
+  // It keeps nothing of its own from one step to the next.
+  claim if succeeds and (old self).after_all_steps(objective) is some(end) {
+    identical(end, (self, result))
   }
 
   loop {
@@ -185,7 +198,14 @@ pub fn Minimiser.step<V: Vector, E>(edit self, objective: fn(V) -> Evaluation<V>
   if @dead_end is some(why) { return stop_for(why) }
   if @iterations.is_spent() { return :iterations_spent }
 
-  match @find_step(objective) {
+  match find_step(
+    @options,
+    @current,
+    @iterations.used,
+    edit @history,
+    edit @evaluations,
+    objective,
+  ) {
     :found(step) => {
       @history.remember(step.displacement, difference(step.to.gradient, @current.gradient))
       @current = step.to
@@ -205,48 +225,56 @@ pub fn Minimiser.step<V: Vector, E>(edit self, objective: fn(V) -> Evaluation<V>
 const survey_interval = 1000
 
 // Searches in the quasi-Newton direction. If that fails, the history may be misleading, so this
-// drops it and searches straight downhill. If that fails too, a survey has the last word.
-fn Minimiser.find_step<V: Vector, E>(
-  edit self,
+// drops it and searches straight downhill. If that fails too, a survey has the last word. It isn't
+// given the limit on iterations, so pausing by that can't change what it finds.
+fn find_step<V: Vector, E>(
+  options: Options,
+  current: Sample<V>,
+  iterations: Int,
+  edit history: History<V>,
+  edit evaluations: Meter,
   objective: fn(V) -> Evaluation<V> fails E,
 ) -> Finding<V> fails E {
-  if @iterations.used > 0 and @iterations.used % survey_interval == 0 {
+  if iterations > 0 and iterations % survey_interval == 0 {
     // Half a survey is no better than the history, whose progress such a step would upset.
-    finding = @find_step_by_survey(objective, must_finish: true)
+    finding = find_step_by_survey(options, current, edit evaluations, objective, must_finish: true)
     if finding is some(news) and news is not :dead_end(_) { return news }
   }
 
-  if not @history.is_empty() {
-    direction = @history.direction(@current.gradient)
-    finding = search(@options.line_search, @current, direction, edit @evaluations, objective)
+  if not history.is_empty() {
+    direction = history.direction(current.gradient)
+    finding = search(options.line_search, current, direction, edit evaluations, objective)
     if finding is not :dead_end(_) { return finding }
-    @history.clear()
+    history.clear()
   }
 
-  var downhill = copy @current.gradient
-  scale_by_ratio(edit downhill, -@options.first_step, norm(@current.gradient))
-  finding = search(@options.line_search, @current, downhill, edit @evaluations, objective)
+  var downhill = copy current.gradient
+  scale_by_ratio(edit downhill, -options.first_step, norm(current.gradient))
+  finding = search(options.line_search, current, downhill, edit evaluations, objective)
   if finding is not :dead_end(_) { return finding }
-  @find_step_by_survey(objective, must_finish: false) else finding
+  find_step_by_survey(options, current, edit evaluations, objective, must_finish: false)
+    else finding
 }
 
 // Searches in the direction that a survey proposes. Returns none if that shows nothing new.
-fn Minimiser.find_step_by_survey<V: Vector, E>(
-  edit self,
+fn find_step_by_survey<V: Vector, E>(
+  options: Options,
+  current: Sample<V>,
+  edit evaluations: Meter,
   objective: fn(V) -> Evaluation<V> fails E,
   must_finish: Bool,
 ) -> Finding<V>? fails E {
-  Options { line_search: rules, first_step, gradient_tolerance, history_size } = @options
+  Options { line_search: rules, first_step, gradient_tolerance, history_size } = options
 
   // A slope far within the tolerance can hide a long fall, so the last word leaves none out.
   negligible_gradient = if must_finish { 1e-3 * gradient_tolerance } else { 0.0 }
   (direction, is_faint) = match take survey(
     rules,
-    @current,
+    current,
     first_step,
     negligible_gradient,
     history_size,
-    edit @evaluations,
+    edit evaluations,
     objective,
   ) {
     :promising(proposed) => (proposed, false)
@@ -257,8 +285,8 @@ fn Minimiser.find_step_by_survey<V: Vector, E>(
   }
 
   // The proposal may have come from rounding, so it's no grounds for blaming the gradient.
-  finding = search(rules, @current, direction, edit @evaluations, objective)
-  if is_faint and finding is :found(step) and not is_real_fall(@current, step) { return none }
+  finding = search(rules, current, direction, edit evaluations, objective)
+  if is_faint and finding is :found(step) and not is_real_fall(current, step) { return none }
   if finding is :dead_end(:precision_limit | :failed(:no_wolfe_step)) { none } else { finding }
 }
 
@@ -270,6 +298,28 @@ fn stop_for(dead_end: DeadEnd) -> Stop {
 }
 
 // The claims above are written in terms of these, which are never compiled.
+
+// Where calls of `step` leave a run, and why they stop. It's none if one of them doesn't return.
+internal spec fn Minimiser.after_all_steps<V: Vector, E>(
+  self,
+  objective: fn(V) -> Evaluation<V> fails E,
+) -> (Minimiser<V>, Stop)? {
+  decreases max(@iterations.limit - @iterations.used, 0)
+
+  (next, stop) = @after_step(objective) else return none
+  if stop is some(why) { return (next, why) }
+  next.after_all_steps(objective)
+}
+
+// A spec function can't make a call that edits, so this ordinary one does. Only claims call it.
+internal fn Minimiser.after_step<V: Vector, E>(
+  self,
+  objective: fn(V) -> Evaluation<V> fails E,
+) -> (Minimiser<V>, Stop?)? {
+  var next = copy self
+  stop = next.step(objective) catch _ { return none }
+  (next, stop)
+}
 
 // A length is only finite if each coordinate is.
 spec fn are_finite<V: Vector>(point: V, gradient: V) -> Bool {

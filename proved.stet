@@ -33,3 +33,57 @@ type Run = Minimiser<List<F64>>
 pub proof fn saving_loses_nothing(run: Run) {
   claim bytes.try_decode<Run>(bytes.encode(run)) is some(restored) and identical(restored, run)
 }
+
+// A run that's paused by a smaller budget of iterations, and then given the full one, ends in the
+// same state as an unbroken run, for the same reason. The full budget may end at any iteration, so
+// that's the same path. `Minimiser.run` claims that it leaves a run where `after_all_steps` does.
+pub proof fn pausing_changes_nothing(
+  run: Run,
+  short: Budget,
+  full: Budget,
+  objective: fn(List<F64>) -> Evaluation<List<F64>>,
+) {
+  require short.iterations <= full.iterations, short.evaluations == full.evaluations
+  decreases max(full.iterations - run.iterations.used, 0)
+
+  claim if with_budget(run, short).after_all_steps(objective) is some((paused, stop))
+      and with_budget(run, full).after_all_steps(objective) is some(unbroken) {
+    resumed = with_budget(paused, full)
+    if stop == :iterations_spent {
+      identical(resumed.after_all_steps(objective), some(unbroken))
+    } else {
+      identical((resumed, stop), unbroken)
+    }
+  }
+
+  a_step_ignores_its_limit(run, short, full, objective)
+  if with_budget(run, full).after_step(objective) is some((next, none)) {
+    pausing_changes_nothing(next, short, full, objective)
+  }
+}
+
+// Under the smaller budget, a step either changes nothing or does just what it would have.
+proof fn a_step_ignores_its_limit(
+  run: Run,
+  short: Budget,
+  full: Budget,
+  objective: fn(List<F64>) -> Evaluation<List<F64>>,
+) {
+  require short.iterations <= full.iterations, short.evaluations == full.evaluations
+
+  claim if with_budget(run, short).after_step(objective) is some((paused, stop)) {
+    if stop == :iterations_spent {
+      identical(paused, with_budget(run, short))
+    } else if with_budget(run, full).after_step(objective) is some((next, expected)) {
+      stop == expected
+        and identical(paused, with_budget(next, short))
+        and identical(next, with_budget(next, full))
+    }
+  }
+}
+
+fn with_budget(run: Run, budget: Budget) -> Run {
+  var changed = copy run
+  changed.set_budget(budget)
+  changed
+}

@@ -1,6 +1,7 @@
 import bytes
-import lbfgs { Budget, Minimiser, Options, Sample, minimise }
+import lbfgs { Budget, Minimiser, Options, Sample, Stop, minimise }
 import ./problems { Point, Problem }
+import ./regression { Model, Regression, draw }
 
 // A tolerance of 0 makes most runs end in a failed line search, and a short history soon fills.
 const options = Options { gradient_tolerance: 0.0, history_size: 3 }
@@ -98,6 +99,54 @@ test "nor does a failure of the objective, at any call" {
   })
 
   expect path == unbroken_path(problem)
+}
+
+// A number is how many evaluations the step makes first.
+type Upset = saved | no_iterations | few_evaluations(u8) | failure(u8)
+
+// Takes one step, which is first upset if it gets that far.
+fn upset_step(edit run: Minimiser<Point>, fit: Regression, upset: Upset) -> Stop? {
+  (iterations, evaluations) = (run.iterations.used, run.evaluations.used)
+  var calls_left = Int.max_value()
+  match upset {
+    :saved =>
+      run = bytes.try_decode<Minimiser<Point>>(bytes.encode(run)) else panic("it reads back")
+    :no_iterations => run.set_budget(Budget { iterations })
+    :few_evaluations(spare) => run.set_budget(Budget { evaluations: evaluations + spare })
+    :failure(calls) => calls_left = calls
+  }
+
+  stop = run.step(w => {
+    if calls_left == 0 { fail Interrupted {} }
+    calls_left -= 1
+    fit.evaluate(w)
+  }) catch _ {
+    return run.step(w => fit.evaluate(w))
+  }
+
+  run.set_budget(Budget {})
+  if stop is some(:iterations_spent | :evaluations_spent) {
+    run.step(w => fit.evaluate(w))
+  } else {
+    stop
+  }
+}
+
+// With scales this far apart, a run drops its history and makes surveys on the way.
+test "any mixture of upsets leaves the path as it was" (
+  seed: u32,
+  model: Model,
+  upsets: List<Upset>,
+) {
+  fit = draw(seed, model, 3, 1e8)
+  var unbroken = Minimiser<Point>.new(fit.zeros(), w => fit.evaluate(w), options)
+  var upset = copy unbroken
+  for i in 0..200 {
+    stop = unbroken.step(w => fit.evaluate(w))
+    expect upset_step(edit upset, fit, upsets.get(i % max(upsets.size, 1)) else :saved) == stop
+    expect upset.current == unbroken.current
+    if stop is not none { break }
+  }
 }
 
 test "minimise ends where the steps do" {
