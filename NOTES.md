@@ -22,6 +22,8 @@
 6. The gradient checker doesn't pass a wrong gradient, or blame a right one.
 7. Within the limit that README.md gives, a fit that stops for lack of precision is at its minimum,
    as nearly as rounding allows.
+8. A survey calls my objective no further from the current point than `first_step`, or that point's
+   own length if that's more, apart from rounding.
 
 ## Other rules
 - A step is judged by where the point really moved to, after rounding.

@@ -164,14 +164,16 @@ effects and always gives the same answer at the same point.
 - `run` ends just where calls of `step` would. A run that's paused by its budget of iterations, and
   then given a larger one, reaches the same state as an unbroken run, with the same counts and reason.
 - A run that's saved as bytes is read back with all of its state, bit for bit.
+- A survey's probe moves along its direction by no more than `first_step`, or the point's length if
+  that's more. That the direction has a length of 1 is only tested.
 - A gradient check only passes if it had a direction, and each of its results has a measured slope
   that, with its estimated error, is within the tolerance.
 
 ## What's only tested
 - That runs find a minimum: on standard problems, two published results and a million variables.
   Directions are compared with dense BFGS.
-- That a fit at the precision limit is at its minimum, and all of the survey but its count of
-  evaluations. Drawn regressions are compared with Newton's method.
+- That a fit at the precision limit is at its minimum, and all of the survey but its reach and its
+  count of evaluations. Drawn regressions are compared with Newton's method.
 - The vector arithmetic and lengths that the proofs rely on, and that the count of evaluations is
   the number of calls.
 - That the path stays the same if the budget of evaluations is changed or runs out, or the objective

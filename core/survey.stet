@@ -36,6 +36,7 @@ pub fn survey<V: Vector, E>(
   edit meter: Meter,
   objective: fn(V) -> Evaluation<V> fails E,
 ) -> Survey<V> fails E {
+  proved require first_step > 0.0
   claim if succeeds and result is :out_of_evaluations { meter.used >= meter.limit }
   claim meter.limit == old meter.limit
   claim old meter.used <= meter.used <= max(old meter.used, meter.limit)
@@ -48,6 +49,9 @@ pub fn survey<V: Vector, E>(
   var directions = 0, last_resort: Survey<V> = :nothing
   while directions < max_directions {
     decreases max_directions - directions
+
+    // With the claim on Prober, this is what bounds every probe.
+    invariant identical(prober.reach, max(first_step, norm(from.point)))
 
     if not (norm(model.gradient) > negligible) { break }
     direction = model.next_direction() else break
@@ -153,6 +157,7 @@ type Prober<V: Vector> {
   length: F64,              // Each direction begins with the length that the last one ended with.
   lowest: Lead<V>? = none,  // The probe that fell furthest, of those that the gradients bear out.
 }
+  claim @length >= 0.0 and not (@length > @reach)
 
 // A direction is `still_falling` if its curvature is out of reach, but its slope promises a fall.
 type Shape<V> = curved(Pair<V>) | still_falling(V) | unclear | out_of_evaluations
@@ -175,6 +180,7 @@ fn Prober.measure<V: Vector, E>(
   edit meter: Meter,
   objective: fn(V) -> Evaluation<V> fails E,
 ) -> Shape<V> fails E {
+  claim identical(@reach, old @reach)
   claim if succeeds and result is :out_of_evaluations { meter.used >= meter.limit }
   claim meter.limit == old meter.limit
   claim old meter.used <= meter.used <= max(old meter.used, meter.limit)
@@ -183,7 +189,7 @@ fn Prober.measure<V: Vector, E>(
   for _ in 0..@max_trials {
     if meter.is_spent() { return :out_of_evaluations }
     meter.used += 1
-    to = sample_at(moved(from.point, @length, direction), objective)
+    to = @probe(from.point, direction, objective)
     displacement = difference(to.point, from.point)
     gradient_change = difference(to.gradient, from.gradient)
     curvature = displacement.dot(gradient_change)
@@ -228,6 +234,16 @@ fn Prober.measure<V: Vector, E>(
   }
 
   :unclear
+}
+
+// A survey only calls the objective here, where the claim on Prober has to hold.
+fn Prober.probe<V: Vector, E>(
+  self,
+  from: V,
+  unit_direction: V,
+  objective: fn(V) -> Evaluation<V> fails E,
+) -> Sample<V> fails E {
+  sample_at(moved(from, @length, unit_direction), objective)
 }
 
 // Whether something positive has grown by about this factor, which rounding error seldom does.
