@@ -69,8 +69,9 @@ the counts of `iterations` and `evaluations`.
 | `Budget` | `iterations`, `evaluations` | 10,000, 100,000 | The limits for the whole run. |
 
 A run holds about `2 * history_size + 6` vectors. With a million variables and the defaults, that's
-about 200 MB, and an iteration took about 25 ms on one core. The survey after every 1,000th
-iteration briefly needs about twice the memory.
+about 200 MB, and an iteration took about 25 ms on one core. It makes about
+`4 * history_size + 18` vector operations and copies, and 10 more for each further trial. A survey
+briefly needs about twice the memory, and up to about 200 iterations' work.
 
 ## How far from the point your objective is called
 A survey's probes (see the next section) go no further from the current point than `first_step`, or
@@ -179,8 +180,10 @@ effects and always gives the same answer at the same point.
 - That the path stays the same if the budget of evaluations is changed or runs out, or the objective
   fails.
 - That a run which the first version saved can be resumed. Every build also checks the layout.
+- How many vector operations an iteration makes, and how many vectors are alive at once, with a
+  survey and without. They're counted in runs of thousands of iterations, with histories of 1 to 20.
 - The choice between `precision_limit` and each kind of failed line search.
 - The gradient checker's slopes and error estimates, and so whether its verdict is right.
 
-Time and memory were measured by hand. The ranges of options are checked at run time, and one that's
+Seconds and megabytes were measured by hand. The ranges of options are checked at run time, and one that's
 out of range causes a panic.
