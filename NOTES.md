@@ -9,6 +9,9 @@
 - Rule 7 can't hold for every function either, so README.md's limit is a measured one. Besides the
   scales, it bounds the number of columns, and leaves out a few kinds of objective. "As nearly as
   rounding allows" is taken as ten digits of the value, or ten places if that's below 1.
+- Rule 7 is taken to be about a right gradient. With a wrong one, a run can report the precision
+  limit or a small gradient well above the minimum. Should a run check the gradient before it says
+  so? It doesn't, since only the caller knows which directions to check, and how far.
 
 ## Rules that must always hold
 1. Every step that's taken meets the Wolfe conditions, and strictly lowers my objective to a finite

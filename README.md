@@ -19,7 +19,8 @@ fn main() -> u8 {
   check = check_gradient(start, bowl, [[1.0, 0.0].list(), [0.0, 1.0].list()])
   Console.print("gradient check: {check.verdict}")
 
-  // Before you take the precision limit for a minimum, read "Variables of different scales".
+  // Before you take either reason for a minimum, read "Variables of different scales" and "If the
+  // gradient is wrong".
   outcome = minimise(start, bowl)
   if outcome.stop is not :small_gradient | :precision_limit {
     Log.line("no minimum was found: {outcome.stop}")
@@ -46,7 +47,7 @@ start, or the value or gradient there, isn't finite, the call fails with `NotFin
 | `Stop` | Meaning |
 |-|-|
 | `small_gradient` | The gradient's Euclidean length is at most `gradient_tolerance`. |
-| `precision_limit` | No further progress was found that could be told from rounding error. Within the limits in the next section, that's the minimum. Beyond them, something lower may exist. |
+| `precision_limit` | No further progress was found that could be told from rounding error. If the gradient is right, and the fit is within the limits in "Variables of different scales", that's the minimum. Otherwise something lower may exist. |
 | `line_search_failed(:still_steep)` | The slope never flattened, so there may be no minimum. |
 | `line_search_failed(:not_finite)` | The objective stopped being finite before its slope flattened. |
 | `line_search_failed(:no_wolfe_step)` | No step met the Wolfe conditions. Check the gradient. |
@@ -74,7 +75,7 @@ about 200 MB, and an iteration took about 25 ms on one core. It makes about
 briefly needs about twice the memory, and up to about 200 iterations' work.
 
 ## How far from the point your objective is called
-A survey's probes (see the next section) go no further from the current point than `first_step`, or
+A survey's probes (see "Variables of different scales") go no further from the current point than `first_step`, or
 that point's own length if that's more. So keep a molecule near the origin.
 
 A line search has no such limit. Its first trial goes where the history or a survey puts the
@@ -88,9 +89,10 @@ downhill can't see. So before a run gives up, and after every 1,000th iteration,
 *survey*. That measures the curvature in up to 100 directions, and then the run searches where they
 point. Its evaluations count against the budget.
 
-**With the default options, a fit may have up to 15 columns, whose scales are up to 1e10 apart.**
-Within that limit, every fit that was measured reached its minimum. At the precision limit, its
-value was within 1e-10 of the least (relative, or absolute below 1).
+**With a right gradient and the default options, a fit may have up to 15 columns, whose scales are
+up to 1e10 apart.** Within that limit, every measured fit that stopped at the precision limit had a
+value within 1e-10 of the least (relative, or absolute below 1). The rest reached their minimum too,
+unless a column was far smaller than 1.
 
 slow/scales.stet draws least-squares, logistic and Poisson fits, starts them at zero, and compares
 them with Newton's method. Of 1,000 fits in each cell, the first number stopped as if at the minimum
@@ -102,7 +104,7 @@ when they weren't, and the second gave another reason, such as a spent budget.
 | 6 | 0, 0 | 0, 0 | 0, 0 | 0, 0 | 1, 0 |
 | 10 | 0, 0 | 0, 0 | 0, 0 | 0, 0 | 1, 0 |
 | 15 | 0, 0 | 0, 0 | 0, 0 | 0, 0 | 6, 0 |
-| 20 | 0, 69 | 0, 146 | 0, 78 | 19, 49 | 139, 48 |
+| 20 | 0, 69 | 0, 146 | 0, 78 | 20, 49 | 139, 48 |
 
 These are outside the limit too, and have been seen to stop short when their scales are far apart:
 - A large column that's the sum of others, such as a total beside its parts. Drop one of them.
@@ -110,9 +112,23 @@ These are outside the limit too, and have been seen to stop short when their sca
   rounding is judged from the value's size. Leave the constant out.
 - A loss that's nearly straight between sharp bends, such as Huber's.
 
+Columns that are far smaller than 1 have tiny slopes, so a run may report `small_gradient` a long way
+from the minimum. Set `gradient_tolerance` to 0 for those. That's tested with up to 6 columns, down
+to 1e-10.
+
 **Beyond the limit, rescale.** Divide each column by its typical size, fit, and divide each
 coefficient by the same number. That's also quicker. The gradient's length won't tell you whether a
 fit is right, since it depends on the units.
+
+## If the gradient is wrong
+A run trusts your gradient. A wrong one often ends it with `line_search_failed(:no_wolfe_step)`, but
+**it can also give `small_gradient` or `precision_limit` well above the minimum.** With w + 1 added
+to the gradient's part for one coefficient w, about 1 in 20 small regressions did that. With columns
+1e8 apart, nearly half did, since the slip is then lost beside the largest slopes.
+
+So call `check_gradient` at the outcome's point too, with a direction for each coefficient that's 1
+over the size of its column. That gave `disagrees` in every such fit that was tried. At a true
+minimum it usually gives `inconclusive`, since the slopes are zero.
 
 ## Pausing and resuming
 A `Minimiser` is the whole state of a run, as a plain value. `step` takes one step and returns none,
@@ -173,8 +189,8 @@ effects and always gives the same answer at the same point.
 ## What's only tested
 - That runs find a minimum: on standard problems, two published results and a million variables.
   Directions are compared with dense BFGS.
-- That a fit at the precision limit is at its minimum, and all of the survey but its reach and its
-  count of evaluations. Drawn regressions are compared with Newton's method.
+- That a fit with a right gradient is at its minimum when it reaches the precision limit, and all of
+  the survey but its reach and its count of evaluations. Drawn regressions are compared with Newton's method.
 - The vector arithmetic and lengths that the proofs rely on, and that the count of evaluations is
   the number of calls.
 - That the path stays the same if the budget of evaluations is changed or runs out, or the objective
@@ -183,7 +199,8 @@ effects and always gives the same answer at the same point.
 - How many vector operations an iteration makes, and how many vectors are alive at once, with a
   survey and without. They're counted in runs of thousands of iterations, with histories of 1 to 20.
 - The choice between `precision_limit` and each kind of failed line search.
-- The gradient checker's slopes and error estimates, and so whether its verdict is right.
+- The gradient checker's slopes and error estimates, and so whether its verdict is right. That
+  includes its finding the slip that stopped a fit short.
 
 Seconds and megabytes were measured by hand. The ranges of options are checked at run time, and one that's
 out of range causes a panic.
