@@ -75,8 +75,8 @@ about 200 MB, and an iteration took about 25 ms on one core. It makes about
 briefly needs about twice the memory, and up to about 200 iterations' work.
 
 ## How far from the point your objective is called
-A survey's probes (see "Variables of different scales") go no further from the current point than `first_step`, or
-that point's own length if that's more. So keep a molecule near the origin.
+A survey's probes (see "Variables of different scales") go no further from the current point than
+`first_step`, or that point's own length if that's more. So keep a molecule near the origin.
 
 A line search has no such limit. Its first trial goes where the history or a survey puts the
 minimum, and it goes further while the slope stays steep. In 1,000 relaxations of 4 to 13 atoms, one
@@ -112,9 +112,9 @@ These are outside the limit too, and have been seen to stop short when their sca
   rounding is judged from the value's size. Leave the constant out.
 - A loss that's nearly straight between sharp bends, such as Huber's.
 
-Columns that are far smaller than 1 have tiny slopes, so a run may report `small_gradient` a long way
-from the minimum. Set `gradient_tolerance` to 0 for those. That's tested with up to 6 columns, down
-to 1e-10.
+Columns that are far smaller than 1 have tiny slopes, so a run may report `small_gradient` a long
+way from the minimum. Set `gradient_tolerance` to 0 for those. That's tested with up to 6 columns,
+down to 1e-10.
 
 **Beyond the limit, rescale.** Divide each column by its typical size, fit, and divide each
 coefficient by the same number. That's also quicker. The gradient's length won't tell you whether a
@@ -167,22 +167,23 @@ effects and always gives the same answer at the same point.
 - Every step meets the strong Wolfe conditions, as computed in floats from its two ends, and
   strictly lowers the value to a finite one. A call of `step` that stops leaves the point alone.
 - The point and the gradient have finite lengths, at the start and after every step. Each is checked
-  before it's accepted. That a length is only finite if every coordinate is, is only tested.
+  before it's accepted. It's only tested that one coordinate that isn't finite spoils a length.
 - `minimise` returns the start or a point with a lower value, with the objective's own value and
   gradient there.
 - A run ends if its objective's calls do, and its counts stay within the budget.
 - It reports `small_gradient` exactly when the gradient's computed length is within the tolerance,
   and a spent budget only when that count has reached its limit.
 - The history never holds more than `history_size` steps. Each step's real changes in point and
-  gradient are added to it, unless their curvature isn't positive and finite. It then loses only its
-  oldest step, when it's full, or else all the earlier ones.
+  gradient, s and y, are added to it, unless s·y / |y| isn't positive and finite. It then loses only
+  its oldest step, when it's full, or else all the earlier ones.
 - The direction that the history gives is BFGS's formula for those steps, as computed in floats.
   That a step searches there first is only tested.
 - `run` ends just where calls of `step` would. A run that's paused by its budget of iterations, and
-  then given a larger one, reaches the same state as an unbroken run, with the same counts and reason.
+  then given a larger one, reaches the same state as an unbroken run, with the same counts and
+  reason.
 - A run that's saved as bytes is read back with all of its state, bit for bit.
-- A survey's probe moves along its direction by no more than `first_step`, or the point's length if
-  that's more. That the direction has a length of 1 is only tested.
+- The length that a survey chooses for a probe is at most `first_step`, or the point's length if
+  that's more. That the probe goes just that far is only tested.
 - A gradient check only passes if it had a direction, and each of its results has a measured slope
   that, with its estimated error, is within the tolerance.
 
@@ -190,7 +191,8 @@ effects and always gives the same answer at the same point.
 - That runs find a minimum: on standard problems, two published results and a million variables.
   Directions are compared with dense BFGS.
 - That a fit with a right gradient is at its minimum when it reaches the precision limit, and all of
-  the survey but its reach and its count of evaluations. Drawn regressions are compared with Newton's method.
+  the survey but its reach and its count of evaluations. Drawn regressions are compared with
+  Newton's method.
 - The vector arithmetic and lengths that the proofs rely on, and that the count of evaluations is
   the number of calls.
 - That the path stays the same if the budget of evaluations is changed or runs out, or the objective
@@ -202,5 +204,5 @@ effects and always gives the same answer at the same point.
 - The gradient checker's slopes and error estimates, and so whether its verdict is right. That
   includes its finding the slip that stopped a fit short.
 
-Seconds and megabytes were measured by hand. The ranges of options are checked at run time, and one that's
-out of range causes a panic.
+Seconds and megabytes were measured by hand. The ranges of options are checked at run time, and one
+that's out of range causes a panic.
