@@ -1,0 +1,35 @@
+// When a fit's errors are tiny beside its responses, its value has far fewer good digits than a
+// float holds. It still has to reach its minimum, and say so.
+
+import lbfgs { minimise }
+import ./regression { Regression, Row }
+
+// Each firm is worth exactly five billion dollars, plus a million for each year of its age, plus
+// twice its revenue.
+test "a formula that fits exactly is found" {
+  ages = [25.0, 32.0, 38.0, 41.0, 47.0, 52.0, 58.0, 63.0]
+  revenues = [12e7, 45e7, 23e7, 80e7, 31e7, 67e7, 18e7, 54e7]
+  rows = List.filled_by(8, i => Row {
+    columns: [1.0, ages[i], revenues[i]],
+    response: 5e9 + 1e6 * ages[i] + 2.0 * revenues[i],
+  })
+
+  fit = Regression { model: :least_squares, rows }
+  outcome = minimise(fit.zeros(), w => fit.evaluate(w))
+  expect outcome.stop is :small_gradient | :precision_limit
+  expect outcome.value < 1e-9
+}
+
+test "a line that fits to four digits doesn't get its gradient blamed" {
+  first = 1e6 * F64(each(40..100))
+  extras = [25e3, 32e3, 38e3, 41e3, 47e3, 52e3, 58e3, 63e3]
+  rows = List.filled_by(8, year => Row {
+    columns: [1.0, F64(year)],
+    response: first + 5e5 * F64(year) + extras[year],
+  })
+
+  fit = Regression { model: :least_squares, rows }
+  outcome = minimise(fit.zeros(), w => fit.evaluate(w))
+  expect outcome.stop is :small_gradient | :precision_limit
+  expect fit.miss(outcome.value) <= 1e-10
+}
