@@ -2,7 +2,7 @@
 // float holds. It still has to reach its minimum, and say so.
 
 import lbfgs { minimise }
-import ./regression { Regression, Row }
+import ./regression { Regression, Row, allowed_miss, draw_close }
 
 // Each firm is worth exactly five billion dollars, plus a million for each year of its age, plus
 // twice its revenue.
@@ -32,4 +32,33 @@ test "a line that fits to four digits doesn't get its gradient blamed" {
   outcome = minimise(fit.zeros(), w => fit.evaluate(w))
   expect outcome.stop is :small_gradient | :precision_limit
   expect fit.miss(outcome.value) <= 1e-10
+}
+
+// The root mean square of the rows' errors, where the fit has this value.
+fn typical_error(fit: Regression, value: F64) -> F64 { (2.0 * value / F64(fit.rows.size)).sqrt() }
+
+// The responses are about `size`, so rounding alone puts an error of about 1e-16 of that in each.
+fn check_close_fit(fit: Regression, size: F64) {
+  outcome = minimise(fit.zeros(), w => fit.evaluate(w))
+  expect outcome.stop is :small_gradient | :precision_limit
+
+  excess = typical_error(fit, outcome.value) - typical_error(fit, fit.least_value())
+  expect fit.miss(outcome.value) <= allowed_miss(outcome.stop) or excess <= 1e-14 * size
+}
+
+type ColumnCount = Int where 2 <= it <= 6
+type Digits = Int where 0 <= it <= 10
+type SizeDigits = Int where 0 <= it <= 12
+type ExplainedDigits = Int where 0 <= it <= 17
+
+test "a fit reaches its minimum, however large its responses and however small its errors" (
+  seed: u32,
+  column_count: ColumnCount,
+  scale_digits: Digits,
+  size_digits: SizeDigits,
+  explained_digits: ExplainedDigits,
+) {
+  size = 10.0.powi(size_digits)
+  scatter = size / 10.0.powi(explained_digits)
+  check_close_fit(draw_close(seed, column_count, 10.0.powi(scale_digits), size, scatter), size)
 }

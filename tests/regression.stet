@@ -91,6 +91,22 @@ pub fn draw(seed: Int, model: Model, column_count: Int, ratio: F64) -> Regressio
   Regression { model, rows }
 }
 
+// Draws a least-squares fit in which each column adds up to about `size` to a response, and they
+// explain all of it but `scatter`.
+pub fn draw_close(seed: Int, column_count: Int, ratio: F64, size: F64, scatter: F64) -> Regression {
+  var rng = random.new(seed + 1), regression = draw(seed, :least_squares, column_count, ratio)
+  truth = List.filled_by(column_count, j => {
+    typical = regression.rows.sum(row => row.columns[j]) / F64(regression.rows.size)
+    size * (2.0 * rng.float() - 1.0) / typical
+  })
+
+  for edit row in regression.rows {
+    row.response = predict(row.columns, truth) + scatter * rng.float()
+  }
+
+  regression
+}
+
 // How far above or below its minimum a fit that ends this way may be, as `miss` measures it. A
 // gradient within the default tolerance can leave more than rounding does, if a column barely
 // varies.
@@ -105,7 +121,7 @@ pub fn Regression.miss(self, value: F64) -> F64 {
 }
 
 // Newton's method, which the columns' scales don't affect.
-fn Regression.least_value(self) -> F64 {
+pub fn Regression.least_value(self) -> F64 {
   var weights = @zeros(), step = @newton_step(weights), fraction = 1.0
   var least = @evaluate(weights).value
   while fraction > 1e-6 {
