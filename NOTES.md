@@ -8,7 +8,8 @@
   says where the checker can be fooled, and it answers `inconclusive` where it can tell.
 - Rule 7 can't hold for every function either, so README.md's limit is a measured one. Besides the
   scales, it bounds the number of columns, and leaves out a few kinds of objective. "As nearly as
-  rounding allows" is taken as ten digits of the value, or ten places if that's below 1.
+  rounding allows" is taken as ten digits of the value, or ten places if that's below 1. A close fit
+  has fewer good digits, so there it's errors within 1e-14 of a response's size of the least ones.
 - Rule 7 is taken to be about a right gradient. With a wrong one, a run can report the precision
   limit or a small gradient well above the minimum. Should a run check the gradient before it says
   so? It doesn't, since only the caller knows which directions to check, and how far.
@@ -36,11 +37,14 @@
   where that points. It stops only if all three fail.
 - The reason is then the downhill search's, unless the last search found the slope never flattening,
   or the objective ceasing to be finite first.
+- Before a survey, a run measures the value's rounding error, by six evaluations that change the
+  point's last few bits. If that's more than `precision` allows for, it counts in its place, and a
+  downhill search that found no Wolfe step is made once more.
 - After every 1,000th iteration a run makes a survey first. It steps where that points only if the
   survey ran out of directions to measure before its limit of 100.
 - That survey looks no further once the gradient that it leaves unexplained is a thousandth of
   `gradient_tolerance`. The one before a run gives up ignores the tolerance.
-- A survey proposes nothing unless it expects a fall of more than `precision`, or finds a steady
+- A survey proposes nothing unless it expects a fall of more than rounding, or finds a steady
   slope as far as it may probe. A step along such a slope is only taken if it lowers the value by a
   millionth, or by what the gradients at its two ends predict, to 1%.
 - Once a run has stopped at a failed line search or the precision limit, it stays stopped, and makes

@@ -94,6 +94,10 @@ up to 1e10 apart.** Within that limit, every measured fit that stopped at the pr
 value within 1e-10 of the least (relative, or absolute below 1). The rest reached their minimum too,
 unless a column was far smaller than 1.
 
+A fit whose errors are tiny beside its responses has a value with fewer good digits than that. So a
+run measures the value's rounding error before each survey. Such a fit's typical error ends above
+the least by no more than 1e-14 of a response's size.
+
 slow/scales.stet draws least-squares, logistic and Poisson fits, starts them at zero, and compares
 them with Newton's method. Of 1,000 fits in each cell, the first number stopped as if at the minimum
 when they weren't, and the second gave another reason, such as a spent budget.
@@ -108,8 +112,8 @@ when they weren't, and the second gave another reason, such as a spent budget.
 
 These are outside the limit too, and have been seen to stop short when their scales are far apart:
 - A large column that's the sum of others, such as a total beside its parts. Drop one of them.
-- A value that has a large constant added, or one subtracted to bring it to about zero, since
-  rounding is judged from the value's size. Leave the constant out.
+- A value that has a large constant added, or one subtracted to bring it to about zero, since the
+  constant takes up its digits. Leave the constant out.
 - A loss that's nearly straight between sharp bends, such as Huber's.
 
 Columns that are far smaller than 1 have tiny slopes, so a run may report `small_gradient` a long

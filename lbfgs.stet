@@ -5,6 +5,7 @@ pub module
 import bytes { Bytes }
 import ./core/history { History }
 import ./core/line_search { DeadEnd, Finding, is_wolfe_step, search }
+import ./core/noise { measure_noise }
 import ./core/objective as objectives { first_sample, is_true_sample }
 import ./core/survey { is_real_fall, survey }
 import ./core/vector { difference, norm, scale_by_ratio }
@@ -236,8 +237,11 @@ fn find_step<V: Vector, E>(
   objective: fn(V) -> Evaluation<V> fails E,
 ) -> Finding<V> fails E {
   if iterations > 0 and iterations % survey_interval == 0 {
+    noise = measure_noise(current, edit evaluations, objective) else return :out_of_evaluations
+
     // Half a survey is no better than the history, whose progress such a step would upset.
-    finding = find_step_by_survey(options, current, edit evaluations, objective, must_finish: true)
+    finding =
+      find_step_by_survey(options, current, noise, edit evaluations, objective, must_finish: true)
     if finding is some(news) and news is not :dead_end(_) { return news }
   }
 
@@ -250,9 +254,18 @@ fn find_step<V: Vector, E>(
 
   var downhill = copy current.gradient
   scale_by_ratio(edit downhill, -options.first_step, norm(current.gradient))
-  finding = search(options.line_search, current, downhill, edit evaluations, objective)
+  var finding = search(options.line_search, current, downhill, edit evaluations, objective)
   if finding is not :dead_end(_) { return finding }
-  find_step_by_survey(options, current, edit evaluations, objective, must_finish: false)
+
+  // A value that's noisier than `precision` says can make a right gradient look wrong.
+  noise = measure_noise(current, edit evaluations, objective) else return :out_of_evaluations
+  is_noisy = noise > options.line_search.precision * current.value.abs()
+  if is_noisy and finding is :dead_end(:failed(:no_wolfe_step)) {
+    finding = search(options.line_search, current, downhill, edit evaluations, objective, noise)
+    if finding is not :dead_end(_) { return finding }
+  }
+
+  find_step_by_survey(options, current, noise, edit evaluations, objective, must_finish: false)
     else finding
 }
 
@@ -260,6 +273,7 @@ fn find_step<V: Vector, E>(
 fn find_step_by_survey<V: Vector, E>(
   options: Options,
   current: Sample<V>,
+  measured_noise: F64,
   edit evaluations: Meter,
   objective: fn(V) -> Evaluation<V> fails E,
   must_finish: Bool,
@@ -276,6 +290,7 @@ fn find_step_by_survey<V: Vector, E>(
     history_size,
     edit evaluations,
     objective,
+    measured_noise,
   ) {
     :promising(proposed) => (proposed, false)
     :unfinished(proposed) if not must_finish => (proposed, false)

@@ -47,12 +47,14 @@ pub type DeadEnd = precision_limit | failed(SearchFailure)
 pub type Finding<V> = found(Step<V>) | dead_end(DeadEnd) | out_of_evaluations
 
 // The first trial is from.point + direction. As a method, this would be exported with LineSearch.
+// `measured_noise` is from core/noise, and counts if it's more than `precision` allows for.
 pub fn search<V: Vector, E>(
   rules: LineSearch,
   from: Sample<V>,
   direction: V,
   edit meter: Meter,
   objective: fn(V) -> Evaluation<V> fails E,
+  measured_noise: F64 = 0.0,
 ) -> Finding<V> fails E {
   claim if succeeds and result is :found(step) { is_wolfe_step(rules, from, step.to) }
   claim if succeeds and result is :found(step) { is_true_sample(step.to, objective) }
@@ -71,6 +73,7 @@ pub fn search<V: Vector, E>(
   start = Probe { step: 0.0, value: from.value, slope: from.gradient.dot(direction) }
   if not (start.slope < 0.0 and start.is_finite()) { return :dead_end(:failed(:no_wolfe_step)) }
 
+  noise = max(measured_noise, rules.precision * from.value.abs())
   var bracket = Bracket { short: start }, step = 1.0, is_minimum_adjacent = false
   for _ in 0..rules.max_trials {
     if meter.is_spent() { return :out_of_evaluations }
@@ -93,12 +96,17 @@ pub fn search<V: Vector, E>(
 
     if after.is_finite() and before.slope < 0.0 and not rules.is_steep(before, after) {
       // The line's minimum is about this close, or closer.
-      if rules.is_lost_in_rounding(before, after) { return :dead_end(:precision_limit) }
+      if is_lost_in_rounding(before, after, noise) { return :dead_end(:precision_limit) }
       if norm(displacement) <= rules.precision * norm(from.point) { is_minimum_adjacent = true }
     }
 
     probe = Probe { step, value: to.value, slope: to.gradient.dot(direction) }
-    if rules.is_too_short(start, probe) { bracket.short = probe } else { bracket.long = probe }
+    if rules.is_too_short(start, probe, noise) {
+      bracket.short = probe
+    } else {
+      bracket.long = probe
+    }
+
     step = bracket.next_step() else break
   }
 
@@ -120,14 +128,14 @@ fn LineSearch.accepts(self, start: Probe, probe: Probe) -> Bool {
 }
 
 // Whether the change in value, and the fall that the gradient predicts, may both be only rounding.
-fn LineSearch.is_lost_in_rounding(self, start: Probe, probe: Probe) -> Bool {
-  -start.slope <= @noise(start) and (probe.value - start.value).abs() <= @noise(start)
+fn is_lost_in_rounding(start: Probe, probe: Probe, noise: F64) -> Bool {
+  -start.slope <= noise and (probe.value - start.value).abs() <= noise
 }
 
 // A rise that may be only rounding is ignored here, since the slope is then the better guide.
-fn LineSearch.is_too_short(self, start: Probe, probe: Probe) -> Bool {
+fn LineSearch.is_too_short(self, start: Probe, probe: Probe, noise: F64) -> Bool {
   probe.is_finite()
-    and probe.value <= @ceiling(start.value, probe.step * start.slope) + @noise(start)
+    and probe.value <= @ceiling(start.value, probe.step * start.slope) + noise
     and @is_steep(start, probe)
 }
 
@@ -135,8 +143,6 @@ fn LineSearch.is_too_short(self, start: Probe, probe: Probe) -> Bool {
 fn LineSearch.ceiling(self, value: F64, predicted_change: F64) -> F64 {
   value + @sufficient_decrease * predicted_change
 }
-
-fn LineSearch.noise(self, start: Probe) -> F64 { @precision * start.value.abs() }
 
 fn LineSearch.is_steep(self, start: Probe, probe: Probe) -> Bool {
   probe.slope < @curvature * start.slope

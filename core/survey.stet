@@ -26,7 +26,7 @@ const max_directions = 100
 
 // The first probe is `first_step` long, and none is longer than both that and the point itself.
 // At most `capacity` pairs are kept, besides the latest. It looks no further once the gradient
-// that's left unexplained is negligible.
+// that's left unexplained is negligible. `measured_noise` is as it is for a line search.
 pub fn survey<V: Vector, E>(
   rules: LineSearch,
   from: Sample<V>,
@@ -35,13 +35,14 @@ pub fn survey<V: Vector, E>(
   capacity: Size,
   edit meter: Meter,
   objective: fn(V) -> Evaluation<V> fails E,
+  measured_noise: F64 = 0.0,
 ) -> Survey<V> fails E {
   proved require first_step > 0.0
   claim if succeeds and result is :out_of_evaluations { meter.used >= meter.limit }
   claim meter.limit == old meter.limit
   claim old meter.used <= meter.used <= max(old meter.used, meter.limit)
 
-  noise = max(rules.precision, F64.epsilon()) * from.value.abs()
+  noise = max(measured_noise, max(rules.precision, F64.epsilon()) * from.value.abs())
   negligible = max(negligible_gradient, F64.epsilon() * norm(from.gradient))
   var model = Model<V>.new(from.gradient, capacity)
   reach = max(first_step, norm(from.point))

@@ -1,0 +1,42 @@
+// Measures the rounding error in the objective's value.
+//
+// A value's size doesn't tell how precise it is. A sum of squared errors, for one, is only as
+// precise as the far larger numbers that were subtracted to get those errors.
+
+import ./line_search { Meter }
+import ./objective { Evaluation, Sample, sample_at }
+import ./vector { Vector, difference, moved }
+
+// Moving the point by these fractions of itself changes the last few bits of every coordinate,
+// whatever its scale. That changes how the objective rounds, and hardly anything else.
+const nudges = [1e-15, -2e-15, 4e-15, -8e-15, 1.6e-14, -3.2e-14]
+
+// A few nudges are unlikely to meet the worst case.
+const margin = 3.0
+
+// Returns how much of a change in value near this point may be rounding error, or none if the
+// evaluations run out.
+pub fn measure_noise<V: Vector, E>(
+  from: Sample<V>,
+  edit meter: Meter,
+  objective: fn(V) -> Evaluation<V> fails E,
+) -> F64? fails E {
+  claim if succeeds and result is none { meter.used >= meter.limit }
+  claim meter.limit == old meter.limit
+  claim old meter.used <= meter.used <= max(old meter.used, meter.limit)
+
+  var noise = 0.0
+  for nudge in nudges {
+    if meter.is_spent() { return none }
+    meter.used += 1
+    to = sample_at(moved(from.point, nudge, from.point), objective)
+
+    // Over so short a way, the slopes at the two ends give the true change.
+    displacement = difference(to.point, from.point)
+    change = (from.gradient.dot(displacement) + to.gradient.dot(displacement)) / 2.0
+    error = margin * (to.value - from.value - change).abs()
+    if noise < error < F64.infinity() { noise = error }
+  }
+
+  noise
+}

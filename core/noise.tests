@@ -1,0 +1,28 @@
+fn noise_at(x: F64, objective: fn(F64) -> Evaluation<F64>, limit: Int = 100) -> F64? {
+  var meter = Meter { used: 0, limit }
+  measure_noise(sample_at(x, objective), edit meter, objective)
+}
+
+// Near x = 1e9, the miss is rounded to about 5e-7.
+fn squared_miss(x: F64) -> Evaluation<F64> {
+  miss = 3.1 * x - 3.1e9
+  Evaluation { value: miss * miss / 2.0, gradient: 3.1 * miss }
+}
+
+test "a small difference of large numbers has the large ones' rounding error" {
+  expect noise_at(1e9 + 1.0 / 3.1, squared_miss) is some(noise) and 1e-7 < noise < 1e-5
+}
+
+test "a steep slope isn't noise" {
+  expect noise_at(1e9 + 1.0, x => Evaluation { value: x - 1e9, gradient: 1.0 }) == 0.0
+}
+
+test "nor is the edge of the objective's domain" {
+  outside = each(F64.nan(), F64.infinity())
+  expect noise_at(1.0, x => Evaluation { value: if x > 1.0 { outside } else { x }, gradient: 1.0 })
+    == 0.0
+}
+
+test "it stops when the evaluations run out" {
+  expect noise_at(1.0, squared_miss, each(0..nudges.size)) is none
+}
