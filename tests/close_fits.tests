@@ -62,3 +62,8 @@ test "a fit reaches its minimum, however large its responses and however small i
   scatter = size / 10.0.powi(explained_digits)
   check_close_fit(draw_close(seed, column_count, 10.0.powi(scale_digits), size, scatter), size)
 }
+
+test "even if it has more large columns than the history has steps" {
+  (seed, ratio, scatter) = each((3880, 1e8, 1e-2), (11649, 1e9, 1e-6))
+  check_close_fit(draw_close(seed, 15, ratio, 1e9, scatter), 1e9)
+}
