@@ -34,16 +34,11 @@ test "a line that fits to four digits doesn't get its gradient blamed" {
   expect fit.miss(outcome.value) <= 1e-10
 }
 
-// The root mean square of the rows' errors, where the fit has this value.
-fn typical_error(fit: Regression, value: F64) -> F64 { (2.0 * value / F64(fit.rows.size)).sqrt() }
-
-// The responses are about `size`, so rounding alone puts an error of about 1e-16 of that in each.
 fn check_close_fit(fit: Regression, size: F64) {
   outcome = minimise(fit.zeros(), w => fit.evaluate(w))
   expect outcome.stop is :small_gradient | :precision_limit
-
-  excess = typical_error(fit, outcome.value) - typical_error(fit, fit.least_value())
-  expect fit.miss(outcome.value) <= allowed_miss(outcome.stop) or excess <= 1e-14 * size
+  expect fit.miss(outcome.value) <= allowed_miss(outcome.stop)
+    or fit.is_within_rounding(outcome.value, size)
 }
 
 type ColumnCount = Int where 2 <= it <= 6

@@ -120,8 +120,17 @@ pub fn Regression.miss(self, value: F64) -> F64 {
   (value - least).abs() / max(least.abs(), 1.0)
 }
 
+// Whether a least-squares fit with this value has errors as small as the least, but for rounding.
+// That puts an error of about 1e-16 of `size`, a response's size, in each of them.
+pub fn Regression.is_within_rounding(self, value: F64, size: F64) -> Bool {
+  @typical_error(value) - @typical_error(@least_value()) <= 1e-14 * size
+}
+
+// The root mean square of the rows' errors.
+fn Regression.typical_error(self, value: F64) -> F64 { (2.0 * value / F64(@rows.size)).sqrt() }
+
 // Newton's method, which the columns' scales don't affect.
-pub fn Regression.least_value(self) -> F64 {
+fn Regression.least_value(self) -> F64 {
   var weights = @zeros(), step = @newton_step(weights), fraction = 1.0
   var least = @evaluate(weights).value
   while fraction > 1e-6 {
