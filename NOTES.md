@@ -44,7 +44,7 @@
   survey ran out of directions to measure before its limit of 100.
 - That survey looks no further once the gradient that it leaves unexplained is a thousandth of
   `gradient_tolerance`. The one before a run gives up ignores the tolerance.
-- A survey proposes nothing unless it expects a fall of more than rounding, or finds a steady
+- A survey proposes nothing unless it expects a fall of more than `precision`, or finds a steady
   slope as far as it may probe. A step along such a slope is only taken if it lowers the value by a
   millionth, or by what the gradients at its two ends predict, to 1%.
 - Once a run has stopped at a failed line search or the precision limit, it stays stopped, and makes

@@ -72,7 +72,7 @@ the counts of `iterations` and `evaluations`.
 A run holds about `2 * history_size + 6` vectors. With a million variables and the defaults, that's
 about 200 MB, and an iteration took about 25 ms on one core. It makes about
 `4 * history_size + 18` vector operations and copies, and 10 more for each further trial. A survey
-briefly needs about twice the memory, and up to about 200 iterations' work.
+briefly needs about twice the memory, and up to about 400 iterations' work.
 
 ## How far from the point your objective is called
 A survey's probes (see "Variables of different scales") go no further from the current point than
@@ -96,7 +96,7 @@ unless a column was far smaller than 1.
 
 A fit whose errors are tiny beside its responses has a value with fewer good digits than that. So a
 run measures the value's rounding error before each survey. Such a fit's typical error ends above
-the least by no more than 1e-14 of a response's size.
+the least by no more than 1e-14 of a response's size, in all 80,000 that slow/close_fits.stet draws.
 
 slow/scales.stet draws least-squares, logistic and Poisson fits, starts them at zero, and compares
 them with Newton's method. Of 1,000 fits in each cell, the first number stopped as if at the minimum
@@ -107,8 +107,8 @@ when they weren't, and the second gave another reason, such as a spent budget.
 | 3 | 0, 0 | 0, 0 | 0, 0 | 0, 0 | 0, 0 |
 | 6 | 0, 0 | 0, 0 | 0, 0 | 0, 0 | 1, 0 |
 | 10 | 0, 0 | 0, 0 | 0, 0 | 0, 0 | 1, 0 |
-| 15 | 0, 0 | 0, 0 | 0, 0 | 0, 0 | 6, 0 |
-| 20 | 0, 69 | 0, 146 | 0, 78 | 20, 49 | 139, 48 |
+| 15 | 0, 0 | 0, 0 | 0, 0 | 0, 0 | 4, 0 |
+| 20 | 0, 69 | 0, 144 | 0, 73 | 0, 42 | 9, 10 |
 
 These are outside the limit too, and have been seen to stop short when their scales are far apart:
 - A large column that's the sum of others, such as a total beside its parts. Drop one of them.

@@ -282,12 +282,16 @@ fn find_step_by_survey<V: Vector, E>(
 
   // A slope far within the tolerance can hide a long fall, so the last word leaves none out.
   negligible_gradient = if must_finish { 1e-3 * gradient_tolerance } else { 0.0 }
+
+  // A survey that can't keep all the sharply curved directions goes round among them. The last word
+  // comes once the history is dropped, so it has that room too.
+  capacity = if must_finish { history_size } else { 2 * history_size }
   (direction, is_faint) = match take survey(
     rules,
     current,
     first_step,
     negligible_gradient,
-    history_size,
+    capacity,
     edit evaluations,
     objective,
     measured_noise,

@@ -42,7 +42,8 @@ pub fn survey<V: Vector, E>(
   claim meter.limit == old meter.limit
   claim old meter.used <= meter.used <= max(old meter.used, meter.limit)
 
-  noise = max(measured_noise, max(rules.precision, F64.epsilon()) * from.value.abs())
+  least_noise = max(rules.precision, F64.epsilon()) * from.value.abs()
+  noise = max(measured_noise, least_noise)
   negligible = max(negligible_gradient, F64.epsilon() * norm(from.gradient))
   var model = Model<V>.new(from.gradient, capacity)
   reach = max(first_step, norm(from.point))
@@ -76,7 +77,8 @@ pub fn survey<V: Vector, E>(
     model.minimum
   }
 
-  if not (best.fall > noise) { return last_resort }
+  // The measured noise errs on the high side, so a smaller fall than that is still worth a search.
+  if not (best.fall > least_noise) { return last_resort }
   if directions < max_directions {
     :promising(best.displacement)
   } else {

@@ -62,3 +62,7 @@ test "even if it has more large columns than the history has steps" {
   (seed, ratio, scatter) = each((3880, 1e8, 1e-2), (11649, 1e9, 1e-6))
   check_close_fit(draw_close(seed, 15, ratio, 1e9, scatter), 1e9)
 }
+
+test "even if the last of its fall is less than the noise that was measured" {
+  check_close_fit(draw_close(5647, 15, 1e7, 1e11, 1e-6), 1e11)
+}
