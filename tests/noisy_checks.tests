@@ -2,8 +2,9 @@
 // inconclusive, but it's no reason to blame the gradient.
 
 import lbfgs { Evaluation, minimise }
+import random
 import lbfgs/gradient_check { Verdict, check_gradient }
-import ./regression { Regression, Row }
+import ./regression { Regression, Row, draw_close }
 
 // Fits, and then checks the gradient at the outcome, as README.md says to.
 fn verdict_after(fit: Regression) -> Verdict {
@@ -34,4 +35,45 @@ test "nor does a logistic loss that's written the plain way" {
   )
 
   expect check.verdict != :disagrees
+}
+
+type ColumnCount = Int where 2 <= it <= 6
+type Digits = Int where 0 <= it <= 10
+type ExplainedDigits = Int where 0 <= it <= 17
+
+test "nor does any fit, however close it is" (
+  seed: u32,
+  column_count: ColumnCount,
+  scale_digits: Digits,
+  size_digits: Digits,
+  explained_digits: ExplainedDigits,
+) {
+  size = 10.0.powi(size_digits)
+  scatter = size / 10.0.powi(explained_digits)
+  fit = draw_close(seed, column_count, 10.0.powi(scale_digits), size, scatter)
+  expect verdict_after(fit) != :disagrees
+}
+
+// Checks exp(x), rounded by way of a number that has up to `digits` more digits, and perhaps with
+// a term beside it that keeps all its digits.
+fn verdict_after_cancelling(seed: u32, digits: F64, slip: F64) -> Verdict {
+  var rng = random.new(seed)
+  (x, large, weight) = (rng.float(), 10.0.pow(digits * rng.float()), F64(rng.below(2)))
+  check = check_gradient(
+    x,
+    t => Evaluation {
+      value: ((large + t.exp()) - large) + weight * t * t,
+      gradient: slip * t.exp() + weight * 2.0 * t,
+    },
+    [1.0],
+  ) catch _ {
+    panic("the point is finite")
+  }
+
+  check.verdict
+}
+
+test "nor does a value that has lost 11 digits, and with 5 lost a slip is still found" (seed: u32) {
+  expect verdict_after_cancelling(seed, 11.0, slip: 1.0) != :disagrees
+  expect verdict_after_cancelling(seed, 5.0, slip: 1.1) == :disagrees
 }
