@@ -165,6 +165,10 @@ The first step is a hundredth of the direction, so make each direction about as 
 objective's features. A much narrower feature can leave the check inconclusive, and one that's
 also close to rounding error can get a right gradient blamed.
 
+The check allows for the noise that it sees in the value and the gradient. But a value that has lost
+nearly all its digits, as ln(1 + exp(-z)) has at z = 35, looks like a constant, and can get a right
+gradient blamed too.
+
 ## What's proved
 These are proved for calls that return, with `List<F64>` and an objective that doesn't fail, has no
 effects and always gives the same answer at the same point.

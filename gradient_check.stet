@@ -78,9 +78,9 @@ fn check_direction<V: Vector, E>(
 
   gradient_slope = centre.gradient.dot(direction)
   tolerance = options.relative_tolerance * gradient_slope.abs() + options.absolute_tolerance
-  var measurements = List<Measurement>(), previous: Difference? = none
-  for rung in 0..options.max_steps {
-    step = options.first_step * shrinkage.powi(rung)
+  var rungs = List<Rung>(), previous: Difference? = none
+  for i in 0..options.max_steps {
+    step = options.first_step * shrinkage.powi(i)
     latest = central_difference(centre, direction, step, objective, options.precision)
     if previous is some(coarse) and latest is some(fine) {
       measured = measurement(coarse, fine)
@@ -88,13 +88,40 @@ fn check_direction<V: Vector, E>(
         return DirectionCheck { verdict: :agrees, gradient_slope, measured }
       }
 
-      measurements.push(measured)
+      has_stalled = fine.is_flat() and not coarse.is_flat()
+      rungs.push(Rung { step, measured, jitter: fine.jitter, has_stalled })
     }
 
     previous = latest
   }
 
-  unconfirmed(gradient_slope, tolerance, measurements)
+  unconfirmed(gradient_slope, tolerance, allowing_for_noise(rungs))
+}
+
+// A measurement that didn't confirm the gradient. It `has_stalled` if its step didn't change the
+// value at all, though the one before did.
+data Rung { step: F64, measured: Measurement, jitter: F64, has_stalled: Bool }
+
+// Among a dozen noisy measurements, some look sharp by luck. But a step has all the noise that the
+// shorter ones show, in the value and in the gradient, so this adds that to its error.
+fn allowing_for_noise(rungs: [Rung]) -> List<Measurement> {
+  // Steps that are lost in rounding the value agree perfectly, on a slope of zero.
+  stall = rungs.find_where(rung => rung.has_stalled) else rungs.size
+  usable = rungs.first_items(stall + 1)
+
+  // The last has no shorter one, so it's taken to be as rough as the one before.
+  var measurements = List<Measurement>(), noise = 0.0, jitter = 0.0
+  if usable is [.., before, last] {
+    (noise, jitter) = (before.measured.error * last.step, before.jitter)
+  }
+
+  for rung in reverse usable {
+    noise = max(noise, rung.measured.error * rung.step)
+    jitter = max(jitter, rung.jitter)
+    measurements.push(Measurement { ..rung.measured, error: noise / rung.step + jitter })
+  }
+
+  measurements
 }
 
 // Judges a slope that no measurement confirmed, by the sharpest of them.
@@ -125,8 +152,11 @@ fn Measurement.allows(self, slope: F64, tolerance: F64) -> Bool {
   (@slope - slope).abs() <= @error + tolerance
 }
 
-// `bend` is half of the slope ahead of the point minus the slope behind it.
-data Difference { slope: F64, bend: F64, rounding: F64 }
+// `bend` is half of the slope ahead of the point minus the slope behind it. `jitter` is how far
+// the gradient's slope at the point is from the mean of its slopes at the two ends.
+data Difference { slope: F64, bend: F64, rounding: F64, jitter: F64 }
+
+fn Difference.is_flat(self) -> Bool { @slope == 0.0 and @bend == 0.0 }
 
 // Over steps that are short enough, the slope stays the same and the bend shrinks with the step.
 // Any departure from that counts as error. The bend is what shows a kink or a narrow peak, which
@@ -151,11 +181,17 @@ fn central_difference<V: Vector, E>(
   drift = difference(scaled(difference(front, back), 0.5 / step), direction)
   if not (norm(drift) < 0.5 * norm(direction)) { return none }
 
-  (ahead, behind) = (sample_at(front, objective).value, sample_at(back, objective).value)
-  slope = (ahead - behind) / (2.0 * step)
-  bend = ((ahead - centre.value) - (centre.value - behind)) / (2.0 * step)
-  rounding = precision * max(ahead.abs(), behind.abs()) / step + centre.gradient.dot(drift).abs()
-  if (slope + bend + rounding).is_finite() { Difference { slope, bend, rounding } } else { none }
+  (ahead, behind) = (sample_at(front, objective), sample_at(back, objective))
+  slope = (ahead.value - behind.value) / (2.0 * step)
+  bend = ((ahead.value - centre.value) - (centre.value - behind.value)) / (2.0 * step)
+  largest = max(ahead.value.abs(), behind.value.abs())
+  rounding = precision * largest / step + centre.gradient.dot(drift).abs()
+  if not (slope + bend + rounding).is_finite() { return none }
+
+  // A gradient that isn't finite at an end says nothing about its noise.
+  mean_slope = (ahead.gradient.dot(direction) + behind.gradient.dot(direction)) / 2.0
+  jitter = (mean_slope - centre.gradient.dot(direction)).abs()
+  Difference { slope, bend, rounding, jitter: if jitter.is_finite() { jitter } else { 0.0 } }
 }
 
 // The measured slope, with all of its estimated error, is within the tolerance of the gradient's.
