@@ -1,0 +1,21 @@
+// A gradient that's a List of the wrong size causes a panic.
+
+import lbfgs { Budget, minimise }
+import sim
+import tasks
+import ./problems { Point, at }
+
+fn run_panics(start: Point, gradient: Point, budget: Budget = Budget {}) -> Bool {
+  sim.allow_panics(1)
+  _ = tasks.isolated(
+    () => minimise(start, _ => at(0.0, gradient), budget: budget)
+  ) catch tasks.StopReport(_) {
+    return true
+  }
+
+  false
+}
+
+test "a gradient that was never filled in isn't taken for a minimum" {
+  expect run_panics([3.0, 4.0], [])
+}
