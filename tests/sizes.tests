@@ -19,3 +19,10 @@ fn run_panics(start: Point, gradient: Point, budget: Budget = Budget {}) -> Bool
 test "a gradient that was never filled in isn't taken for a minimum" {
   expect run_panics([3.0, 4.0], [])
 }
+
+test "a run panics just when the sizes differ, however soon it would stop" {
+  (size, gradient_size) = (each(0..4), each(0..4))
+  (start, gradient) = (List.filled(size, 1.0), List.filled(gradient_size, each(0.0, 1.0)))
+  budget = each(Budget {}, Budget { iterations: 0 }, Budget { evaluations: 1 })
+  expect run_panics(start, gradient, budget) == (size != gradient_size)
+}
