@@ -35,6 +35,9 @@ pub fn first_sample<V: Vector, E>(
   sample = sample_at(point, objective)
   if not sample.value.is_finite() { fail NotFinite.value }
   if not norm(sample.gradient).is_finite() { fail NotFinite.gradient }
+
+  // This panics if their sizes differ. A run that stops at its start would never find that out.
+  _ = sample.gradient.dot(sample.point)
   sample
 }
 
