@@ -26,3 +26,11 @@ test "nor is the edge of the objective's domain" {
 test "it stops when the evaluations run out" {
   expect noise_at(1.0, squared_miss, each(0..nudges.size)) is none
 }
+
+test "it only changes the point's last few bits" {
+  x = each(0.0, -1e-300, 3.0, 1e300)
+  _ = noise_at(x, t => {
+    expect (t - x).abs() <= 1e-13 * x.abs()
+    Evaluation { value: 0.0, gradient: 0.0 }
+  })
+}
