@@ -13,6 +13,11 @@
 - Rule 7 is taken to be about a right gradient. With a wrong one, a run can report the precision
   limit or a small gradient well above the minimum. Should a run check the gradient before it says
   so? It doesn't, since only the caller knows which directions to check, and how far.
+- The default `gradient_tolerance` is absolute, so about half of small fits with a column near 1e-6
+  report a small gradient far from their minimum. Should a run make a survey before it says so? It
+  doesn't, since the reason is true, and every run would pay for one.
+- A line search may call the objective any distance away. Should there be an option for the longest
+  step? There's none, since a step that's cut short needn't meet the Wolfe conditions.
 
 ## Rules that must always hold
 1. Every step that's taken meets the Wolfe conditions, and strictly lowers my objective to a finite

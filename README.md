@@ -111,9 +111,11 @@ when they weren't, and the second gave another reason, such as a spent budget.
 | 20 | 0, 69 | 0, 144 | 0, 73 | 0, 42 | 9, 10 |
 
 These are outside the limit too, and have been seen to stop short when their scales are far apart:
-- A large column that's the sum of others, such as a total beside its parts. Drop one of them.
+- A large column that's the sum or a multiple of others, such as a total beside its parts, or one
+  length in two units. Drop one of them.
 - A value that has a large constant added, or one subtracted to bring it to about zero, since the
-  constant takes up its digits. Leave the constant out.
+  constant takes up its digits. Leave the constant out. A Poisson count that's 10,000 times all the
+  others acts like one.
 - A loss that's nearly straight between sharp bends, such as Huber's.
 
 Columns that are far smaller than 1 have tiny slopes, so a run may report `small_gradient` a long
@@ -151,6 +153,9 @@ Console.print("stopped because {resumed.run(bowl)}")
 The path is the same as an unbroken run's, as long as the objective always gives the same answer at
 the same point.
 
+A step that runs out of evaluations begins again when the run resumes. So a run that's only given a
+few more each time, such as 20, may never finish. To work in slices, limit the iterations.
+
 ## Checking a gradient
 `check_gradient(point, objective, directions, options)` compares the gradient's slope along each
 direction with central differences, over ever shorter steps. It gives both slopes and a verdict for
@@ -163,7 +168,8 @@ each direction, and a verdict for them all.
 
 The first step is a hundredth of the direction, so make each direction about as long as the
 objective's features. A much narrower feature can leave the check inconclusive, and one that's
-also close to rounding error can get a right gradient blamed.
+also close to rounding error can get a right gradient blamed. **A gradient that leaves out a fine,
+faint ripple can pass,** since the check ends at the first steps that agree with it.
 
 The check allows for the noise that it sees in the value and the gradient. But a value that has lost
 nearly all its digits, as ln(1 + exp(-z)) has at z = 35, looks like a constant, and can get a right
@@ -201,6 +207,7 @@ effects and always gives the same answer at the same point.
 - That a fit with a right gradient is at its minimum when it reaches the precision limit, and all of
   the survey but its reach and its count of evaluations. Drawn regressions are compared with
   Newton's method.
+- The measurement of the value's rounding error, and how near to the point its evaluations are.
 - The vector arithmetic and lengths that the proofs rely on, and that the count of evaluations is
   the number of calls.
 - That the path stays the same if the budget of evaluations is changed or runs out, or the objective
