@@ -1,40 +1,42 @@
 # Notes
 
 ## Open questions
-- SPEC.md says "the Wolfe conditions". This package uses the strong ones, which imply the weak ones.
-- SPEC.md doesn't say what happens when the start, or the value or gradient there, isn't finite.
-  No run begins: the call fails, and says which of the three it was.
-- Rule 6 can't hold for every function, since finite differences only see a few values. README.md
-  says where the checker can be fooled, and it answers `inconclusive` where it can tell.
-- Rule 7 can't hold for every function either, so README.md's limit is a measured one. Besides the
-  scales, it bounds the number of columns, and leaves out a few kinds of objective. "As nearly as
-  rounding allows" is taken as ten digits of the value, or ten places if that's below 1. A close fit
-  has fewer good digits, so there it's errors within 1e-14 of a response's size of the least ones.
-- Rule 7 is taken to be about a right gradient. With a wrong one, a run can report the precision
-  limit or a small gradient well above the minimum. Should a run check the gradient before it says
-  so? It doesn't, since only the caller knows which directions to check, and how far.
-- The default `gradient_tolerance` is absolute, so about half of small fits with a column near 1e-6
-  report a small gradient far from their minimum. Should a run make a survey before it says so? It
-  doesn't, since the reason is true, and every run would pay for one.
-- A line search may call the objective any distance away. Should there be an option for the longest
-  step? There's none, since a step that's cut short needn't meet the Wolfe conditions.
+None.
 
 ## Rules that must always hold
-1. Every step that's taken meets the Wolfe conditions, and strictly lowers my objective to a finite
-   value. So the point that I get back is never worse than my start.
+1. Every step that's taken strictly lowers my objective to a finite value, by the sufficient
+   decrease. So the point that I get back is never worse than my start. A step that moves a variable
+   onto a bound meets the weak curvature condition, with the free gradient at its end. Every other
+   step meets the strong Wolfe conditions.
 2. The value and gradient that I'm given are my objective's, at the point that I'm given. That point
    and gradient are finite.
-3. Every run ends, within its budget, and the reason that it gives is true.
-4. If I pause between iterations and resume, I get the same path as an unbroken run.
+3. Every run ends, within its budget, and the reason that it gives is true. With bounds, a small
+   gradient is reported exactly when the free gradient is within the tolerance.
+4. If I pause between iterations and resume, I get the same path as an unbroken run, with bounds or
+   without. A saved run keeps its bounds, and one that was saved before there were any still opens.
 5. Apart from my objective, an iteration's memory and time grow with vector size times history
    length, however long the run has been going.
-6. The gradient checker doesn't pass a wrong gradient, or blame a right one.
-7. Within the limit that README.md gives, a fit that stops for lack of precision is at its minimum,
-   as nearly as rounding allows.
+6. The gradient checker doesn't pass a wrong gradient, or blame a right one, except where README.md
+   says that it can be fooled. It answers `inconclusive` where it can tell.
+7. Within the limit that README.md gives, a fit with a right gradient that stops for lack of
+   precision is at the least value that its bounds allow, as nearly as rounding permits.
 8. A survey calls my objective no further from the current point than `first_step`, or that point's
    own length if that's more, apart from rounding.
+9. My objective is never called outside my bounds, even by a rounding error, by any part of a run or
+   a check. No point that I'm given is outside them.
 
 ## Other rules
+- Rule 7's limit is a measured one. "As nearly as rounding permits" is ten digits of the value, or
+  ten places if that's below 1. A close fit has fewer good digits, so there it's errors within 1e-14
+  of a response's size of the least ones.
+- A run doesn't check my gradient, and makes no survey before it reports a small one.
+- There's no longest step. Only bounds limit where a line search calls my objective.
+- A call with bounds of the wrong size panics, whatever else is wrong. Otherwise it refuses bad
+  bounds, then a start that isn't finite, and then one that's outside, all before any evaluation.
+- If the start, or the value or gradient there, isn't finite, the failure says which of the three.
+- A step moves a variable onto a bound if that variable changes, and ends equal to one of its
+  bounds. So crossing from one bound to the other counts, and staying on one doesn't.
+- Bounds that are all infinite give the same calls of my objective as no bounds do.
 - A step is judged by where the point really moved to, after rounding.
 - A point or a gradient whose length overflows counts as not finite, at the start and at a step.
 - When a search in the quasi-Newton direction finds no step, the history is dropped and one more
