@@ -3,6 +3,7 @@
 pub module
 
 import bytes { Bytes }
+import ./core/bounds as limits
 import ./core/history { History }
 import ./core/line_search { DeadEnd, Finding, is_wolfe_step, search }
 import ./core/noise { measure_noise }
@@ -11,6 +12,9 @@ import ./core/survey { is_real_fall, survey }
 import ./core/vector { difference, norm, scale_by_ratio }
 
 pub trait Vector = vector.Vector
+pub trait Boundable = vector.Boundable
+pub type Bounds<V> = limits.Bounds<V>
+pub type BoundsError = limits.BoundsError
 pub type Evaluation<V> = objectives.Evaluation<V>
 pub type Sample<V> = objectives.Sample<V>
 pub type NotFinite = objectives.NotFinite

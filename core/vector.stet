@@ -57,6 +57,56 @@ fn sizes_differ() -> never {
   panic("a gradient or a direction isn't the same size as the point")
 }
 
+// A vector whose coordinates can be reached one at a time, which is what bounds need.
+pub trait Boundable: Vector {
+  // Replaces each coordinate x with rule(x, a's, b's).
+  combine(edit self, a: Self, b: Self, rule: fn(F64, F64, F64) -> F64) uses nothing
+}
+
+pub F64 is Boundable {
+  fn combine(edit self, a: F64, b: F64, rule: fn(F64, F64, F64) -> F64) { self = rule(self, a, b) }
+}
+
+pub List<T: Boundable> is Boundable {
+  fn combine(edit self, a: List<T>, b: List<T>, rule: fn(F64, F64, F64) -> F64) {
+    combine_items(edit self, a, b, rule)
+  }
+}
+
+pub Array<T: Boundable, n> is Boundable {
+  fn combine(edit self, a: [T; n], b: [T; n], rule: fn(F64, F64, F64) -> F64) {
+    combine_items(edit self, a, b, rule)
+  }
+}
+
+fn combine_items<T: Boundable>(edit items: [T], a: [T], b: [T], rule: fn(F64, F64, F64) -> F64) {
+  if items.size != a.size or items.size != b.size {
+    panic("a bound, a gradient or a direction isn't the same size as the point")
+  }
+
+  for i in 0..items.size { items[i].combine(a[i], b[i], rule) }
+}
+
+// Calls `visit` with the three vectors' coordinates for each variable.
+pub fn each_coordinate<V: Boundable>(take a: V, b: V, c: V, visit: fn(F64, F64, F64)) {
+  var scratch = a
+  scratch.combine(b, c, (x, y, z) => {
+    visit(x, y, z)
+    x
+  })
+}
+
+pub fn any_coordinate<V: Boundable>(
+  take a: V,
+  b: V,
+  c: V,
+  matches: fn(F64, F64, F64) -> Bool,
+) -> Bool {
+  var found = false
+  each_coordinate(a, b, c, (x, y, z) => if matches(x, y, z) { found = true })
+  found
+}
+
 // Returns start + factor * direction.
 pub fn moved<V: Vector>(start: V, factor: F64, direction: V) -> V {
   var end = copy start
