@@ -8,6 +8,7 @@ import ./core/history { History }
 import ./core/line_search { DeadEnd, Finding, is_wolfe_step, search }
 import ./core/noise { measure_noise }
 import ./core/objective as objectives { first_sample, is_true_sample }
+import ./core/region { Everywhere }
 import ./core/survey { is_real_fall, survey }
 import ./core/vector { difference, norm, scale_by_ratio }
 
@@ -186,7 +187,7 @@ pub fn Minimiser.run<V: Vector, E>(edit self, objective: fn(V) -> Evaluation<V> 
 pub fn Minimiser.step<V: Vector, E>(edit self, objective: fn(V) -> Evaluation<V> fails E) -> Stop?
     fails E {
   claim if succeeds and result is none {
-    is_wolfe_step(@options.line_search, old @current, @current)
+    is_wolfe_step(@options.line_search, Everywhere {}, old @current, @current)
       and @current.value < old @current.value
       and is_true_sample(@current, objective)
       and are_finite(@current.point, @current.gradient)
@@ -251,21 +252,31 @@ fn find_step<V: Vector, E>(
 
   if not history.is_empty() {
     direction = history.direction(current.gradient)
-    finding = search(options.line_search, current, direction, edit evaluations, objective)
+    finding =
+      search(options.line_search, Everywhere {}, current, direction, edit evaluations, objective)
     if finding is not :dead_end(_) { return finding }
     history.clear()
   }
 
   var downhill = copy current.gradient
   scale_by_ratio(edit downhill, -options.first_step, norm(current.gradient))
-  var finding = search(options.line_search, current, downhill, edit evaluations, objective)
+  var finding =
+    search(options.line_search, Everywhere {}, current, downhill, edit evaluations, objective)
   if finding is not :dead_end(_) { return finding }
 
   // A value that's noisier than `precision` says can make a right gradient look wrong.
   noise = measure_noise(current, edit evaluations, objective) else return :out_of_evaluations
   is_noisy = noise > options.line_search.precision * current.value.abs()
   if is_noisy and finding is :dead_end(:failed(:no_wolfe_step)) {
-    finding = search(options.line_search, current, downhill, edit evaluations, objective, noise)
+    finding = search(
+      options.line_search,
+      Everywhere {},
+      current,
+      downhill,
+      edit evaluations,
+      objective,
+      noise,
+    )
     if finding is not :dead_end(_) { return finding }
   }
 
@@ -308,7 +319,7 @@ fn find_step_by_survey<V: Vector, E>(
   }
 
   // The proposal may have come from rounding, so it's no grounds for blaming the gradient.
-  finding = search(rules, current, direction, edit evaluations, objective)
+  finding = search(rules, Everywhere {}, current, direction, edit evaluations, objective)
   if is_faint and finding is :found(step) and not is_real_fall(current, step) { return none }
   if finding is :dead_end(:precision_limit | :failed(:no_wolfe_step)) { none } else { finding }
 }

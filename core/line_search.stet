@@ -1,8 +1,10 @@
-// Searches along a direction for a step that meets the strong Wolfe conditions.
+// Searches along a direction's path for a step that meets the strong Wolfe conditions, or the weak
+// ones if it moves a variable onto a bound.
 
 import bytes { Bytes }
 import ./bracket { Bracket, Probe }
-import ./objective { Evaluation, Sample, is_finite_sample, is_true_sample, sample_at }
+import ./objective { Evaluation, Sample, is_finite_sample, is_true_sample }
+import ./region { Region, sample_within }
 import ./vector { Vector, difference, moved, norm }
 
 pub data LineSearch {
@@ -48,15 +50,16 @@ pub type Finding<V> = found(Step<V>) | dead_end(DeadEnd) | out_of_evaluations
 
 // The first trial is from.point + direction. As a method, this would be exported with LineSearch.
 // `measured_noise` is from core/noise, and counts if it's more than `precision` allows for.
-pub fn search<V: Vector, E>(
+pub fn search<V: Vector, R: Region<V>, E>(
   rules: LineSearch,
+  region: R,
   from: Sample<V>,
   direction: V,
   edit meter: Meter,
   objective: fn(V) -> Evaluation<V> fails E,
   measured_noise: F64 = 0.0,
 ) -> Finding<V> fails E {
-  claim if succeeds and result is :found(step) { is_wolfe_step(rules, from, step.to) }
+  claim if succeeds and result is :found(step) { is_wolfe_step(rules, region, from, step.to) }
   claim if succeeds and result is :found(step) { is_true_sample(step.to, objective) }
   claim if succeeds and result is :found(step) {
     identical(step.displacement, difference(step.to.point, from.point))
@@ -70,22 +73,29 @@ pub fn search<V: Vector, E>(
   claim meter.limit == old meter.limit
   claim old meter.used <= meter.used <= max(old meter.used, meter.limit)
 
-  start = Probe { step: 0.0, value: from.value, slope: from.gradient.dot(direction) }
+  start = Probe { step: 0.0, value: from.value, slope: region.path_slope(from, direction) }
   if not (start.slope < 0.0 and start.is_finite()) { return :dead_end(:failed(:no_wolfe_step)) }
 
   noise = max(measured_noise, rules.precision * from.value.abs())
+  end = region.path_end(from.point, direction)
   var bracket = Bracket { short: start }, step = 1.0, is_minimum_adjacent = false
-  for _ in 0..rules.max_trials {
+  for trial in 1..=rules.max_trials {
     if meter.is_spent() { return :out_of_evaluations }
     meter.used += 1
-    to = sample_at(moved(from.point, step, direction), objective)
+
+    // A path that ends has a lowest point, however far away that is.
+    is_last_chance = 1 < trial and trial == rules.max_trials and bracket.long is none
+    if step > end or (is_last_chance and end.is_finite()) { step = end }
+    to = sample_within(region, moved(from.point, step, direction), objective)
 
     // Rounding can make the real displacement differ from step * direction, so the real one is
     // what gets judged.
     displacement = difference(to.point, from.point)
     before = Probe { step: 0.0, value: from.value, slope: from.gradient.dot(displacement) }
-    after = Probe { step: 1.0, value: to.value, slope: to.gradient.dot(displacement) }
-    if rules.accepts(before, after) {
+    lands = region.lands(from.point, to.point)
+    slope = if lands { region.free_slope(to, displacement) } else { to.gradient.dot(displacement) }
+    after = Probe { step: 1.0, value: to.value, slope }
+    if rules.accepts(before, after, lands) {
       if is_finite_sample(to) { return :found(Step { to, displacement }) }
 
       // The slopes are finite, but the point's length or the gradient's overflows.
@@ -94,18 +104,22 @@ pub fn search<V: Vector, E>(
       continue
     }
 
-    if after.is_finite() and before.slope < 0.0 and not rules.is_steep(before, after) {
+    // Once some variables have stopped, the slope at the start is no measure of the others'.
+    probe = Probe { step, value: to.value, slope: region.path_slope(to, direction) }
+    is_falling = if lands { probe.slope < 0.0 } else { rules.is_steep(before, after) }
+    if after.is_finite() and before.slope < 0.0 and not is_falling {
       // The line's minimum is about this close, or closer.
       if is_lost_in_rounding(before, after, noise) { return :dead_end(:precision_limit) }
       if norm(displacement) <= rules.precision * norm(from.point) { is_minimum_adjacent = true }
     }
 
-    probe = Probe { step, value: to.value, slope: to.gradient.dot(direction) }
-    if rules.is_too_short(start, probe, noise) {
-      bracket.short = probe
+    is_short = if lands {
+      is_falling and before.slope <= 0.0 and rules.has_fallen(before, after, noise)
     } else {
-      bracket.long = probe
+      rules.is_steep(start, probe) and rules.has_fallen(start, probe, noise)
     }
+
+    if is_short and probe.is_finite() { bracket.short = probe } else { bracket.long = probe }
 
     step = bracket.next_step() else break
   }
@@ -119,12 +133,13 @@ pub fn search<V: Vector, E>(
 }
 
 // Here and in is_lost_in_rounding, the slopes are along the whole step.
-fn LineSearch.accepts(self, start: Probe, probe: Probe) -> Bool {
+fn LineSearch.accepts(self, start: Probe, probe: Probe, lands: Bool) -> Bool {
   // The value is also compared directly, since a small enough decrease rounds away in the ceiling.
   probe.is_finite()
     and probe.value < start.value
     and probe.value <= @ceiling(start.value, start.slope)
-    and @is_level(start, probe)
+    and start.slope < 0.0
+    and if lands { probe.slope >= @curvature * start.slope } else { @is_level(start, probe) }
 }
 
 // Whether the change in value, and the fall that the gradient predicts, may both be only rounding.
@@ -133,10 +148,8 @@ fn is_lost_in_rounding(start: Probe, probe: Probe, noise: F64) -> Bool {
 }
 
 // A rise that may be only rounding is ignored here, since the slope is then the better guide.
-fn LineSearch.is_too_short(self, start: Probe, probe: Probe, noise: F64) -> Bool {
-  probe.is_finite()
-    and probe.value <= @ceiling(start.value, probe.step * start.slope) + noise
-    and @is_steep(start, probe)
+fn LineSearch.has_fallen(self, start: Probe, probe: Probe, noise: F64) -> Bool {
+  probe.value <= @ceiling(start.value, probe.step * start.slope) + noise
 }
 
 // The highest value that counts as a sufficient decrease.
@@ -149,15 +162,23 @@ fn LineSearch.is_steep(self, start: Probe, probe: Probe) -> Bool {
 }
 
 fn LineSearch.is_level(self, start: Probe, probe: Probe) -> Bool {
-  start.slope < 0.0 and probe.slope.abs() <= @curvature * start.slope.abs()
+  probe.slope.abs() <= @curvature * start.slope.abs()
 }
 
-// The strong Wolfe conditions, as a user would check them from the two ends of a step.
-pub spec fn is_wolfe_step<V: Vector>(rules: LineSearch, from: Sample<V>, to: Sample<V>) -> Bool {
+// The Wolfe conditions, as a user would check them from the two ends of a step.
+pub spec fn is_wolfe_step<V: Vector, R: Region<V>>(
+  rules: LineSearch,
+  region: R,
+  from: Sample<V>,
+  to: Sample<V>,
+) -> Bool {
   displacement = difference(to.point, from.point)
   slope_before = from.gradient.dot(displacement)
-  slope_after = to.gradient.dot(displacement)
   slope_before < 0.0
     and to.value <= from.value + rules.sufficient_decrease * slope_before
-    and slope_after.abs() <= rules.curvature * slope_before.abs()
+    and if region.lands(from.point, to.point) {
+      region.free_slope(to, displacement) >= rules.curvature * slope_before
+    } else {
+      to.gradient.dot(displacement).abs() <= rules.curvature * slope_before.abs()
+    }
 }

@@ -1,4 +1,7 @@
 import math { pi }
+import ./bounds { Bounds }
+import ./objective { sample_at }
+import ./region { Everywhere }
 
 fn at(value: F64, gradient: F64) -> Evaluation<F64> { Evaluation { value, gradient } }
 
@@ -9,7 +12,7 @@ fn search_from(
   rules: LineSearch = LineSearch {},
 ) -> Finding<F64> {
   var meter = Meter { used: 0, limit: 1000 }
-  search(rules, sample_at(x, objective), direction, edit meter, objective)
+  search(rules, Everywhere {}, sample_at(x, objective), direction, edit meter, objective)
 }
 
 fn parabola(x: F64) -> Evaluation<F64> { at((x - 3.0) * (x - 3.0), 2.0 * (x - 3.0)) }
@@ -58,13 +61,15 @@ test "it finds a Wolfe step on each published function, from near or far" {
 
 test "a good first trial costs one evaluation" {
   var meter = Meter { used: 0, limit: 1 }
-  finding = search(LineSearch {}, sample_at(0.0, parabola), 2.0, edit meter, parabola)
+  finding =
+    search(LineSearch {}, Everywhere {}, sample_at(0.0, parabola), 2.0, edit meter, parabola)
   expect finding is :found(step) and step.to.point == 2.0 and meter.used == 1
 }
 
 test "it stops when the evaluations run out" {
   var meter = Meter { used: 5, limit: 7 }
-  finding = search(LineSearch {}, sample_at(0.0, parabola), 1e-6, edit meter, parabola)
+  finding =
+    search(LineSearch {}, Everywhere {}, sample_at(0.0, parabola), 1e-6, edit meter, parabola)
   expect finding is :out_of_evaluations and meter.used == 7
 }
 
@@ -100,7 +105,7 @@ fn point_found(
 ) -> [F64; 3]? {
   var meter = Meter { used: 0, limit: 1000 }
   from = sample_at(start, objective)
-  finding = search(LineSearch {}, from, [distance, 0.0, 0.0], edit meter, objective)
+  finding = search(LineSearch {}, Everywhere {}, from, [distance, 0.0, 0.0], edit meter, objective)
   if finding is :found(step) { step.to.point } else { none }
 }
 
@@ -123,4 +128,54 @@ test "or to where the point's length isn't" {
   })
 
   expect found == [0.75e308, 1.5e308, 0.0]
+}
+
+type Pair = [F64; 2]
+
+// Searches where both variables are at least `floor`. Returns what it found, and how many trials
+// that took.
+fn search_above(
+  floor: F64,
+  start: Pair,
+  direction: Pair,
+  objective: fn(Pair) -> Evaluation<Pair>,
+) -> (Finding<Pair>, Int) {
+  var meter = Meter { used: 0, limit: 1000 }
+  bounds = Bounds { lower: [floor; 2], upper: [F64.infinity(); 2] }
+  finding = search(LineSearch {}, bounds, sample_at(start, objective), direction, edit meter, p => {
+    expect p[0] >= floor and p[1] >= floor
+    objective(p)
+  })
+
+  (finding, meter.used)
+}
+
+fn ramp(p: Pair) -> Evaluation<Pair> {
+  Evaluation { value: 1.0 + p[0] + p[1], gradient: [1.0, 1.0] }
+}
+
+test "a slope that never flattens is followed exactly onto the bound, however far that is" {
+  start = [each(0.7, 1e100), 0.1]
+  length = each(1e-9, 0.3, 1e9)
+  (finding, _) = search_above(0.1, start, [-length, -length], ramp)
+  expect finding is :found(step) and step.to.point == [0.1, 0.1]
+}
+
+test "a bound that's too near to lower the value is the precision limit" {
+  (finding, _) = search_above(0.0, [each(1e-30, 5e-324), 0.0], [-10.0, -1.0], ramp)
+  expect finding is :dead_end(:precision_limit)
+}
+
+test "unless another variable has further to go" {
+  (finding, _) = search_above(0.0, [1e-30, 5.0], [-1.0, -1e-20], ramp)
+  expect finding is :found(step) and step.to.point == [0.0, 0.0]
+}
+
+test "it backs away from a bound where the objective isn't finite, and only tries it once" {
+  (finding, trials) = search_above(0.0, [2.0, 0.0], [-1e6, 0.0], p => Evaluation {
+    value: p[0] - p[0].ln(),
+    gradient: [1.0 - 1.0 / p[0], 0.0],
+  })
+
+  expect finding is :found(step) and step.to.point[0].is_near(1.0, 1e-9) and trials == 2
 }
