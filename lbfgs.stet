@@ -3,12 +3,12 @@
 pub module
 
 import bytes { Bytes }
-import ./core/bounds as limits
+import ./core/bounds as limits { check_start }
 import ./core/history { History }
 import ./core/line_search { DeadEnd, Finding, is_wolfe_step, search }
 import ./core/noise { measure_noise }
 import ./core/objective as objectives { first_sample, is_true_sample }
-import ./core/region { Everywhere }
+import ./core/region { Everywhere, Region }
 import ./core/survey { is_real_fall, survey }
 import ./core/vector { difference, norm, scale_by_ratio }
 
@@ -99,8 +99,26 @@ pub fn minimise<V: Vector, E>(
 
   var minimiser = Minimiser<V>.new(start, objective, options, budget)
   stop = minimiser.run(objective)
-  Sample { point, value, gradient } = take minimiser.current
-  (iterations, evaluations) = (minimiser.iterations.used, minimiser.evaluations.used)
+  minimiser.into_outcome(stop)
+}
+
+// The same, but the objective is only called within the bounds, and the tolerance applies to the
+// free gradient. To watch a run or pause it, use a BoundedMinimiser.
+pub fn minimise_within<V: Boundable, E>(
+  take bounds: Bounds<V>,
+  take start: V,
+  objective: fn(V) -> Evaluation<V> fails E,
+  options: Options = Options {},
+  budget: Budget = Budget {},
+) -> Outcome<V> fails E | NotFinite | BoundsError {
+  var minimiser = BoundedMinimiser<V>.new(bounds, start, objective, options, budget)
+  stop = minimiser.run(objective)
+  (take minimiser.state).into_outcome(stop)
+}
+
+fn Minimiser.into_outcome(take self, stop: Stop) -> Outcome<V> {
+  (iterations, evaluations) = (@iterations.used, @evaluations.used)
+  Sample { point, value, gradient } = take @current
   Outcome { stop, point, value, gradient, iterations, evaluations }
 }
 
@@ -200,12 +218,66 @@ pub fn Minimiser.step<V: Vector, E>(edit self, objective: fn(V) -> Evaluation<V>
   claim @has_progressed_from(old self)
   claim if succeeds and result is some(stop) { @is_true_reason(stop) }
 
-  if norm(@current.gradient) <= @options.gradient_tolerance { return :small_gradient }
+  @step_within(Everywhere {}, objective)
+}
+
+// A run with bounds, which is used as a Minimiser is. It's a type of its own because it asks more
+// of its vectors, and so that a run with no bounds is still saved as it always was.
+pub type BoundedMinimiser<V: Boundable> { pub readonly bounds: Bounds<V>, state: Minimiser<V> }
+
+// Evaluates the objective once, at the start, unless that or the bounds are refused.
+pub fn BoundedMinimiser.new<V: Boundable, E>(
+  take bounds: Bounds<V>,
+  take start: V,
+  objective: fn(V) -> Evaluation<V> fails E,
+  options: Options = Options {},
+  budget: Budget = Budget {},
+) -> BoundedMinimiser<V> fails E | NotFinite | BoundsError {
+  check_start(start, bounds)
+  BoundedMinimiser { bounds, state: Minimiser<V>.new(start, objective, options, budget) }
+}
+
+pub fn BoundedMinimiser.options(self) -> Options { @state.options }
+pub fn BoundedMinimiser.current(self) -> read Sample<V> { @state.current }
+pub fn BoundedMinimiser.iterations(self) -> Meter { @state.iterations }
+pub fn BoundedMinimiser.evaluations(self) -> Meter { @state.evaluations }
+
+pub fn BoundedMinimiser.free_gradient(self) -> V {
+  @bounds.free_gradient(@state.current.point, @state.current.gradient)
+}
+
+pub fn BoundedMinimiser.set_budget(edit self, budget: Budget) { @state.set_budget(budget) }
+
+pub fn BoundedMinimiser.run<V: Boundable, E>(
+  edit self,
+  objective: fn(V) -> Evaluation<V> fails E,
+) -> Stop fails E {
+  loop {
+    decreases max(@state.iterations.limit - @state.iterations.used, 0)
+
+    if @step(objective) is some(stop) { return stop }
+  }
+}
+
+pub fn BoundedMinimiser.step<V: Boundable, E>(
+  edit self,
+  objective: fn(V) -> Evaluation<V> fails E,
+) -> Stop? fails E {
+  @state.step_within(@bounds, objective)
+}
+
+fn Minimiser.step_within<V: Vector, R: Region<V>, E>(
+  edit self,
+  region: R,
+  objective: fn(V) -> Evaluation<V> fails E,
+) -> Stop? fails E {
+  if region.free_length(@current) <= @options.gradient_tolerance { return :small_gradient }
   if @dead_end is some(why) { return stop_for(why) }
   if @iterations.is_spent() { return :iterations_spent }
 
   match find_step(
     @options,
+    region,
     @current,
     @iterations.used,
     edit @history,
@@ -213,7 +285,7 @@ pub fn Minimiser.step<V: Vector, E>(edit self, objective: fn(V) -> Evaluation<V>
     objective,
   ) {
     :found(step) => {
-      @history.remember(step.displacement, difference(step.to.gradient, @current.gradient))
+      @history.remember(step.displacement, region.gradient_change(@current, step.to))
       @current = step.to
       @iterations.used += 1
       none
@@ -233,8 +305,9 @@ const survey_interval = 1000
 // Searches in the quasi-Newton direction. If that fails, the history may be misleading, so this
 // drops it and searches straight downhill. If that fails too, a survey has the last word. It isn't
 // given the limit on iterations, so pausing by that can't change what it finds.
-fn find_step<V: Vector, E>(
+fn find_step<V: Vector, R: Region<V>, E>(
   options: Options,
+  region: R,
   current: Sample<V>,
   iterations: Int,
   edit history: History<V>,
@@ -242,51 +315,59 @@ fn find_step<V: Vector, E>(
   objective: fn(V) -> Evaluation<V> fails E,
 ) -> Finding<V> fails E {
   if iterations > 0 and iterations % survey_interval == 0 {
-    noise = measure_noise(current, edit evaluations, objective) else return :out_of_evaluations
+    noise =
+      measure_noise(region, current, edit evaluations, objective) else return :out_of_evaluations
 
     // Half a survey is no better than the history, whose progress such a step would upset.
-    finding =
-      find_step_by_survey(options, current, noise, edit evaluations, objective, must_finish: true)
+    finding = find_step_by_survey(
+      options,
+      region,
+      current,
+      noise,
+      edit evaluations,
+      objective,
+      must_finish: true,
+    )
     if finding is some(news) and news is not :dead_end(_) { return news }
   }
 
   if not history.is_empty() {
-    direction = history.direction(current.gradient)
-    finding =
-      search(options.line_search, Everywhere {}, current, direction, edit evaluations, objective)
+    direction = region.free_direction(current, gradient => history.direction(gradient))
+    finding = search(options.line_search, region, current, direction, edit evaluations, objective)
     if finding is not :dead_end(_) { return finding }
     history.clear()
   }
 
-  var downhill = copy current.gradient
-  scale_by_ratio(edit downhill, -options.first_step, norm(current.gradient))
-  var finding =
-    search(options.line_search, Everywhere {}, current, downhill, edit evaluations, objective)
+  var downhill = region.free_direction(current, gradient => copy gradient)
+  scale_by_ratio(edit downhill, -options.first_step, region.free_length(current))
+  var finding = search(options.line_search, region, current, downhill, edit evaluations, objective)
   if finding is not :dead_end(_) { return finding }
 
   // A value that's noisier than `precision` says can make a right gradient look wrong.
-  noise = measure_noise(current, edit evaluations, objective) else return :out_of_evaluations
+  noise =
+    measure_noise(region, current, edit evaluations, objective) else return :out_of_evaluations
   is_noisy = noise > options.line_search.precision * current.value.abs()
   if is_noisy and finding is :dead_end(:failed(:no_wolfe_step)) {
-    finding = search(
-      options.line_search,
-      Everywhere {},
-      current,
-      downhill,
-      edit evaluations,
-      objective,
-      noise,
-    )
+    finding =
+      search(options.line_search, region, current, downhill, edit evaluations, objective, noise)
     if finding is not :dead_end(_) { return finding }
   }
 
-  find_step_by_survey(options, current, noise, edit evaluations, objective, must_finish: false)
-    else finding
+  find_step_by_survey(
+    options,
+    region,
+    current,
+    noise,
+    edit evaluations,
+    objective,
+    must_finish: false,
+  ) else finding
 }
 
 // Searches in the direction that a survey proposes. Returns none if that shows nothing new.
-fn find_step_by_survey<V: Vector, E>(
+fn find_step_by_survey<V: Vector, R: Region<V>, E>(
   options: Options,
+  region: R,
   current: Sample<V>,
   measured_noise: F64,
   edit evaluations: Meter,
@@ -303,6 +384,7 @@ fn find_step_by_survey<V: Vector, E>(
   capacity = if must_finish { history_size } else { 2 * history_size }
   (direction, is_faint) = match take survey(
     rules,
+    region,
     current,
     first_step,
     negligible_gradient,
@@ -319,7 +401,7 @@ fn find_step_by_survey<V: Vector, E>(
   }
 
   // The proposal may have come from rounding, so it's no grounds for blaming the gradient.
-  finding = search(rules, Everywhere {}, current, direction, edit evaluations, objective)
+  finding = search(rules, region, current, direction, edit evaluations, objective)
   if is_faint and finding is :found(step) and not is_real_fall(current, step) { return none }
   if finding is :dead_end(:precision_limit | :failed(:no_wolfe_step)) { none } else { finding }
 }

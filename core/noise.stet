@@ -4,7 +4,8 @@
 // precise as the far larger numbers that were subtracted to get those errors.
 
 import ./line_search { Meter }
-import ./objective { Evaluation, Sample, sample_at }
+import ./objective { Evaluation, Sample }
+import ./region { Region, sample_within }
 import ./vector { Vector, difference, moved }
 
 // Moving the point by these fractions of itself changes the last few bits of every coordinate,
@@ -16,7 +17,8 @@ const margin = 3.0
 
 // Returns how much of a change in value near this point may be rounding error, or none if the
 // evaluations run out.
-pub fn measure_noise<V: Vector, E>(
+pub fn measure_noise<V: Vector, R: Region<V>, E>(
+  region: R,
   from: Sample<V>,
   edit meter: Meter,
   objective: fn(V) -> Evaluation<V> fails E,
@@ -29,7 +31,7 @@ pub fn measure_noise<V: Vector, E>(
   for nudge in nudges {
     if meter.is_spent() { return none }
     meter.used += 1
-    to = sample_at(moved(from.point, nudge, from.point), objective)
+    to = sample_within(region, moved(from.point, nudge, from.point), objective)
 
     // Over so short a way, the slopes at the two ends give the true change.
     displacement = difference(to.point, from.point)

@@ -1,6 +1,10 @@
+import ./bounds { Bounds }
+import ./objective { sample_at }
+import ./region { Everywhere }
+
 fn noise_at(x: F64, objective: fn(F64) -> Evaluation<F64>, limit: Int = 100) -> F64? {
   var meter = Meter { used: 0, limit }
-  measure_noise(sample_at(x, objective), edit meter, objective)
+  measure_noise(Everywhere {}, sample_at(x, objective), edit meter, objective)
 }
 
 // Near x = 1e9, the miss is rounded to about 5e-7.
@@ -32,5 +36,14 @@ test "it only changes the point's last few bits" {
   _ = noise_at(x, t => {
     expect (t - x).abs() <= 1e-13 * x.abs()
     Evaluation { value: 0.0, gradient: 0.0 }
+  })
+}
+
+test "and not even those, where a bound is in the way" {
+  var meter = Meter { used: 0, limit: 100 }
+  bounds = Bounds { lower: each(0.0, 3.0), upper: each(3.0, 4.0) }
+  _ = measure_noise(bounds, sample_at(3.0, squared_miss), edit meter, x => {
+    expect bounds.lower <= x <= bounds.upper
+    squared_miss(x)
   })
 }

@@ -3,7 +3,7 @@
 
 import ./bounds { Bounds }
 import ./objective { Evaluation, Sample, sample_at }
-import ./vector { Boundable, Vector, any_coordinate, each_coordinate }
+import ./vector { Boundable, Vector, any_coordinate, difference, each_coordinate, norm }
 
 pub trait Region<V: Vector>: Owned + Copy {
   // Moves a point to the nearest one that's inside.
@@ -11,6 +11,18 @@ pub trait Region<V: Vector>: Owned + Copy {
 
   // Whether a step moves a variable onto a bound.
   lands(self, _from: V, _to: V) -> Bool uses nothing { false }
+
+  // The free gradient's length.
+  free_length(self, at: Sample<V>) -> F64 uses nothing { norm(at.gradient) }
+
+  // The direction that `choose` makes of the free gradient, with the blocked variables left out.
+  free_direction(self, at: Sample<V>, choose: fn(V) -> V) -> V uses nothing { choose(at.gradient) }
+
+  // How the gradient changed over a step, apart from the variables that stayed on a bound. So the
+  // history learns the curvature of the problem that's left when those are fixed.
+  gradient_change(self, from: Sample<V>, to: Sample<V>) -> V uses nothing {
+    difference(to.gradient, from.gradient)
+  }
 
   // The free gradient's dot product with a step.
   free_slope(self, at: Sample<V>, step: V) -> F64 uses nothing { at.gradient.dot(step) }
@@ -32,6 +44,30 @@ pub Bounds<V: Boundable> is Region<V> {
 
   fn lands(self, from: V, to: V) -> Bool {
     any_coordinate(on_bound_marks(self, to), from, to, (mark, x, end) => mark == 1.0 and x != end)
+  }
+
+  fn free_length(self, at: Sample<V>) -> F64 { norm(@free_gradient(at.point, at.gradient)) }
+
+  fn free_direction(self, at: Sample<V>, choose: fn(V) -> V) -> V {
+    free = @free_gradient(at.point, at.gradient)
+    var direction = choose(free)
+    direction.combine(free, at.gradient, (rate, kept, slope) => if kept == slope {
+      rate
+    } else {
+      0.0
+    })
+
+    direction
+  }
+
+  fn gradient_change(self, from: Sample<V>, to: Sample<V>) -> V {
+    var change = on_bound_marks(self, to.point)
+    change.combine(from.point, to.point, (mark, x, end) => if x == end { mark } else { 0.0 })
+    change.combine(from.gradient, to.gradient, (mark, before, after) => {
+      if mark == 1.0 { 0.0 } else { after - before }
+    })
+
+    change
   }
 
   fn free_slope(self, at: Sample<V>, step: V) -> F64 {

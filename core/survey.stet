@@ -10,7 +10,8 @@
 
 import ./history { Pair }
 import ./line_search { LineSearch, Meter, Step }
-import ./objective { Evaluation, Sample, sample_at }
+import ./objective { Evaluation, Sample }
+import ./region { Region, sample_within }
 import ./vector { Vector, difference, moved, norm, scale_by_ratio, scaled }
 
 // A displacement, and how far the value should fall over it.
@@ -27,8 +28,9 @@ const max_directions = 100
 // The first probe is `first_step` long, and none is longer than both that and the point itself.
 // At most `capacity` pairs are kept, besides the latest. It looks no further once the gradient
 // that's left unexplained is negligible. `measured_noise` is as it is for a line search.
-pub fn survey<V: Vector, E>(
+pub fn survey<V: Vector, R: Region<V>, E>(
   rules: LineSearch,
+  region: R,
   from: Sample<V>,
   first_step: F64,
   negligible_gradient: F64,
@@ -57,7 +59,7 @@ pub fn survey<V: Vector, E>(
 
     if not (norm(model.gradient) > negligible) { break }
     direction = model.next_direction() else break
-    match take prober.measure(from, direction, edit meter, objective) {
+    match take prober.measure(region, from, direction, edit meter, objective) {
       :curved(pair) => if not model.add(pair) { break }
       :still_falling(displacement) => {
         last_resort = :faint(displacement)
@@ -176,8 +178,9 @@ const growth = 10.0
 
 // Tries ever shorter probes, and then ever longer ones, for one that's long enough to rise above
 // rounding, and short enough to fit a parabola.
-fn Prober.measure<V: Vector, E>(
+fn Prober.measure<V: Vector, R: Region<V>, E>(
   edit self,
+  region: R,
   from: Sample<V>,
   direction: V,
   edit meter: Meter,
@@ -192,7 +195,7 @@ fn Prober.measure<V: Vector, E>(
   for _ in 0..@max_trials {
     if meter.is_spent() { return :out_of_evaluations }
     meter.used += 1
-    to = @probe(from.point, direction, objective)
+    to = @probe(region, from.point, direction, objective)
     displacement = difference(to.point, from.point)
     gradient_change = difference(to.gradient, from.gradient)
     curvature = displacement.dot(gradient_change)
@@ -240,13 +243,14 @@ fn Prober.measure<V: Vector, E>(
 }
 
 // A survey only calls the objective here, where the claim on Prober has to hold.
-fn Prober.probe<V: Vector, E>(
+fn Prober.probe<V: Vector, R: Region<V>, E>(
   self,
+  region: R,
   from: V,
   unit_direction: V,
   objective: fn(V) -> Evaluation<V> fails E,
 ) -> Sample<V> fails E {
-  sample_at(moved(from, @length, unit_direction), objective)
+  sample_within(region, moved(from, @length, unit_direction), objective)
 }
 
 // Whether something positive has grown by about this factor, which rounding error seldom does.

@@ -1,3 +1,6 @@
+import ./objective { sample_at }
+import ./region { Everywhere }
+
 type Point = [F64; 2]
 
 fn survey_from(
@@ -6,7 +9,16 @@ fn survey_from(
   limit: Int = 1000,
 ) -> Survey<Point> {
   var meter = Meter { used: 0, limit }
-  survey(LineSearch {}, sample_at(point, objective), 1.0, 0.0, 10, edit meter, objective)
+  survey(
+    LineSearch {},
+    Everywhere {},
+    sample_at(point, objective),
+    1.0,
+    0.0,
+    10,
+    edit meter,
+    objective,
+  )
 }
 
 // A narrow valley whose floor is at y = 1e-8 * x. There, it has this value and slope by x.

@@ -1,11 +1,15 @@
 // Objectives for the tests. Most are from Moré, Garbow and Hillstrom (1981), and their minimum
 // is 0.
 
-import lbfgs { Evaluation }
+import lbfgs { Bounds, Evaluation }
 
 pub type Point = List<F64>
 
 pub fn at(value: F64, take gradient: Point) -> Evaluation<Point> { Evaluation { value, gradient } }
+
+pub fn expect_within(bounds: Bounds<Point>, point: Point) {
+  for i, x in point { expect bounds.lower[i] <= x <= bounds.upper[i] }
+}
 
 pub table Problem | start: [F64]          | minimum: [F64] {
   rosenbrock      | [-1.2, 1.0]           | [1.0, 1.0]

@@ -1,0 +1,120 @@
+// Small runs with bounds, whose answers are known.
+
+import lbfgs {
+  Boundable, Bounds, BoundsError, Evaluation, NotFinite, Outcome, Vector, minimise_within,
+}
+import ./problems { Point, Problem, at, expect_within }
+
+const inf = F64.infinity()
+
+fn solve(
+  bounds: Bounds<Point>,
+  start: Point,
+  objective: fn(Point) -> Evaluation<Point>,
+) -> Outcome<Point> {
+  outcome = minimise_within(bounds, start, x => {
+    expect_within(bounds, x)
+    objective(x)
+  })
+
+  expect outcome.stop is :small_gradient | :precision_limit
+  outcome
+}
+
+test "a variable ends exactly on its bound, where only the free gradient is zero" {
+  bounds = Bounds<Point> { lower: [0.0, -inf], upper: [inf, inf] }
+  outcome = solve(bounds, [1.0, 0.0], p => {
+    (x, y) = (p[0] + 1.0, p[1] - 3.0)
+    at(x * x + y * y, [2.0 * x, 2.0 * y])
+  })
+
+  expect outcome.point[0] == 0.0 and outcome.point[1].is_near(3.0, 1e-5)
+  expect outcome.gradient[0] == 2.0
+  expect bounds.free_gradient(outcome.point, outcome.gradient)[0] == 0.0
+}
+
+test "Rosenbrock's valley is followed as far as a bound allows" {
+  bounds = Bounds<Point> { lower: [-inf, -inf], upper: [0.5, inf] }
+  outcome = solve(bounds, [-1.2, 1.0], p => Problem.rosenbrock.evaluate(p))
+  expect outcome.point[0] == 0.5 and outcome.point[1].is_near(0.25, 1e-5)
+}
+
+fn ramp(lower: F64, upper: F64, start: F64) -> Outcome<F64> {
+  minimise_within(Bounds { lower, upper }, start, x => {
+    expect lower <= x <= upper
+    Evaluation { value: 1.0 + x, gradient: 1.0 }
+  })
+}
+
+test "a slope that never flattens ends on its bound, with a small gradient" {
+  outcome = ramp(0.1, 0.7, 0.7)
+  expect outcome.stop == :small_gradient and outcome.point == 0.1
+}
+
+test "a run that starts there stops at once" {
+  outcome = ramp(0.1, 0.7, 0.1)
+  expect outcome.stop == :small_gradient and outcome.iterations == 0 and outcome.evaluations == 1
+}
+
+test "a bound that's too near to lower the value is the precision limit" {
+  outcome = ramp(0.0, inf, 1e-30)
+  expect outcome.stop == :precision_limit and outcome.point == 1e-30
+}
+
+fn refused(lower: F64, upper: F64, start: F64) {
+  _ = minimise_within(Bounds { lower, upper }, start, _ => panic("nothing is evaluated"))
+}
+
+test "bad bounds, and a start that's outside, are refused before any evaluation" {
+  (lower, upper) = each((2.0, 1.0), (F64.nan(), 1.0), (inf, inf))
+  expect refused(lower, upper, 5.0) fails BoundsError.bad_bounds
+  expect refused(0.0, 1.0, -1e-300) fails BoundsError.start_outside
+  expect refused(0.0, 1.0, inf) fails NotFinite.point
+}
+
+data Xyz { x: F64 = 0.0, y: F64 = 0.0, z: F64 = 0.0 }
+
+Xyz is Vector, Boundable {
+  fn add(edit self, other: Xyz) {
+    self = Xyz { x: @x + other.x, y: @y + other.y, z: @z + other.z }
+  }
+
+  fn scale(edit self, by: F64) { self = Xyz { x: @x * by, y: @y * by, z: @z * by } }
+  fn dot(self, other: Xyz) -> F64 { @x * other.x + @y * other.y + @z * other.z }
+  fn combine(edit self, a: Xyz, b: Xyz, rule: fn(F64, F64, F64) -> F64) {
+    self = Xyz { x: rule(@x, a.x, b.x), y: rule(@y, a.y, b.y), z: rule(@z, a.z, b.z) }
+  }
+}
+
+fn energy(atoms: [Xyz; 3]) -> Evaluation<[Xyz; 3]> {
+  var value = 0.0, gradient = [Xyz {}; 3]
+  for (i, j) in [(0, 1), (0, 2), (1, 2)] {
+    var apart = atoms[i]
+    apart.add_scaled(-1.0, atoms[j])
+    attraction = 1.0 / apart.dot(apart).powi(3)
+    value += 4.0 * attraction * (attraction - 1.0)
+    pull = 24.0 * attraction * (1.0 - 2.0 * attraction) / apart.dot(apart)
+    gradient[i].add_scaled(pull, apart)
+    gradient[j].add_scaled(-pull, apart)
+  }
+
+  Evaluation { value, gradient }
+}
+
+test "two atoms stay put while a third relaxes" {
+  (first, second) = (Xyz {}, Xyz { x: 1.5 })
+  bounds = Bounds {
+    lower: [first, second, Xyz { x: -inf, y: 0.0, z: -inf }],
+    upper: [first, second, Xyz { x: inf, y: inf, z: inf }],
+  }
+
+  outcome = minimise_within(bounds, [first, second, Xyz { x: 0.7, y: 1.0 }], atoms => {
+    expect atoms[0] == first and atoms[1] == second and atoms[2].y >= 0.0
+    energy(atoms)
+  })
+
+  Xyz { x, y, z } = outcome.point[2]
+  expect outcome.stop is :small_gradient | :precision_limit
+  expect (x - 0.75).hypot(y - 0.835117).hypot(z) <= 1e-5
+  expect outcome.value.is_near(-2.3203366, 1e-6)
+}
