@@ -2,7 +2,7 @@
 
 import lbfgs { Budget, Evaluation, LineSearch, Minimiser, Options, Sample, minimise }
 import random
-import ./problems { Point, Problem, at }
+import ./problems { Point, Problem, at, each_line_search, hostile }
 
 // Runs to the end, and returns how many steps it took.
 fn check_each_step(
@@ -44,30 +44,10 @@ fn check_step(before: Sample<Point>, after: Sample<Point>, rules: LineSearch) {
   expect slope_after.abs() <= rules.curvature * -slope_before
 }
 
-fn each_line_search() -> LineSearch {
-  each(
-    LineSearch {},
-    LineSearch { curvature: 0.05 },
-    LineSearch { sufficient_decrease: 0.45, curvature: 0.5 },
-  )
-}
-
 test "every step on a standard problem is a Wolfe step" {
   problem = each(Problem.all)
   options = Options { gradient_tolerance: 0.0, line_search: each_line_search() }
   expect check_each_step(problem.start.list(), x => problem.evaluate(x), options) >= 4
-}
-
-// Rosenbrock's function, but with wild values and gradients at a third of all points.
-fn hostile(x: Point, seed: u32) -> Evaluation<Point> {
-  var honest = Problem.rosenbrock.evaluate(x)
-  if x == [-1.2, 1.0] { return honest }
-
-  wild = [F64.nan(), F64.infinity(), -F64.infinity(), 0.0, 1e300, -1e300, 1e-320, x[0]]
-  var rng = random.new(Int((x[0].bits() ^ x[1].bits()) >> 2) + seed)
-  if rng.below(6) == 0 { honest.value = wild[rng.below(wild.size)] }
-  if rng.below(6) == 0 { honest.gradient[rng.below(2)] = wild[rng.below(wild.size)] }
-  honest
 }
 
 test "the rules hold whatever the objective returns" (seed: u32) {

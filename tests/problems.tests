@@ -1,7 +1,8 @@
 // Objectives for the tests. Most are from Moré, Garbow and Hillstrom (1981), and their minimum
 // is 0.
 
-import lbfgs { Bounds, Evaluation }
+import lbfgs { Bounds, Evaluation, LineSearch }
+import random
 
 pub type Point = List<F64>
 
@@ -51,4 +52,24 @@ fn squares(terms: [Evaluation<Point>]) -> Evaluation<Point> {
   size = terms[0].gradient.size
   gradient = List.filled_by(size, i => terms.sum(term => 2.0 * term.value * term.gradient[i]))
   at(terms.sum(term => term.value * term.value), gradient)
+}
+
+// Rosenbrock's function, but with wild values and gradients at a third of all points.
+pub fn hostile(x: Point, seed: u32) -> Evaluation<Point> {
+  var honest = Problem.rosenbrock.evaluate(x)
+  if x == [-1.2, 1.0] { return honest }
+
+  wild = [F64.nan(), F64.infinity(), -F64.infinity(), 0.0, 1e300, -1e300, 1e-320, x[0]]
+  var rng = random.new(Int((x[0].bits() ^ x[1].bits()) >> 2) + seed)
+  if rng.below(6) == 0 { honest.value = wild[rng.below(wild.size)] }
+  if rng.below(6) == 0 { honest.gradient[rng.below(2)] = wild[rng.below(wild.size)] }
+  honest
+}
+
+pub fn each_line_search() -> LineSearch {
+  each(
+    LineSearch {},
+    LineSearch { curvature: 0.05 },
+    LineSearch { sufficient_decrease: 0.45, curvature: 0.5 },
+  )
 }
