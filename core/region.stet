@@ -3,7 +3,9 @@
 
 import ./bounds { Bounds }
 import ./objective { Evaluation, Sample, sample_at }
-import ./vector { Boundable, Vector, any_coordinate, difference, each_coordinate, norm }
+import ./vector {
+  Boundable, Vector, any_coordinate, difference, each_coordinate, moved, norm, scaled,
+}
 
 pub trait Region<V: Vector>: Owned + Copy {
   // Moves a point to the nearest one that's inside.
@@ -33,6 +35,28 @@ pub trait Region<V: Vector>: Owned + Copy {
 
   // The multiple of a direction at which its path ends, since every variable has stopped.
   path_end(self, _point: V, _direction: V) -> F64 uses nothing { F64.infinity() }
+
+  // The multiple of factor * direction that first takes a variable to a bound.
+  room(self, _point: V, _factor: F64, _direction: V) -> F64 uses nothing { F64.infinity() }
+
+  // The greatest multiple of a direction that fits inside, wherever it starts.
+  width(self, _direction: V) -> F64 uses nothing { F64.infinity() }
+
+  // Where a move has to start instead, if there's no room for it at this point.
+  start_with_room(self, _point: V, _factor: F64, _direction: V) -> V? uses nothing { none }
+
+  // The region of the moves that can be made from a point.
+  moves_from(self, _point: V) -> Self uses nothing { copy self }
+
+  // The face that's left by fixing each variable that a direction would take past the bound it's
+  // on.
+  face(self, _point: V, _direction: V) -> Self uses nothing { copy self }
+
+  // Sets a direction's part for each fixed variable to zero.
+  drop_fixed(self, edit _direction: V) uses nothing {}
+
+  // Whether this frees a variable that the other fixes.
+  frees_more_than(self, _other: Self) -> Bool uses nothing { false }
 }
 
 pub data Everywhere {}
@@ -93,6 +117,55 @@ pub Bounds<V: Boundable> is Region<V> {
 
     end
   }
+
+  fn room(self, point: V, factor: F64, direction: V) -> F64 {
+    heading = scaled(direction, factor)
+    least_multiple(point, bounds_ahead(self, heading), heading)
+  }
+
+  fn width(self, direction: V) -> F64 { least_multiple(@lower, @upper, direction) }
+
+  fn start_with_room(self, point: V, factor: F64, direction: V) -> V? {
+    wanted = moved(point, factor, direction)
+    var end = copy wanted
+    @confine(edit end)
+    if not any_coordinate(end, wanted, wanted, (x, y, _) => x != y) { return none }
+    moved(point, 1.0, difference(end, wanted))
+  }
+
+  fn moves_from(self, point: V) -> Bounds<V> {
+    var moves = copy self
+    moves.lower.combine(point, point, (low, x, _) => (low - x) * overshoot)
+    moves.upper.combine(point, point, (high, x, _) => (high - x) * overshoot)
+    moves
+  }
+
+  fn face(self, point: V, direction: V) -> Bounds<V> {
+    var face = copy self
+    var stops = bounds_ahead(self, direction)
+    stops.combine(point, direction, (bound, x, rate) => if x == bound and rate != 0.0 {
+      1.0
+    } else {
+      0.0
+    })
+
+    face.lower.combine(stops, point, (low, mark, x) => if mark == 1.0 { x } else { low })
+    face.upper.combine(stops, point, (high, mark, x) => if mark == 1.0 { x } else { high })
+    face
+  }
+
+  fn drop_fixed(self, edit direction: V) {
+    direction.combine(@lower, @upper, (rate, low, high) => if low == high { 0.0 } else { rate })
+  }
+
+  fn frees_more_than(self, other: Bounds<V>) -> Bool {
+    any_coordinate(
+      difference(@upper, @lower),
+      other.lower,
+      other.upper,
+      (width, low, high) => width > 0.0 and low == high,
+    )
+  }
 }
 
 // Evaluates the objective at the nearest point that's inside. All but the start's evaluation come
@@ -137,8 +210,19 @@ fn bounds_ahead<V: Boundable>(bounds: Bounds<V>, direction: V) -> V {
   ahead
 }
 
-// This errs on the long side, so that rounding can't leave a variable just short of its bound.
+// The least multiple of a direction that covers some variable's distance between two points.
+fn least_multiple<V: Boundable>(from: V, take to: V, direction: V) -> F64 {
+  var least = F64.infinity()
+  each_coordinate(to, from, direction, (end, x, rate) => {
+    if rate != 0.0 { least = min(least, multiple_to_cover(end - x, rate)) }
+  })
+
+  least
+}
+
+// A move to a bound errs on the long side, so that rounding can't leave it just short.
+const overshoot = 1.0 + 4.0 * F64.epsilon()
+
 fn multiple_to_cover(gap: F64, rate: F64) -> F64 {
-  if gap == 0.0 { return 0.0 }
-  (gap / rate).abs() * (1.0 + 4.0 * F64.epsilon()) + F64.smallest_normal()
+  if gap == 0.0 { 0.0 } else { (gap / rate).abs() * overshoot + F64.smallest_normal() }
 }

@@ -6,6 +6,11 @@
 // directions, and builds a quadratic model from that. No probe has to lower the value, so rounding
 // doesn't end it.
 //
+// With bounds, the model's minimum stays within them. A variable that it takes to a bound is held
+// there, and the directions begin again without it. When the rest have nothing more to give, it's
+// the model's gradient that says which variables to let go. The objective's can't: off the valley's
+// floor, a large column's slope may have either sign.
+//
 // It only proposes a direction: core/line_search decides whether there's a step to take.
 
 import ./history { Pair }
@@ -46,8 +51,8 @@ pub fn survey<V: Vector, R: Region<V>, E>(
 
   least_noise = max(rules.precision, F64.epsilon()) * from.value.abs()
   noise = max(measured_noise, least_noise)
-  negligible = max(negligible_gradient, F64.epsilon() * norm(from.gradient))
-  var model = Model<V>.new(from.gradient, capacity)
+  negligible = max(negligible_gradient, F64.epsilon() * region.free_length(from))
+  var model = Model<V, R>.new(region.moves_from(from.point), from.gradient, capacity)
   reach = max(first_step, norm(from.point))
   var prober = Prober<V> { noise, reach, max_trials: rules.max_trials, length: first_step }
   var directions = 0, last_resort: Survey<V> = :nothing
@@ -57,18 +62,24 @@ pub fn survey<V: Vector, R: Region<V>, E>(
     // With the claim on Prober, this is what bounds every probe.
     invariant identical(prober.reach, max(first_step, norm(from.point)))
 
-    if not (norm(model.gradient) > negligible) { break }
-    direction = model.next_direction() else break
-    match take prober.measure(region, from, direction, edit meter, objective) {
-      :curved(pair) => if not model.add(pair) { break }
-      :still_falling(displacement) => {
-        last_resort = :faint(displacement)
-        break
+    var has_more = false
+    if model.next_direction(negligible) is some(direction) {
+      match take prober.measure(region, from, direction, edit meter, objective) {
+        :curved(pair) => has_more = model.add(pair)
+        :cramped(change) => has_more = model.slide(direction, prober.length, change)
+        :still_falling(displacement) => {
+          last_resort = :faint(displacement)
+          has_more = model.slide(direction, prober.straight_length, none)
+        }
+        :unclear => has_more = model.slide(direction, prober.straight_length, none)
+        :out_of_evaluations => return :out_of_evaluations
       }
-      :unclear => break
-      :out_of_evaluations => return :out_of_evaluations
     }
 
+    if not has_more and not model.release() { break }
+
+    // The probes begin again too, since narrow bounds may have cut the last one to almost nothing.
+    if model.pairs.is_empty() { prober.length = first_step }
     directions += 1
   }
 
@@ -97,23 +108,30 @@ pub fn is_real_fall<V: Vector>(from: Sample<V>, step: Step<V>) -> Bool {
 }
 
 // A quadratic that matches the objective along the directions that have been measured.
-type Model<V: Vector> {
+type Model<V: Vector, R: Region<V>> {
   minimum: Lead<V>,
   gradient: V,  // This is at the minimum.
   capacity: Size,
 
   // Each one's displacement is at right angles to every other's change in gradient.
   pairs: List<Pair<V>>,
+
+  moves: R,  // The displacements that the bounds allow.
+  face: R,  // The same, with the variables that are held on a bound fixed there.
+  fall_at_release: F64? = none,  // The fall when variables were last let go.
 }
 
-fn Model.new(gradient: V, capacity: Size) -> Model<V> {
+fn Model.new(take moves: R, gradient: V, capacity: Size) -> Model<V, R> {
   minimum = Lead { displacement: scaled(gradient, 0.0), fall: 0.0 }
-  Model { minimum, gradient, capacity, pairs: [] }
+  face = moves.face(minimum.displacement, scaled(gradient, -1.0))
+  Model { minimum, gradient, capacity, pairs: [], moves, face }
 }
 
 // Returns a unit vector that's downhill from the minimum, and conjugate to the earlier directions.
-fn Model.next_direction(self) -> V? {
+fn Model.next_direction(self, negligible: F64) -> V? {
   var direction = scaled(@gradient, -1.0)
+  @face.drop_fixed(edit direction)
+  if not (norm(direction) > negligible) { return none }
 
   // What rounding leaves of a sharply curved direction can swamp a gentle one, so this goes twice.
   for _ in 0..2 {
@@ -145,13 +163,53 @@ fn Model.add(edit self, take measured: Pair<V>) -> Bool {
   @pairs.push(latest)
 
   // Going over the earlier pairs too takes out what rounding has left along them.
-  for pair in reverse @pairs {
-    step = -pair.displacement.dot(@gradient) / pair.curvature
+  for i in reverse 0..@pairs.size {
+    pair = @pairs[i]
+    whole = -pair.displacement.dot(@gradient) / pair.curvature
+    room = @face.room(@minimum.displacement, whole, pair.displacement)
+    step = if room < 1.0 { whole * room } else { whole }
     @gradient.add_scaled(step, pair.gradient_change)
+    @minimum.fall += step * (2.0 * whole - step) * pair.curvature / 2.0
+    if room < 1.0 {
+      @land(room, scaled(pair.displacement, whole))
+      break
+    }
+
     @minimum.displacement.add_scaled(step, pair.displacement)
-    @minimum.fall += step * step * pair.curvature / 2.0
   }
 
+  true
+}
+
+// Follows a direction that's too gently curved to measure, if a bound is within about `length`.
+// Returns whether one was. `change` is the gradient's over that length, unless it's negligible.
+fn Model.slide(edit self, direction: V, length: F64, change: V?) -> Bool {
+  room = @face.room(@minimum.displacement, 1.0, direction)
+  if not (room <= 2.0 * length) { return false }
+
+  @minimum.fall -= room * @gradient.dot(direction)
+  if change is some(whole) { @gradient.add_scaled(room / length, whole) }
+  @land(room, direction)
+  true
+}
+
+// Moves the minimum as far as the first bound, and holds that variable there.
+fn Model.land(edit self, room: F64, heading: V) {
+  @minimum.displacement.add_scaled(room, heading)
+  @face.confine(edit @minimum.displacement)
+  @face = @face.face(@minimum.displacement, heading)
+  @pairs.clear()
+}
+
+// Lets go of each variable that downhill would take off its bound, and returns whether there were
+// any. If the last ones gained nothing, rounding chose them, and it would do so for ever.
+fn Model.release(edit self) -> Bool {
+  if @fall_at_release is some(before) and not (@minimum.fall > before) { return false }
+  face = @moves.face(@minimum.displacement, scaled(@gradient, -1.0))
+  if not face.frees_more_than(@face) { return false }
+  @face = face
+  @fall_at_release = @minimum.fall
+  @pairs.clear()
   true
 }
 
@@ -161,11 +219,16 @@ type Prober<V: Vector> {
   max_trials: Size,
   length: F64,              // Each direction begins with the length that the last one ended with.
   lowest: Lead<V>? = none,  // The probe that fell furthest, of those that the gradients bear out.
+
+  // For this far along the latest direction, the curvature is within the noise.
+  straight_length: F64 = 0.0,
 }
   claim @length >= 0.0 and not (@length > @reach)
 
 // A direction is `still_falling` if its curvature is out of reach, but its slope promises a fall.
-type Shape<V> = curved(Pair<V>) | still_falling(V) | unclear | out_of_evaluations
+// It's `cramped` if the bounds are too narrow for its curvature to show, and then has the
+// gradient's change across them.
+type Shape<V> = curved(Pair<V>) | cramped(V) | still_falling(V) | unclear | out_of_evaluations
 
 // These are multiples of the value's noise. A smaller curvature or fall could be rounding, and so
 // could a larger curvature's agreement with the values.
@@ -191,18 +254,37 @@ fn Prober.measure<V: Vector, R: Region<V>, E>(
   claim meter.limit == old meter.limit
   claim old meter.used <= meter.used <= max(old meter.used, meter.limit)
 
+  width = region.width(direction)
+  @straight_length = 0.0
   var is_growing = false, shorter_error = 0.0, shorter_curvature = 0.0
   for _ in 0..@max_trials {
+    if width < @length { @length = width }
+
+    // Near a bound there may be no room on either side of the point, so the probe is moved over.
+    var shifted: Sample<V>? = none
+    if region.start_with_room(from.point, @length, direction) is some(point) {
+      if meter.is_spent() { return :out_of_evaluations }
+      meter.used += 1
+      shifted = sample_within(region, point, objective)
+    }
+
+    start = shifted else from
+    if shifted is not none and not @is_on_same_parabola(from, start) {
+      if is_growing { break }
+      @length *= 1.0 / growth
+      continue
+    }
+
     if meter.is_spent() { return :out_of_evaluations }
     meter.used += 1
     to = @probe(region, from.point, direction, objective)
-    displacement = difference(to.point, from.point)
-    gradient_change = difference(to.gradient, from.gradient)
+    displacement = difference(to.point, start.point)
+    gradient_change = difference(to.gradient, start.gradient)
     curvature = displacement.dot(gradient_change)
-    fall = from.value - to.value
+    fall = start.value - to.value
 
     // On a parabola, the two gradients give the fall exactly.
-    slope = from.gradient.dot(displacement)
+    slope = start.gradient.dot(displacement)
     error = (fall + slope + curvature / 2.0).abs()
 
     // Rounding grows with a probe's length, so the shorter one before is a second look at it.
@@ -213,11 +295,15 @@ fn Prober.measure<V: Vector, R: Region<V>, E>(
     }
 
     fall_to_beat = @lowest?.fall else least_fall * @noise
-    if fall_to_beat < fall < F64.infinity() and @is_harmless(error, fall) {
+    if shifted is none and fall_to_beat < fall < F64.infinity() and @is_harmless(error, fall) {
       @lowest = Lead { displacement, fall }
     }
 
-    can_grow = @length * growth <= @reach
+    is_straight = curvature.abs() <= least_curvature * @noise
+    if is_straight and @length == width { return :cramped(gradient_change) }
+    if is_straight { @straight_length = @length / growth }
+
+    can_grow = @length * growth <= @reach and @length < width
     if is_growing and not can_grow {
       if not (error <= @noise) { break }
 
@@ -233,7 +319,7 @@ fn Prober.measure<V: Vector, R: Region<V>, E>(
       break
     }
 
-    if can_grow and curvature.abs() <= least_curvature * @noise { is_growing = true }
+    if can_grow and is_straight { is_growing = true }
     if is_growing and not (curvature.abs() < greatest_curvature * @noise) { break }
     if is_growing { (shorter_error, shorter_curvature) = (error, curvature) }
     @length *= if is_growing { growth } else { 1.0 / growth }
@@ -251,6 +337,14 @@ fn Prober.probe<V: Vector, R: Region<V>, E>(
   objective: fn(V) -> Evaluation<V> fails E,
 ) -> Sample<V> fails E {
   sample_within(region, moved(from, @length, unit_direction), objective)
+}
+
+// A probe that starts too far from the point would measure some other place's curvature.
+fn Prober.is_on_same_parabola(self, from: Sample<V>, to: Sample<V>) -> Bool {
+  displacement = difference(to.point, from.point)
+  (before, after) = (from.gradient.dot(displacement), to.gradient.dot(displacement))
+  error = (to.value - from.value - (before + after) / 2.0).abs()
+  error.is_finite() and error <= @noise + 0.01 * (after - before).abs()
 }
 
 // Whether something positive has grown by about this factor, which rounding error seldom does.

@@ -1,3 +1,4 @@
+import ./bounds { Bounds }
 import ./objective { sample_at }
 import ./region { Everywhere }
 
@@ -82,4 +83,33 @@ test "no probe is longer than both the first step and the point" {
   })
 
   expect found is :nothing and 0.0 < farthest <= max(1.0, point[0])
+}
+
+// Returns where the survey's first trial would be.
+fn proposal_within(bounds: Bounds<Point>, point: Point) -> Point {
+  var meter = Meter { used: 0, limit: 1000 }
+  found = survey(LineSearch {}, bounds, sample_at(point, bowl), 1.0, 0.0, 10, edit meter, p => {
+    for i, x in p { expect bounds.lower[i] <= x <= bounds.upper[i] }
+    expect (p[0] - point[0]).hypot(p[1] - point[1]) <= 1.0 + 1e-15
+    bowl(p)
+  })
+
+  :promising(step) = found else panic("there's a way down")
+  sample_within(bounds, moved(point, 1.0, step), bowl).point
+}
+
+test "it points exactly at a bound that cuts the valley short" {
+  [x, y] = proposal_within(Bounds { lower: [-1.0, -1.0], upper: [0.7, 1.0] }, [0.1, 1.00001e-9])
+  expect x == 0.7 and y.is_near(0.7e-8, 1e-14)
+}
+
+test "it lets go of a variable whose slope only points outward because it's off the floor" {
+  [x, y] = proposal_within(Bounds { lower: start, upper: [9.0, 1.0] }, start)
+  expect x.is_near(5.0, 1e-6) and y.is_near(5e-8, 1e-14)
+}
+
+test "a variable with almost no room doesn't hide another's fall" {
+  width = each(0.0, 5e-324, 1e-100, 1e-23, 1e-16)
+  [x, y] = proposal_within(Bounds { lower: [0.0, 0.0], upper: [9.0, width] }, [0.5, 0.0])
+  expect x.is_near(10.0 / 3.0, 1e-6) and y == width
 }

@@ -1,9 +1,9 @@
 // Twelve firms, fitted to their age and a revenue of up to about a hundred million.
 
 import bytes
-import lbfgs { Budget, Minimiser, Outcome, minimise }
+import lbfgs { Bounds, Budget, Minimiser, Outcome, minimise, minimise_within }
 import random
-import ./problems { Point }
+import ./problems { Point, expect_within }
 import ./regression { Model, Regression, Row }
 
 const ages = [25, 32, 38, 41, 47, 52, 58, 63, 29, 36, 44, 67]
@@ -92,4 +92,45 @@ test "any smaller budget is kept to, and the fit resumes to the same point" {
     expect paused.run(w => regression.evaluate(w)) == unbroken.stop
     expect paused.current.point == unbroken.point
   }
+}
+
+// Age and revenue can't count against a firm, and a year adds at most half a person.
+fn signs(model: Model) -> Bounds<Point> {
+  inf = F64.infinity()
+  Bounds {
+    lower: [-inf, 0.0, 0.0],
+    upper: [inf, if model == :least_squares { 0.5 } else { inf }, inf],
+  }
+}
+
+table bounded_answer(model: Model) -> (F64, [F64; 3]) {
+  :least_squares => (164.97474344, [16.730308, 0.5, 3.230041e-7])
+  :logistic      => (5.59693098, [-6.069166, 0.1390905, 0.0])
+  :poisson       => (-29.54905639, [-1.393949, 0.05157092, 4.496323e-9])
+}
+
+fn check_bounded_fit(regression: Regression) {
+  bounds = signs(regression.model)
+  outcome = minimise_within(bounds, regression.zeros(), w => {
+    expect_within(bounds, w)
+    regression.evaluate(w)
+  })
+
+  (value, coefficients) = bounded_answer(regression.model)
+  expect outcome.stop is :small_gradient | :precision_limit
+  expect outcome.value.is_near(value, 1e-6)
+  for j, right in coefficients {
+    is_exact = right == bounds.lower[j] or right == bounds.upper[j]
+    expect outcome.point[j].is_near(right, if is_exact { 0.0 } else { 0.01 * right.abs() })
+  }
+}
+
+test "each fit reaches the least value that its bounds allow" {
+  check_bounded_fit(firms(each(Model.all)))
+}
+
+test "in any order of the firms" (seed: u32) {
+  var rng = random.new(seed), regression = firms(each(Model.all))
+  rng.shuffle(edit regression.rows)
+  check_bounded_fit(regression)
 }

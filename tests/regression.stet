@@ -127,7 +127,7 @@ pub fn Regression.is_within_rounding(self, value: F64, size: F64) -> Bool {
 }
 
 // The root mean square of the rows' errors.
-fn Regression.typical_error(self, value: F64) -> F64 { (2.0 * value / F64(@rows.size)).sqrt() }
+pub fn Regression.typical_error(self, value: F64) -> F64 { (2.0 * value / F64(@rows.size)).sqrt() }
 
 // Newton's method, which the columns' scales don't affect.
 fn Regression.least_value(self) -> F64 {
@@ -147,15 +147,25 @@ fn Regression.least_value(self) -> F64 {
   least
 }
 
-// Solves for the step by Gauss-Jordan elimination.
-fn Regression.newton_step(self, weights: [F64]) -> List<F64> {
+// Solves for the step by Gauss-Jordan elimination. The `held` weights stay where they are.
+pub fn Regression.newton_step(
+  self,
+  weights: [F64],
+  held: List<Int> = [],
+  least_bend: F64 = 0.0,
+) -> List<F64> {
   size = weights.size
   var hessian = List.filled(size, @zeros()), gradient = @evaluate(weights).gradient
   for row in @rows {
-    bend = @model.loss(predict(row.columns, weights), row.response).bend
+    bend = max(@model.loss(predict(row.columns, weights), row.response).bend, least_bend)
     for j, x in row.columns {
       for k, y in row.columns { hessian[j][k] += bend * x * y }
     }
+  }
+
+  for j in held {
+    for k in 0..size { (hessian[j][k], hessian[k][j]) = (0.0, 0.0) }
+    (hessian[j][j], gradient[j]) = (1.0, 0.0)
   }
 
   for pivot in 0..size {

@@ -1,0 +1,33 @@
+// Whatever units its columns are in, a fit with bounds has to end where Newton's method does.
+
+import ./bounded_fit { draw_bounds }
+import ./regression { Model, allowed_miss, draw }
+
+type ColumnCount = Int where 2 <= it <= 6
+type Digits = Int where 0 <= it <= 10
+
+fn check_fit(seed: Int, model: Model, column_count: Int, ratio: F64) {
+  fit = draw_bounds(seed, draw(seed, model, column_count, ratio))
+  outcome = fit.solve()
+  expect outcome.stop is :small_gradient | :precision_limit
+  expect fit.miss(outcome.value) <= allowed_miss(outcome.stop)
+}
+
+test "a fit reaches the least value that its bounds allow" (
+  seed: u32,
+  model: Model,
+  column_count: ColumnCount,
+  digits: Digits,
+) {
+  check_fit(seed, model, column_count, 10.0.powi(digits))
+}
+
+test "even if a long probe would be moved over to where the loss is straight" {
+  seed = each(319, 482, 841, 1324, 1480)
+  check_fit(seed, Model.all[seed % 3], 6, 1e8)
+}
+
+test "even if a coefficient has almost no room" {
+  seed = each(14447, 29692)
+  check_fit(seed, Model.all[seed % 3], 6, 1e8)
+}
