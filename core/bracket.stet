@@ -15,14 +15,16 @@ const growth = 4.0
 // A trial stays this fraction of the bracket away from each end, so the bracket always shrinks.
 const margin = 0.1
 
-// Returns the step to try next, or none if there's no float left to try.
-pub fn Bracket.next_step(self) -> F64? {
+// Returns the step to try next, or none if there's no float left to try. If it `halves`, it
+// doesn't estimate where the minimum is.
+pub fn Bracket.next_step(self, halves: Bool = false) -> F64? {
   long = @long else {
     longer = @short.step * growth
     return if longer.is_finite() { longer } else { none }
   }
 
-  step = @short.step + (long.step - @short.step) * fraction_to_try(@short, long)
+  fraction = if halves { 0.5 } else { fraction_to_try(@short, long) }
+  step = @short.step + (long.step - @short.step) * fraction
   if @short.step < step < long.step { step } else { none }
 }
 

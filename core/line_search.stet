@@ -79,6 +79,7 @@ pub fn search<V: Vector, R: Region<V>, E>(
   noise = max(measured_noise, rules.precision * from.value.abs())
   end = region.path_end(from.point, direction)
   var bracket = Bracket { short: start }, step = 1.0, is_minimum_adjacent = false
+  var short_estimates = 0
   for trial in 1..=rules.max_trials {
     if meter.is_spent() { return :out_of_evaluations }
     meter.used += 1
@@ -121,7 +122,9 @@ pub fn search<V: Vector, R: Region<V>, E>(
 
     if is_short and probe.is_finite() { bracket.short = probe } else { bracket.long = probe }
 
-    step = bracket.next_step() else break
+    // Bounds can leave a straight slope that ends in a wall, and estimates only creep up on that.
+    if is_short and bracket.long is not none { short_estimates += 1 }
+    step = bracket.next_step(halves: short_estimates >= 3 and region.has_edge()) else break
   }
 
   // This doesn't end the search early, since a step that's tiny beside the whole point can still

@@ -8,6 +8,9 @@ import ./vector {
 }
 
 pub trait Region<V: Vector>: Owned + Copy {
+  // Whether any bound is finite.
+  has_edge(self) -> Bool uses nothing { false }
+
   // Moves a point to the nearest one that's inside.
   confine(self, edit _point: V) uses nothing {}
 
@@ -64,6 +67,10 @@ pub data Everywhere {}
 pub Everywhere is Region
 
 pub Bounds<V: Boundable> is Region<V> {
+  fn has_edge(self) -> Bool {
+    any_coordinate(@lower, @upper, @upper, (low, high, _) => low.is_finite() or high.is_finite())
+  }
+
   fn confine(self, edit point: V) { point.combine(@lower, @upper, nearest_between) }
 
   fn lands(self, from: V, to: V) -> Bool {

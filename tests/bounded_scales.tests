@@ -31,3 +31,10 @@ test "even if a coefficient has almost no room" {
   seed = each(14447, 29692)
   check_fit(seed, Model.all[seed % 3], 6, 1e8)
 }
+
+// The bounds put each start where exp(z) is huge, so the first step goes far along a straight
+// slope.
+test "even if its bounds keep it from starting near zero" {
+  (seed, column_count) = each((67766, 3), (839285, 2))
+  check_fit(seed, :poisson, column_count, 1e8)
+}
