@@ -5,7 +5,7 @@ import bytes { Bytes }
 import ./bracket { Bracket, Probe }
 import ./objective { Evaluation, Sample, is_finite_sample, is_true_sample }
 import ./region { Region, sample_within }
-import ./vector { Vector, difference, moved, norm }
+import ./vector { Vector, difference, norm }
 
 pub data LineSearch {
   // A step has to lower the value by this fraction of what the gradient predicts. It's often c1.
@@ -87,7 +87,7 @@ pub fn search<V: Vector, R: Region<V>, E>(
     // A path that ends has a lowest point, however far away that is.
     is_last_chance = 1 < trial and trial == rules.max_trials and bracket.long is none
     if step > end or (is_last_chance and end.is_finite()) { step = end }
-    to = sample_within(region, moved(from.point, step, direction), objective)
+    to = sample_within(region, region.path_point(from.point, step, direction), objective)
 
     // Rounding can make the real displacement differ from step * direction, so the real one is
     // what gets judged.
@@ -111,7 +111,8 @@ pub fn search<V: Vector, R: Region<V>, E>(
     if after.is_finite() and before.slope < 0.0 and not is_falling {
       // The line's minimum is about this close, or closer.
       if is_lost_in_rounding(before, after, noise) { return :dead_end(:precision_limit) }
-      if norm(displacement) <= rules.precision * norm(from.point) { is_minimum_adjacent = true }
+      scale = if lands { max(norm(from.point), norm(direction)) } else { norm(from.point) }
+      if norm(displacement) <= rules.precision * scale { is_minimum_adjacent = true }
     }
 
     is_short = if lands {

@@ -33,7 +33,12 @@ pub trait Region<V: Vector>: Owned + Copy {
   free_slope(self, at: Sample<V>, step: V) -> F64 uses nothing { at.gradient.dot(step) }
 
   // A direction's path is a line, except that each variable stays on the bound that it comes to.
-  // This is the slope with which that path leaves a point.
+  // This is a point along it, which is still to be confined.
+  path_point(self, from: V, step: F64, direction: V) -> V uses nothing {
+    moved(from, step, direction)
+  }
+
+  // The slope with which a direction's path leaves a point.
   path_slope(self, at: Sample<V>, direction: V) -> F64 uses nothing { at.gradient.dot(direction) }
 
   // The multiple of a direction at which its path ends, since every variable has stopped.
@@ -103,6 +108,13 @@ pub Bounds<V: Boundable> is Region<V> {
 
   fn free_slope(self, at: Sample<V>, step: V) -> F64 {
     @free_gradient(at.point, at.gradient).dot(step)
+  }
+
+  fn path_point(self, from: V, step: F64, direction: V) -> V {
+    var to = moved(from, step, direction)
+    to.combine(from, @lower, rounded_onto)
+    to.combine(from, @upper, rounded_onto)
+    to
   }
 
   fn path_slope(self, at: Sample<V>, direction: V) -> F64 {
@@ -190,6 +202,12 @@ pub fn sample_within<V: Vector, R: Region<V>, E>(
 // Unlike `clamp`, this doesn't let a NaN through.
 fn nearest_between(x: F64, low: F64, high: F64) -> F64 {
   if x >= high { high } else if x > low { x } else { low }
+}
+
+// A move that only rounding keeps from a bound goes all the way, since the rest would be too short
+// for a step of its own to lower the value.
+fn rounded_onto(x: F64, start: F64, bound: F64) -> F64 {
+  if (x - bound).abs() < 16.0 * F64.epsilon() * (start - bound).abs() { bound } else { x }
 }
 
 // A trial that has overflowed isn't on an infinite bound.

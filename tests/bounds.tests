@@ -61,6 +61,23 @@ test "a bound that's too near to lower the value is the precision limit" {
   expect outcome.stop == :precision_limit and outcome.point == 1e-30
 }
 
+test "even if the value there has cancelled to zero" {
+  outcome =
+    solve(Bounds { lower: [0.0], upper: [inf] }, [1e-30], p => at(p[0].exp() - 1.0, [p[0].exp()]))
+  expect outcome.stop == :precision_limit
+}
+
+// In floats, 1.1 - 1 is a little more than 0.1.
+test "rounding doesn't leave a variable just short of its bound" {
+  lower = F64(each(0..50)) / 10.0
+  outcome = solve(
+    Bounds { lower: [lower], upper: [inf] },
+    [lower + 1.0],
+    p => at(100.0 + (p[0] + 1.0).powi(2), [2.0 * (p[0] + 1.0)]),
+  )
+  expect outcome.stop == :small_gradient and outcome.point == [lower]
+}
+
 fn refused(lower: F64, upper: F64, start: F64) {
   _ = minimise_within(Bounds { lower, upper }, start, _ => panic("nothing is evaluated"))
 }
