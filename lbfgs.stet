@@ -225,6 +225,16 @@ pub fn Minimiser.step<V: Vector, E>(edit self, objective: fn(V) -> Evaluation<V>
 // of its vectors, and so that a run with no bounds is still saved as it always was.
 pub type BoundedMinimiser<V: Boundable> { pub readonly bounds: Bounds<V>, state: Minimiser<V> }
 
+pub BoundedMinimiser<V: Boundable + Bytes<For>> is Bytes {
+  is_saved = true
+  version = 2
+
+  // A run that was saved with no bounds opens as one of these too.
+  fn upgrade(take old: Minimiser<V>) -> BoundedMinimiser<V> {
+    BoundedMinimiser { bounds: Bounds<V>.infinite(old.current.point), state: old }
+  }
+}
+
 // Evaluates the objective once, at the start, unless that or the bounds are refused.
 pub fn BoundedMinimiser.new<V: Boundable, E>(
   take bounds: Bounds<V>,

@@ -3,7 +3,7 @@
 
 import bytes { Bytes }
 import ./gradient_check { CheckOptions, GradientCheck, check_gradient }
-import ./lbfgs { Budget, Evaluation, Minimiser, Options, Outcome, minimise }
+import ./lbfgs { BoundedMinimiser, Budget, Evaluation, Minimiser, Options, Outcome, minimise }
 
 pub fn minimise_list(
   start: List<F64>,
@@ -23,9 +23,10 @@ pub fn check_list(
   check_gradient(point, objective, directions, options)
 }
 
-// `stet accept` only records a generic type where another holds it. With this one on record, every
+// `stet accept` only records a generic type where another holds it. With these on record, every
 // build checks that it could still read a saved run.
 pub data SavedRun is Bytes { minimiser: Minimiser<List<F64>> }
+pub data SavedBoundedRun is Bytes { minimiser: BoundedMinimiser<List<F64>> }
 
 type Run = Minimiser<List<F64>>
 

@@ -6,6 +6,14 @@ import ./vector { Boundable, any_coordinate, norm }
 // Each has the point's shape. A bound may be infinite, and equal bounds fix a variable.
 pub data Bounds<V> { lower: V, upper: V }
 
+// Leaves every variable of a point of this shape unbounded.
+pub fn Bounds.infinite<V: Boundable>(shape: V) -> Bounds<V> {
+  var bounds = Bounds { lower: shape, upper: shape }
+  bounds.lower.combine(shape, shape, (_, _, _) => -F64.infinity())
+  bounds.upper.combine(shape, shape, (_, _, _) => F64.infinity())
+  bounds
+}
+
 pub type BoundsError = bad_bounds | start_outside
 
 BoundsError is Shown {

@@ -1,7 +1,7 @@
 // Twelve firms, fitted to their age and a revenue of up to about a hundred million.
 
 import bytes
-import lbfgs { Bounds, Budget, Minimiser, Outcome, minimise, minimise_within }
+import lbfgs { BoundedMinimiser, Bounds, Budget, Minimiser, Outcome, minimise, minimise_within }
 import random
 import ./problems { Point, expect_within }
 import ./regression { Model, Regression, Row }
@@ -133,4 +133,48 @@ test "in any order of the firms" (seed: u32) {
   var rng = random.new(seed), regression = firms(each(Model.all))
   rng.shuffle(edit regression.rows)
   check_bounded_fit(regression)
+}
+
+test "a fit keeps its bounds and its path if it's saved and restored after every iteration" {
+  regression = firms(each(Model.all))
+  bounds = signs(regression.model)
+  var unbroken =
+    BoundedMinimiser<Point>.new(bounds, regression.zeros(), w => regression.evaluate(w))
+  var saved = bytes.encode(unbroken)
+  loop {
+    var restored = bytes.try_decode<BoundedMinimiser<Point>>(saved) else panic("it reads back")
+    stop = restored.step(w => regression.evaluate(w))
+    expect stop == unbroken.step(w => regression.evaluate(w))
+    expect restored.current() == unbroken.current() and restored.bounds == bounds
+    if stop is not none { break }
+    saved = bytes.encode(restored)
+  }
+}
+
+test "or if its budget runs out anywhere" {
+  regression = firms(each(Model.all))
+  bounds = signs(regression.model)
+  unbroken = minimise_within(bounds, regression.zeros(), w => regression.evaluate(w))
+  budgets = List.filled_by(unbroken.evaluations - 1, i => Budget { evaluations: i + 1 })
+    + List.filled_by(unbroken.iterations, i => Budget { iterations: i })
+
+  for budget in budgets {
+    var paused = BoundedMinimiser<Point>.new(
+      bounds,
+      regression.zeros(),
+      w => regression.evaluate(w),
+      budget: budget,
+    )
+    var calls = 1
+    stop = paused.run(w => {
+      calls += 1
+      regression.evaluate(w)
+    })
+
+    expect (stop == :evaluations_spent and calls == budget.evaluations)
+      or (stop == :iterations_spent and paused.iterations().used == budget.iterations)
+    paused.set_budget(Budget {})
+    expect paused.run(w => regression.evaluate(w)) == unbroken.stop
+    expect paused.current().point == unbroken.point
+  }
 }

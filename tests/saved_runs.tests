@@ -2,7 +2,7 @@
 // printed. Users have files like them, so never write them again to make a test pass.
 
 import bytes
-import lbfgs { LineSearch, Meter, Minimiser, Options, Stop }
+import lbfgs { BoundedMinimiser, Bounds, LineSearch, Meter, Minimiser, Options, Stop }
 import ./problems { Point, Problem }
 
 // Five steps down Rosenbrock's valley, with a full history, and no option or limit at its default.
@@ -67,4 +67,22 @@ test "a run that had given up still has the same reason" {
 test "a run is written as it was then, so that version can open it too" {
   saved = each(paused, precision_limit, still_steep, not_finite, no_wolfe_step)
   expect bytes.encode(open(saved)) == saved
+}
+
+test "it opens as a run with bounds too, which has none, and goes the same way" {
+  saved = each(paused, precision_limit, still_steep, not_finite, no_wolfe_step)
+  var run = bytes.try_decode<BoundedMinimiser<Point>>(saved) else panic("it doesn't open")
+  var plain = open(saved)
+  expect run.bounds.lower == plain.current.point.map(_ => -F64.infinity())
+  expect run.bounds.upper == plain.current.point.map(_ => F64.infinity())
+  expect run.options() == plain.options
+  expect run.run(p => Problem.rosenbrock.evaluate(p))
+    == plain.run(p => Problem.rosenbrock.evaluate(p))
+  expect run.current() == plain.current and run.evaluations() == plain.evaluations
+}
+
+test "a run with bounds can't be opened as one without" {
+  bounds = Bounds<Point> { lower: [0.0, 0.0], upper: [0.5, 0.5] }
+  run = BoundedMinimiser<Point>.new(bounds, [0.0, 0.0], p => Problem.rosenbrock.evaluate(p))
+  expect bytes.try_decode<Minimiser<Point>>(bytes.encode(run)) is none
 }
