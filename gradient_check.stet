@@ -2,9 +2,11 @@
 
 pub module
 
-import ./core/objective { Sample, first_sample, sample_at }
+import ./core/bounds as limits { check_start }
+import ./core/objective { Sample, first_sample }
+import ./core/region { Everywhere, Region, sample_within }
 import ./core/vector { difference, moved, norm, scaled }
-import ./lbfgs { Evaluation, NotFinite, Vector }
+import ./lbfgs { Boundable, Bounds, BoundsError, Evaluation, NotFinite, Vector }
 
 pub data CheckOptions {
   // Two slopes agree if they differ by at most this fraction of the gradient's slope, plus
@@ -53,8 +55,37 @@ pub fn check_gradient<V: Vector, E>(
     directions.size > 0 and every check in result.directions { is_confirmed(check, options) }
   }
 
+  check_in(Everywhere {}, point, objective, directions, options)
+}
+
+// The same, but the objective is only called within the bounds. A direction is measured from one
+// side if it only has room there, and is inconclusive if it has room on neither.
+pub fn check_gradient_within<V: Boundable, E>(
+  bounds: Bounds<V>,
+  point: V,
+  objective: fn(V) -> Evaluation<V> fails E,
+  directions: [V],
+  options: CheckOptions = CheckOptions {},
+) -> GradientCheck fails E | NotFinite | BoundsError {
+  claim if succeeds { result.directions.size == directions.size }
+  claim if succeeds and result.verdict is :agrees {
+    directions.size > 0 and every check in result.directions { is_confirmed(check, options) }
+  }
+
+  check_start(point, bounds)
+  check_in(bounds, point, objective, directions, options)
+}
+
+fn check_in<V: Vector, R: Region<V>, E>(
+  region: R,
+  point: V,
+  objective: fn(V) -> Evaluation<V> fails E,
+  directions: [V],
+  options: CheckOptions,
+) -> GradientCheck fails E | NotFinite {
   centre = first_sample(point, objective)
-  checks = directions.map(direction => check_direction(centre, direction, objective, options))
+  checks =
+    directions.map(direction => check_direction(region, centre, direction, objective, options))
   GradientCheck { verdict: overall_verdict(checks), directions: checks }
 }
 
@@ -68,7 +99,8 @@ const shrinkage = 0.25
 
 // Long steps are spoiled by curvature, and short ones by rounding. No one step suits every
 // objective, so this goes down a ladder of them.
-fn check_direction<V: Vector, E>(
+fn check_direction<V: Vector, R: Region<V>, E>(
+  region: R,
   centre: Sample<V>,
   direction: V,
   objective: fn(V) -> Evaluation<V> fails E,
@@ -78,10 +110,23 @@ fn check_direction<V: Vector, E>(
 
   gradient_slope = centre.gradient.dot(direction)
   tolerance = options.relative_tolerance * gradient_slope.abs() + options.absolute_tolerance
+  ahead = region.room(centre.point, 1.0, direction)
+  behind = region.room(centre.point, -1.0, direction)
+  first_step = min(options.first_step, max(ahead, behind))
   var rungs = List<Rung>(), previous: Difference? = none
   for i in 0..options.max_steps {
-    step = options.first_step * shrinkage.powi(i)
-    latest = central_difference(centre, direction, step, objective, options.precision)
+    step = first_step * shrinkage.powi(i)
+    latest = if step <= min(ahead, behind) {
+      central_difference(region, centre, direction, step, objective, options.precision)
+    } else {
+      signed_step = if ahead >= behind { step } else { -step }
+      one_sided_difference(region, centre, direction, signed_step, objective, options.precision)
+    }
+
+    // The bounds may have ruled out every step that's long enough to change the value.
+    is_cut_short = i == 0 and first_step < options.first_step
+    if is_cut_short and latest is some(longest) and longest.is_flat() { break }
+
     if previous is some(coarse) and latest is some(fine) {
       measured = measurement(coarse, fine)
       if measured.confirms(gradient_slope, tolerance) {
@@ -95,7 +140,15 @@ fn check_direction<V: Vector, E>(
     previous = latest
   }
 
-  unconfirmed(gradient_slope, tolerance, allowing_for_noise(rungs))
+  var check = unconfirmed(gradient_slope, tolerance, allowing_for_noise(rungs))
+
+  // With room for only the shorter half of the usual steps, a whole term of the value may be lost
+  // in rounding.
+  if first_step < options.first_step * shrinkage.powi(options.max_steps / 2) {
+    check.verdict = :inconclusive
+  }
+
+  check
 }
 
 // A measurement that didn't confirm the gradient. It `has_stalled` if its step didn't change the
@@ -168,7 +221,8 @@ fn measurement(coarse: Difference, fine: Difference) -> Measurement {
 
 // Returns none if the step is lost in rounding the point, or the objective isn't finite at both of
 // its ends.
-fn central_difference<V: Vector, E>(
+fn central_difference<V: Vector, R: Region<V>, E>(
+  region: R,
   centre: Sample<V>,
   direction: V,
   step: F64,
@@ -181,7 +235,8 @@ fn central_difference<V: Vector, E>(
   drift = difference(scaled(difference(front, back), 0.5 / step), direction)
   if not (norm(drift) < 0.5 * norm(direction)) { return none }
 
-  (ahead, behind) = (sample_at(front, objective), sample_at(back, objective))
+  (ahead, behind) =
+    (sample_within(region, front, objective), sample_within(region, back, objective))
   slope = (ahead.value - behind.value) / (2.0 * step)
   bend = ((ahead.value - centre.value) - (centre.value - behind.value)) / (2.0 * step)
   largest = max(ahead.value.abs(), behind.value.abs())
@@ -191,6 +246,36 @@ fn central_difference<V: Vector, E>(
   // A gradient that isn't finite at an end says nothing about its noise.
   mean_slope = (ahead.gradient.dot(direction) + behind.gradient.dot(direction)) / 2.0
   jitter = (mean_slope - centre.gradient.dot(direction)).abs()
+  Difference { slope, bend, rounding, jitter: if jitter.is_finite() { jitter } else { 0.0 } }
+}
+
+// The same, from the parabola through the point, half of the step and all of it. The step is
+// negative if the room is behind the point.
+fn one_sided_difference<V: Vector, R: Region<V>, E>(
+  region: R,
+  centre: Sample<V>,
+  direction: V,
+  step: F64,
+  objective: fn(V) -> Evaluation<V> fails E,
+  precision: F64,
+) -> Difference? fails E {
+  (middle, end) = (moved(centre.point, step / 2.0, direction), moved(centre.point, step, direction))
+  taken = moved(difference(centre.point, end), 4.0, difference(middle, centre.point))
+  drift = difference(scaled(taken, 1.0 / step), direction)
+  if not (norm(drift) < 0.5 * norm(direction)) { return none }
+
+  (near, far) = (sample_within(region, middle, objective), sample_within(region, end, objective))
+  (near_rise, far_rise) = (near.value - centre.value, far.value - centre.value)
+  slope = (4.0 * near_rise - far_rise) / step
+  bend = 2.0 * (far_rise - 2.0 * near_rise) / step.abs()
+
+  // The three values have weights of 3, 4 and 1 in the slope.
+  largest = max(centre.value.abs(), max(near.value.abs(), far.value.abs()))
+  rounding = 8.0 * precision * largest / step.abs() + centre.gradient.dot(drift).abs()
+  if not (slope + bend + rounding).is_finite() { return none }
+
+  mean_slope = (centre.gradient.dot(direction) + far.gradient.dot(direction)) / 2.0
+  jitter = (mean_slope - near.gradient.dot(direction)).abs()
   Difference { slope, bend, rounding, jitter: if jitter.is_finite() { jitter } else { 0.0 } }
 }
 
