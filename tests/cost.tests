@@ -3,7 +3,7 @@
 // A vector's members can't use a port, so they can't keep a count. But what they allocate can be
 // measured, so these vectors carry a block that's far larger than anything else in a run.
 
-import lbfgs { Evaluation, Minimiser, Options, Stop, Vector }
+import lbfgs { Boundable, BoundedMinimiser, Bounds, Evaluation, Minimiser, Options, Stop, Vector }
 import sim
 import tasks
 
@@ -18,6 +18,13 @@ Heavy is Vector {
   fn dot(self, other: Heavy) -> F64 { Vector.dot(@items, other.items) + @mark() }
   fn add_scaled(edit self, factor: F64, other: Heavy) {
     Vector.add_scaled(edit @items, factor + @mark(), other.items)
+  }
+}
+
+Heavy is Boundable {
+  fn combine(edit self, a: Heavy, b: Heavy, rule: fn(F64, F64, F64) -> F64) {
+    zero = @mark()
+    Boundable.combine(edit @items, a.items, b.items, (x, y, z) => rule(x, y, z) + zero)
   }
 }
 
@@ -118,4 +125,44 @@ test "with its surveys it holds twice that, however long it goes on" {
   set_time_limit(120s)
   history_size = each(1, 5, 20)
   expect fits_in(4 * history_size + 12, each(40, 120), history_size, steps: 3001)
+}
+
+// Every tenth variable ends on its bound.
+fn begin_within(size: Int, history_size: Size, marks_work: Bool) -> BoundedMinimiser<Heavy> {
+  start = Heavy { items: List.filled(size, 1.0), marks_work }
+  var bounds = Bounds<Heavy>.infinite(start)
+  for i in 0..size by 10 { bounds.lower.items[i] = 0.5 }
+  options = Options { history_size, gradient_tolerance: 0.0 }
+  BoundedMinimiser<Heavy>.new(bounds, start, bowl, options) catch _ { panic("the start is inside") }
+}
+
+test "bounds add a fixed number of operations to an iteration, and to each trial" {
+  set_time_limit(120s)
+  history_size = each(1, 5, 20)
+  var run = begin_within(120, history_size, marks_work: true)
+  for i in 0..=1001 {
+    before = run.evaluations().used
+    operations = sim.bytes_allocated(() => { expect run.step(bowl) is none }) / block
+    evaluations = run.evaluations().used - before
+    survey = if i == 1000 { 100 * (14 * history_size + 20) } else { 0 }
+    expect 4 * min(i, history_size) <= operations
+    expect operations <= 4 * history_size + 32 + 26 * evaluations + survey
+  }
+}
+
+fn fits_within(vectors: Int, history_size: Size, steps: Int) -> Bool {
+  tasks.isolated(limits: tasks.Limits { memory: vectors * (block + 2048) + 2048 }, () => {
+    var run = begin_within(120, history_size, marks_work: false)
+    for _ in 0..steps { expect run.step(bowl) is none }
+    true
+  }) catch _ {
+    false
+  }
+}
+
+test "and a fixed number of vectors to a run" {
+  set_time_limit(120s)
+  history_size = each(1, 5, 20)
+  expect fits_within(2 * history_size + 10, history_size, steps: 1000)
+  expect fits_within(4 * history_size + 22, history_size, steps: 2001)
 }
