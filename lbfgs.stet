@@ -5,9 +5,9 @@ pub module
 import bytes { Bytes }
 import ./core/bounds as limits { check_start }
 import ./core/history { History }
-import ./core/line_search { DeadEnd, Finding, is_wolfe_step, search }
+import ./core/line_search { DeadEnd, Finding, Step, is_wolfe_step, search }
 import ./core/noise { measure_noise }
-import ./core/objective as objectives { first_sample, is_true_sample }
+import ./core/objective as objectives { first_sample, is_finite_sample, is_true_sample }
 import ./core/region { Everywhere, Region }
 import ./core/survey { is_real_fall, survey }
 import ./core/vector { difference, norm, scale_by_ratio }
@@ -111,6 +111,25 @@ pub fn minimise_within<V: Boundable, E>(
   options: Options = Options {},
   budget: Budget = Budget {},
 ) -> Outcome<V> fails E | NotFinite | BoundsError {
+  claim terminates
+  claim if succeeds and objective(old start) returns first {
+    result.value.is_finite() and (result.value < first.value or identical(result.point, old start))
+  }
+
+  claim if succeeds { are_finite(result.point, result.gradient) }
+  claim if succeeds and objective(result.point) returns last {
+    identical(result.value, last.value) and identical(result.gradient, last.gradient)
+  }
+
+  claim if succeeds {
+    free = (old bounds).free_gradient(result.point, result.gradient)
+    (result.stop is :small_gradient) == (norm(free) <= options.gradient_tolerance)
+      and result.iterations <= budget.iterations
+      and result.evaluations <= budget.evaluations
+      and (result.stop is not :iterations_spent or result.iterations == budget.iterations)
+      and (result.stop is not :evaluations_spent or result.evaluations == budget.evaluations)
+  }
+
   var minimiser = BoundedMinimiser<V>.new(bounds, start, objective, options, budget)
   stop = minimiser.run(objective)
   (take minimiser.state).into_outcome(stop)
@@ -182,7 +201,7 @@ pub fn Minimiser.run<V: Vector, E>(edit self, objective: fn(V) -> Evaluation<V> 
     fails E {
   claim terminates
   claim @has_progressed_from(old self)
-  claim if succeeds { @is_true_reason(result) }
+  claim if succeeds { @is_true_reason(Everywhere {}, result) }
   claim if is_true_sample(old @current, objective) { is_true_sample(@current, objective) }
   claim if are_finite(old @current.point, old @current.gradient) {
     are_finite(@current.point, @current.gradient)
@@ -214,9 +233,9 @@ pub fn Minimiser.step<V: Vector, E>(edit self, objective: fn(V) -> Evaluation<V>
     identical(@current, old @current) and @iterations.used == old @iterations.used
   }
 
-  claim if succeeds and result is none { @remembers_step_from(old self) }
+  claim if succeeds and result is none { @remembers_step_from(Everywhere {}, old self) }
   claim @has_progressed_from(old self)
-  claim if succeeds and result is some(stop) { @is_true_reason(stop) }
+  claim if succeeds and result is some(stop) { @is_true_reason(Everywhere {}, stop) }
 
   @step_within(Everywhere {}, objective)
 }
@@ -243,6 +262,14 @@ pub fn BoundedMinimiser.new<V: Boundable, E>(
   options: Options = Options {},
   budget: Budget = Budget {},
 ) -> BoundedMinimiser<V> fails E | NotFinite | BoundsError {
+  claim if succeeds {
+    Sample { point, gradient, .. } = result.state.current
+    identical(result.bounds, old bounds)
+      and identical(point, old start)
+      and is_true_sample(result.state.current, objective)
+      and are_finite(point, gradient)
+  }
+
   check_start(start, bounds)
   BoundedMinimiser { bounds, state: Minimiser<V>.new(start, objective, options, budget) }
 }
@@ -262,6 +289,17 @@ pub fn BoundedMinimiser.run<V: Boundable, E>(
   edit self,
   objective: fn(V) -> Evaluation<V> fails E,
 ) -> Stop fails E {
+  claim terminates
+  claim identical(@bounds, old @bounds) and @state.has_progressed_from(old @state)
+  claim if succeeds { @state.is_true_reason(@bounds, result) }
+  claim if is_true_sample(old @state.current, objective) {
+    is_true_sample(@state.current, objective)
+  }
+
+  claim if are_finite(old @state.current.point, old @state.current.gradient) {
+    are_finite(@state.current.point, @state.current.gradient)
+  }
+
   loop {
     decreases max(@state.iterations.limit - @state.iterations.used, 0)
 
@@ -273,6 +311,21 @@ pub fn BoundedMinimiser.step<V: Boundable, E>(
   edit self,
   objective: fn(V) -> Evaluation<V> fails E,
 ) -> Stop? fails E {
+  claim if succeeds and result is none {
+    (before, after) = (old @state.current, @state.current)
+    is_wolfe_step(@state.options.line_search, @bounds, before, after)
+      and after.value < before.value
+      and is_true_sample(after, objective)
+      and are_finite(after.point, after.gradient)
+      and @state.iterations.used == old @state.iterations.used + 1
+  } else {
+    identical(@state.current, old @state.current)
+      and @state.iterations.used == old @state.iterations.used
+  }
+
+  claim identical(@bounds, old @bounds) and @state.has_progressed_from(old @state)
+  claim if succeeds and result is some(stop) { @state.is_true_reason(@bounds, stop) }
+
   @state.step_within(@bounds, objective)
 }
 
@@ -281,6 +334,20 @@ fn Minimiser.step_within<V: Vector, R: Region<V>, E>(
   region: R,
   objective: fn(V) -> Evaluation<V> fails E,
 ) -> Stop? fails E {
+  claim if succeeds and result is none {
+    is_wolfe_step(@options.line_search, region, old @current, @current)
+      and @current.value < old @current.value
+      and is_true_sample(@current, objective)
+      and are_finite(@current.point, @current.gradient)
+      and @iterations.used == old @iterations.used + 1
+  } else {
+    identical(@current, old @current) and @iterations.used == old @iterations.used
+  }
+
+  claim if succeeds and result is none { @remembers_step_from(region, old self) }
+  claim @has_progressed_from(old self)
+  claim if succeeds and result is some(stop) { @is_true_reason(region, stop) }
+
   if region.free_length(@current) <= @options.gradient_tolerance { return :small_gradient }
   if @dead_end is some(why) { return stop_for(why) }
   if @iterations.is_spent() { return :iterations_spent }
@@ -324,6 +391,14 @@ fn find_step<V: Vector, R: Region<V>, E>(
   edit evaluations: Meter,
   objective: fn(V) -> Evaluation<V> fails E,
 ) -> Finding<V> fails E {
+  claim if succeeds and result is :found(step) {
+    is_sound_step(options, region, current, step, objective)
+  }
+
+  claim if succeeds and result is :out_of_evaluations { evaluations.used >= evaluations.limit }
+  claim is_within_limit(evaluations, old evaluations)
+  claim identical(history, old history) or identical(history, (old history).cleared())
+
   if iterations > 0 and iterations % survey_interval == 0 {
     noise =
       measure_noise(region, current, edit evaluations, objective) else return :out_of_evaluations
@@ -447,6 +522,21 @@ internal fn Minimiser.after_step<V: Vector, E>(
   (next, stop)
 }
 
+// What a line search guarantees of the step that it finds.
+spec fn is_sound_step<V: Vector, R: Region<V>, E>(
+  options: Options,
+  region: R,
+  from: Sample<V>,
+  step: Step<V>,
+  objective: fn(V) -> Evaluation<V> fails E,
+) -> Bool {
+  is_wolfe_step(options.line_search, region, from, step.to)
+    and step.to.value < from.value
+    and is_finite_sample(step.to)
+    and is_true_sample(step.to, objective)
+    and identical(step.displacement, difference(step.to.point, from.point))
+}
+
 // A length is only finite if each coordinate is.
 spec fn are_finite<V: Vector>(point: V, gradient: V) -> Bool {
   norm(point).is_finite() and norm(gradient).is_finite()
@@ -461,9 +551,13 @@ spec fn Minimiser.has_progressed_from(self, earlier: Minimiser<V>) -> Bool {
 }
 
 // The step that was really taken has been added to the history, which may have been dropped first.
-spec fn Minimiser.remembers_step_from(self, earlier: Minimiser<V>) -> Bool {
+spec fn Minimiser.remembers_step_from<V: Vector, R: Region<V>>(
+  self,
+  region: R,
+  earlier: Minimiser<V>,
+) -> Bool {
   s = difference(@current.point, earlier.current.point)
-  y = difference(@current.gradient, earlier.current.gradient)
+  y = region.gradient_change(earlier.current, @current)
   @history.is_after_step(earlier.history, s, y)
     or @history.is_after_step(earlier.history.cleared(), s, y)
 }
@@ -474,8 +568,8 @@ spec fn is_within_limit(meter: Meter, earlier: Meter) -> Bool {
 }
 
 // A small gradient is reported whenever there is one.
-spec fn Minimiser.is_true_reason(self, stop: Stop) -> Bool {
-  is_small = norm(@current.gradient) <= @options.gradient_tolerance
+spec fn Minimiser.is_true_reason<V: Vector, R: Region<V>>(self, region: R, stop: Stop) -> Bool {
+  is_small = region.free_length(@current) <= @options.gradient_tolerance
   match stop {
     :small_gradient => is_small
     :iterations_spent => not is_small and @iterations.used >= @iterations.limit

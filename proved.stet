@@ -2,8 +2,11 @@
 // usual one, with an objective that isn't known. The package's users can't import it.
 
 import bytes { Bytes }
-import ./gradient_check { CheckOptions, GradientCheck, check_gradient }
-import ./lbfgs { BoundedMinimiser, Budget, Evaluation, Minimiser, Options, Outcome, minimise }
+import ./gradient_check { CheckOptions, GradientCheck, check_gradient, check_gradient_within }
+import ./lbfgs {
+  BoundedMinimiser, Bounds, Budget, Evaluation, Minimiser, Options, Outcome, minimise,
+  minimise_within,
+}
 
 pub fn minimise_list(
   start: List<F64>,
@@ -21,6 +24,26 @@ pub fn check_list(
   options: CheckOptions,
 ) -> GradientCheck {
   check_gradient(point, objective, directions, options)
+}
+
+pub fn minimise_list_within(
+  bounds: Bounds<List<F64>>,
+  start: List<F64>,
+  objective: fn(List<F64>) -> Evaluation<List<F64>>,
+  options: Options,
+  budget: Budget,
+) -> Outcome<List<F64>> {
+  minimise_within(bounds, start, objective, options, budget)
+}
+
+pub fn check_list_within(
+  bounds: Bounds<List<F64>>,
+  point: List<F64>,
+  objective: fn(List<F64>) -> Evaluation<List<F64>>,
+  directions: [List<F64>],
+  options: CheckOptions,
+) -> GradientCheck {
+  check_gradient_within(bounds, point, objective, directions, options)
 }
 
 // `stet accept` only records a generic type where another holds it. With these on record, every

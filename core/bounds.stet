@@ -1,17 +1,17 @@
 // The user's limits on each variable.
 
+import ./coordinate
 import ./objective { NotFinite }
-import ./vector { Boundable, any_coordinate, norm }
+import ./vector { Boundable, marks_any, norm, scaled }
 
 // Each has the point's shape. A bound may be infinite, and equal bounds fix a variable.
 pub data Bounds<V> { lower: V, upper: V }
 
 // Leaves every variable of a point of this shape unbounded.
 pub fn Bounds.infinite<V: Boundable>(shape: V) -> Bounds<V> {
-  var bounds = Bounds { lower: shape, upper: shape }
-  bounds.lower.combine(shape, shape, (_, _, _) => -F64.infinity())
-  bounds.upper.combine(shape, shape, (_, _, _) => F64.infinity())
-  bounds
+  var lower = copy shape
+  lower.combine(shape, shape, coordinate.no_lower_bound)
+  Bounds { upper: scaled(lower, -1.0), lower }
 }
 
 pub type BoundsError = bad_bounds | start_outside
@@ -28,30 +28,16 @@ BoundsError is Shown {
 // Refuses bounds that can't be used, and then a start that can't.
 pub fn check_start<V: Boundable>(start: V, bounds: Bounds<V>) fails NotFinite | BoundsError {
   Bounds { lower, upper } = bounds
-  if any_coordinate(start, lower, upper, (_, low, high) => not allows_a_number(low, high)) {
-    fail BoundsError.bad_bounds
-  }
-
+  if marks_any(start, lower, upper, coordinate.has_bad_bounds) { fail BoundsError.bad_bounds }
   if not norm(start).is_finite() { fail NotFinite.point }
-  if any_coordinate(start, lower, upper, (x, low, high) => not (low <= x <= high)) {
-    fail BoundsError.start_outside
-  }
-}
-
-fn allows_a_number(low: F64, high: F64) -> Bool {
-  low <= high and low < F64.infinity() and high > -F64.infinity()
+  if marks_any(start, lower, upper, coordinate.is_outside) { fail BoundsError.start_outside }
 }
 
 // Returns the gradient, with zero for each variable that's on a bound which downhill would take it
 // past.
 pub fn Bounds.free_gradient<V: Boundable>(self, point: V, gradient: V) -> V {
   var free = copy gradient
-  free.combine(point, @lower, (slope, x, low) => if x == low and slope > 0.0 { 0.0 } else { slope })
-  free.combine(point, @upper, (slope, x, high) => if x == high and slope < 0.0 {
-    0.0
-  } else {
-    slope
-  })
-
+  free.combine(point, @lower, coordinate.free_of_lower)
+  free.combine(point, @upper, coordinate.free_of_upper)
   free
 }

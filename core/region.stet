@@ -2,10 +2,9 @@
 // nothing by default. So a run with no bounds pays nothing for them, and needs only a Vector.
 
 import ./bounds { Bounds }
+import ./coordinate
 import ./objective { Evaluation, Sample, sample_at }
-import ./vector {
-  Boundable, Vector, any_coordinate, difference, each_coordinate, moved, norm, scaled,
-}
+import ./vector { Boundable, Vector, difference, least_of, marks_any, moved, norm, scaled }
 
 pub trait Region<V: Vector>: Owned + Copy {
   // Whether any bound is finite.
@@ -72,14 +71,11 @@ pub data Everywhere {}
 pub Everywhere is Region
 
 pub Bounds<V: Boundable> is Region<V> {
-  fn has_edge(self) -> Bool {
-    any_coordinate(@lower, @upper, @upper, (low, high, _) => low.is_finite() or high.is_finite())
-  }
-
-  fn confine(self, edit point: V) { point.combine(@lower, @upper, nearest_between) }
+  fn has_edge(self) -> Bool { marks_any(@lower, @lower, @upper, coordinate.has_a_bound) }
+  fn confine(self, edit point: V) { point.combine(@lower, @upper, coordinate.nearest_between) }
 
   fn lands(self, from: V, to: V) -> Bool {
-    any_coordinate(on_bound_marks(self, to), from, to, (mark, x, end) => mark == 1.0 and x != end)
+    marks_any(on_bound_marks(self, to), from, to, coordinate.and_moved)
   }
 
   fn free_length(self, at: Sample<V>) -> F64 { norm(@free_gradient(at.point, at.gradient)) }
@@ -87,22 +83,14 @@ pub Bounds<V: Boundable> is Region<V> {
   fn free_direction(self, at: Sample<V>, choose: fn(V) -> V) -> V {
     free = @free_gradient(at.point, at.gradient)
     var direction = choose(free)
-    direction.combine(free, at.gradient, (rate, kept, slope) => if kept == slope {
-      rate
-    } else {
-      0.0
-    })
-
+    direction.combine(free, at.gradient, coordinate.unless_blocked)
     direction
   }
 
   fn gradient_change(self, from: Sample<V>, to: Sample<V>) -> V {
     var change = on_bound_marks(self, to.point)
-    change.combine(from.point, to.point, (mark, x, end) => if x == end { mark } else { 0.0 })
-    change.combine(from.gradient, to.gradient, (mark, before, after) => {
-      if mark == 1.0 { 0.0 } else { after - before }
-    })
-
+    change.combine(from.point, to.point, coordinate.and_stayed)
+    change.combine(from.gradient, to.gradient, coordinate.change_unless_marked)
     change
   }
 
@@ -112,78 +100,59 @@ pub Bounds<V: Boundable> is Region<V> {
 
   fn path_point(self, from: V, step: F64, direction: V) -> V {
     var to = moved(from, step, direction)
-    to.combine(from, @lower, rounded_onto)
-    to.combine(from, @upper, rounded_onto)
+    to.combine(from, @lower, coordinate.rounded_onto)
+    to.combine(from, @upper, coordinate.rounded_onto)
     to
   }
 
   fn path_slope(self, at: Sample<V>, direction: V) -> F64 {
     var moving = bounds_ahead(self, direction)
-    moving.combine(at.point, direction, (bound, x, rate) => if is_on(x, bound) {
-      0.0
-    } else {
-      rate
-    })
-
+    moving.combine(at.point, direction, coordinate.unless_stopped)
     at.gradient.dot(moving)
   }
 
   fn path_end(self, point: V, direction: V) -> F64 {
-    var end = 0.0
-    each_coordinate(bounds_ahead(self, direction), point, direction, (bound, x, rate) => {
-      if rate != 0.0 { end = max(end, multiple_to_cover(bound - x, rate)) }
-    })
-
-    end
+    -least_of(bounds_ahead(self, direction), point, direction, coordinate.minus_time_to_stop)
   }
 
   fn room(self, point: V, factor: F64, direction: V) -> F64 {
     heading = scaled(direction, factor)
-    least_multiple(point, bounds_ahead(self, heading), heading)
+    least_of(bounds_ahead(self, heading), point, heading, coordinate.time_to_reach)
   }
 
-  fn width(self, direction: V) -> F64 { least_multiple(@lower, @upper, direction) }
+  fn width(self, direction: V) -> F64 {
+    least_of(@upper, @lower, direction, coordinate.time_to_reach)
+  }
 
   fn start_with_room(self, point: V, factor: F64, direction: V) -> V? {
     wanted = moved(point, factor, direction)
+    if not marks_any(wanted, @lower, @upper, coordinate.is_outside) { return none }
     var end = copy wanted
     @confine(edit end)
-    if not any_coordinate(end, wanted, wanted, (x, y, _) => x != y) { return none }
     moved(point, 1.0, difference(end, wanted))
   }
 
   fn moves_from(self, point: V) -> Bounds<V> {
     var moves = copy self
-    moves.lower.combine(point, point, (low, x, _) => (low - x) * overshoot)
-    moves.upper.combine(point, point, (high, x, _) => (high - x) * overshoot)
+    moves.lower.combine(point, point, coordinate.gap_to)
+    moves.upper.combine(point, point, coordinate.gap_to)
     moves
   }
 
   fn face(self, point: V, direction: V) -> Bounds<V> {
-    var face = copy self
-    var stops = bounds_ahead(self, direction)
-    stops.combine(point, direction, (bound, x, rate) => if x == bound and rate != 0.0 {
-      1.0
-    } else {
-      0.0
-    })
-
-    face.lower.combine(stops, point, (low, mark, x) => if mark == 1.0 { x } else { low })
-    face.upper.combine(stops, point, (high, mark, x) => if mark == 1.0 { x } else { high })
+    var face = copy self, marks = bounds_ahead(self, direction)
+    marks.combine(point, direction, coordinate.is_stopped)
+    face.lower.combine(marks, point, coordinate.fixed_if_marked)
+    face.upper.combine(marks, point, coordinate.fixed_if_marked)
     face
   }
 
   fn drop_fixed(self, edit direction: V) {
-    direction.combine(@lower, @upper, (rate, low, high) => if low == high { 0.0 } else { rate })
+    direction.combine(@lower, @upper, coordinate.unless_fixed)
   }
 
   fn frees_more_than(self, other: Bounds<V>) -> Bool {
-    any_coordinate(
-      difference(@upper, @lower),
-      other.lower,
-      other.upper,
-      (width, low, high) => width > 0.0 and low == high,
-    )
+    marks_any(difference(@upper, @lower), other.lower, other.upper, coordinate.is_freed)
   }
 }
 
@@ -199,55 +168,15 @@ pub fn sample_within<V: Vector, R: Region<V>, E>(
   sample_at(inside, objective)
 }
 
-// Unlike `clamp`, this doesn't let a NaN through.
-fn nearest_between(x: F64, low: F64, high: F64) -> F64 {
-  if x >= high { high } else if x > low { x } else { low }
-}
-
-// A move that only rounding keeps from a bound goes all the way, since the rest would be too short
-// for a step of its own to lower the value.
-fn rounded_onto(x: F64, start: F64, bound: F64) -> F64 {
-  if (x - bound).abs() < 16.0 * F64.epsilon() * (start - bound).abs() { bound } else { x }
-}
-
-// A trial that has overflowed isn't on an infinite bound.
-fn is_on(x: F64, bound: F64) -> Bool { x == bound and bound.is_finite() }
-
-// Has 1 for each variable that's on a bound, and 0 for the rest.
 fn on_bound_marks<V: Boundable>(bounds: Bounds<V>, point: V) -> V {
   var marks = copy point
-  marks.combine(bounds.lower, bounds.upper, (x, low, high) => {
-    if is_on(x, low) or is_on(x, high) { 1.0 } else { 0.0 }
-  })
-
+  marks.combine(bounds.lower, bounds.upper, coordinate.is_on_a_bound)
   marks
 }
 
 // Has the bound that each variable is heading for.
 fn bounds_ahead<V: Boundable>(bounds: Bounds<V>, direction: V) -> V {
   var ahead = copy direction
-  ahead.combine(bounds.lower, bounds.upper, (rate, low, high) => if rate < 0.0 {
-    low
-  } else {
-    high
-  })
-
+  ahead.combine(bounds.lower, bounds.upper, coordinate.bound_ahead)
   ahead
-}
-
-// The least multiple of a direction that covers some variable's distance between two points.
-fn least_multiple<V: Boundable>(from: V, take to: V, direction: V) -> F64 {
-  var least = F64.infinity()
-  each_coordinate(to, from, direction, (end, x, rate) => {
-    if rate != 0.0 { least = min(least, multiple_to_cover(end - x, rate)) }
-  })
-
-  least
-}
-
-// A move to a bound errs on the long side, so that rounding can't leave it just short.
-const overshoot = 1.0 + 4.0 * F64.epsilon()
-
-fn multiple_to_cover(gap: F64, rate: F64) -> F64 {
-  if gap == 0.0 { 0.0 } else { (gap / rate).abs() * overshoot + F64.smallest_normal() }
 }

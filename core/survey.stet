@@ -258,7 +258,7 @@ fn Prober.measure<V: Vector, R: Region<V>, E>(
   @straight_length = 0.0
   var is_growing = false, shorter_error = 0.0, shorter_curvature = 0.0
   for _ in 0..@max_trials {
-    if width < @length { @length = width }
+    if 0.0 <= width < @length { @length = width }
 
     // Near a bound there may be no room on either side of the point, so the probe is moved over.
     var shifted: Sample<V>? = none

@@ -59,27 +59,43 @@ fn sizes_differ() -> never {
 
 // A vector whose coordinates can be reached one at a time, which is what bounds need.
 pub trait Boundable: Vector {
-  // Replaces each coordinate x with rule(x, a's, b's).
-  combine(edit self, a: Self, b: Self, rule: fn(F64, F64, F64) -> F64) uses nothing
+  // Replaces each coordinate x with rule(x, a's, b's). The rule is a stored function, since a proof
+  // can't follow a closure into a type that it doesn't know.
+  combine(edit self, a: Self, b: Self, take rule: fn(F64, F64, F64) -> F64) uses nothing
+
+  least_coordinate(self) -> F64 uses nothing
 }
 
 pub F64 is Boundable {
-  fn combine(edit self, a: F64, b: F64, rule: fn(F64, F64, F64) -> F64) { self = rule(self, a, b) }
+  fn combine(edit self, a: F64, b: F64, take rule: fn(F64, F64, F64) -> F64) {
+    self = rule(self, a, b)
+  }
+
+  fn least_coordinate(self) -> F64 { self }
 }
 
 pub List<T: Boundable> is Boundable {
-  fn combine(edit self, a: List<T>, b: List<T>, rule: fn(F64, F64, F64) -> F64) {
+  fn combine(edit self, a: List<T>, b: List<T>, take rule: fn(F64, F64, F64) -> F64) {
     combine_items(edit self, a, b, rule)
   }
+
+  fn least_coordinate(self) -> F64 { least_of_items(self) }
 }
 
 pub Array<T: Boundable, n> is Boundable {
-  fn combine(edit self, a: [T; n], b: [T; n], rule: fn(F64, F64, F64) -> F64) {
+  fn combine(edit self, a: [T; n], b: [T; n], take rule: fn(F64, F64, F64) -> F64) {
     combine_items(edit self, a, b, rule)
   }
+
+  fn least_coordinate(self) -> F64 { least_of_items(self) }
 }
 
-fn combine_items<T: Boundable>(edit items: [T], a: [T], b: [T], rule: fn(F64, F64, F64) -> F64) {
+fn combine_items<T: Boundable>(
+  edit items: [T],
+  a: [T],
+  b: [T],
+  take rule: fn(F64, F64, F64) -> F64,
+) {
   if items.size != a.size or items.size != b.size {
     panic("a bound, a gradient or a direction isn't the same size as the point")
   }
@@ -87,24 +103,26 @@ fn combine_items<T: Boundable>(edit items: [T], a: [T], b: [T], rule: fn(F64, F6
   for i in 0..items.size { items[i].combine(a[i], b[i], rule) }
 }
 
-// Calls `visit` with the three vectors' coordinates for each variable.
-pub fn each_coordinate<V: Boundable>(take a: V, b: V, c: V, visit: fn(F64, F64, F64)) {
-  var scratch = a
-  scratch.combine(b, c, (x, y, z) => {
-    visit(x, y, z)
-    x
-  })
+fn least_of_items<T: Boundable>(items: [T]) -> F64 {
+  var least = F64.infinity()
+  for item in items {
+    x = item.least_coordinate()
+    if x < least { least = x }
+  }
+
+  least
 }
 
-pub fn any_coordinate<V: Boundable>(
-  take a: V,
-  b: V,
-  c: V,
-  matches: fn(F64, F64, F64) -> Bool,
-) -> Bool {
-  var found = false
-  each_coordinate(a, b, c, (x, y, z) => if matches(x, y, z) { found = true })
-  found
+// Returns the least that a rule makes of the three vectors' coordinates for any one variable.
+pub fn least_of<V: Boundable>(take a: V, b: V, c: V, take rule: fn(F64, F64, F64) -> F64) -> F64 {
+  var results = a
+  results.combine(b, c, rule)
+  results.least_coordinate()
+}
+
+// Whether a rule from core/coordinate marks any variable.
+pub fn marks_any<V: Boundable>(take a: V, b: V, c: V, take rule: fn(F64, F64, F64) -> F64) -> Bool {
+  least_of(a, b, c, rule) < 0.0
 }
 
 // Returns start + factor * direction.

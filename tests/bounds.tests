@@ -98,9 +98,12 @@ Xyz is Vector, Boundable {
 
   fn scale(edit self, by: F64) { self = Xyz { x: @x * by, y: @y * by, z: @z * by } }
   fn dot(self, other: Xyz) -> F64 { @x * other.x + @y * other.y + @z * other.z }
-  fn combine(edit self, a: Xyz, b: Xyz, rule: fn(F64, F64, F64) -> F64) {
+
+  fn combine(edit self, a: Xyz, b: Xyz, take rule: fn(F64, F64, F64) -> F64) {
     self = Xyz { x: rule(@x, a.x, b.x), y: rule(@y, a.y, b.y), z: rule(@z, a.z, b.z) }
   }
+
+  fn least_coordinate(self) -> F64 { min(@x, min(@y, @z)) }
 }
 
 fn energy(atoms: [Xyz; 3]) -> Evaluation<[Xyz; 3]> {

@@ -22,10 +22,12 @@ Heavy is Vector {
 }
 
 Heavy is Boundable {
-  fn combine(edit self, a: Heavy, b: Heavy, rule: fn(F64, F64, F64) -> F64) {
-    zero = @mark()
-    Boundable.combine(edit @items, a.items, b.items, (x, y, z) => rule(x, y, z) + zero)
+  fn combine(edit self, a: Heavy, b: Heavy, take rule: fn(F64, F64, F64) -> F64) {
+    Boundable.combine(edit @items, a.items, b.items, rule)
+    @items[0] += @mark()
   }
+
+  fn least_coordinate(self) -> F64 { Boundable.least_coordinate(@items) + @mark() }
 }
 
 // Returns zero, by way of an allocation that the compiler can't leave out.
