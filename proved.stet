@@ -2,6 +2,11 @@
 // usual one, with an objective that isn't known. The package's users can't import it.
 
 import bytes { Bytes }
+import ./core/bounds as limits { check_start }
+import ./core/objective as objectives { first_sample, sample_at }
+import ./core/region { Everywhere, Region, sample_within }
+import ./core/vector { Boundable, combined }
+import ./core/coordinate
 import ./gradient_check { CheckOptions, GradientCheck, check_gradient, check_gradient_within }
 import ./lbfgs {
   BoundedMinimiser, Bounds, Budget, Evaluation, Minimiser, Options, Outcome, minimise,
@@ -26,6 +31,19 @@ pub fn check_list(
   check_gradient(point, objective, directions, options)
 }
 
+// After its start, a run or a check only calls the objective through `sample_within`.
+pub fn sample_list_within(
+  bounds: Bounds<List<F64>>,
+  point: List<F64>,
+  objective: fn(List<F64>) -> Evaluation<List<F64>>,
+) -> List<F64> {
+  proved require is_within(bounds, bounds.lower)
+  claim before sample_at<List<F64>>(tried) { is_within(bounds, tried) } except [objective]
+  claim is_within(bounds, result)
+
+  sample_within(bounds, point, objective).point
+}
+
 pub fn minimise_list_within(
   bounds: Bounds<List<F64>>,
   start: List<F64>,
@@ -33,6 +51,8 @@ pub fn minimise_list_within(
   options: Options,
   budget: Budget,
 ) -> Outcome<List<F64>> {
+  claim never uses sample_at except [first_sample, sample_within, objective]
+
   minimise_within(bounds, start, objective, options, budget)
 }
 
@@ -43,6 +63,15 @@ pub fn check_list_within(
   directions: [List<F64>],
   options: CheckOptions,
 ) -> GradientCheck {
+  claim never uses sample_at except [first_sample, sample_within, objective]
+  claim before first_sample<List<F64>>(first) { is_within(bounds, first) } except [objective]
+  claim before sample_within<List<F64>, Bounds<List<F64>>>(used) {
+    identical(used, bounds)
+  } except [objective]
+
+  claim sample_within<List<F64>, Everywhere> never called except [objective]
+
+  proof an_accepted_start_is_inside(bounds, point)
   check_gradient_within(bounds, point, objective, directions, options)
 }
 
@@ -110,4 +139,90 @@ fn with_budget(run: Run, budget: Budget) -> Run {
   var changed = copy run
   changed.set_budget(budget)
   changed
+}
+
+spec fn is_within(bounds: Bounds<List<F64>>, point: [F64]) -> Bool {
+  bounds.lower.size == point.size
+    and bounds.upper.size == point.size
+    and every i in 0..point.size { bounds.lower[i] <= point[i] <= bounds.upper[i] }
+}
+
+// The claims on steps and stops share `free_gradient` and `lands` with the code. These two say what
+// those are.
+pub proof fn the_free_gradient_drops_blocked_slopes(
+  bounds: Bounds<List<F64>>,
+  point: List<F64>,
+  gradient: List<F64>,
+) {
+  claim if bounds.free_gradient(point, gradient) returns free {
+    free.size == point.size and every i in 0..point.size {
+      is_blocked = (gradient[i] > 0.0 and point[i] == bounds.lower[i])
+        or (gradient[i] < 0.0 and point[i] == bounds.upper[i])
+      identical(free[i], if is_blocked { 0.0 } else { gradient[i] })
+    }
+  }
+}
+
+pub proof fn landing_is_moving_onto_a_bound(
+  bounds: Bounds<List<F64>>,
+  from: List<F64>,
+  to: List<F64>,
+) {
+  require from.size == to.size and bounds.lower.size == to.size and bounds.upper.size == to.size
+
+  claim bounds.lands(from, to) == any i in 0..to.size {
+    from[i] != to[i]
+      and to[i].is_finite()
+      and (to[i] == bounds.lower[i] or to[i] == bounds.upper[i])
+  }
+
+  if on_bound_marks(bounds, to) returns resting and moved_marks(resting, from, to) returns marks {
+    a_mark_is_found(marks)
+    prove resting.size == to.size and marks.size == to.size
+    prove every i in 0..to.size {
+      (resting[i] < 0.0)
+        == (to[i].is_finite() and (to[i] == bounds.lower[i] or to[i] == bounds.upper[i]))
+    }
+
+    prove every i in 0..to.size { (marks[i] < 0.0) == (resting[i] < 0.0 and from[i] != to[i]) }
+  }
+}
+
+pub proof fn saving_keeps_the_bounds(run: BoundedMinimiser<List<F64>>) {
+  claim bytes.try_decode<BoundedMinimiser<List<F64>>>(bytes.encode(run)) is some(restored)
+    and identical(restored, run)
+}
+
+pub proof fn an_accepted_start_is_inside(bounds: Bounds<List<F64>>, start: List<F64>) {
+  claim if check_start(start, bounds) returns _ { is_within(bounds, start) }
+
+  if outside_marks(bounds, start) returns marks {
+    a_mark_is_found(marks)
+    prove marks.size == start.size
+      and bounds.lower.size == start.size
+      and bounds.upper.size == start.size
+    prove every i in 0..start.size {
+      marks[i] < 0.0 or bounds.lower[i] <= start[i] <= bounds.upper[i]
+    }
+  }
+}
+
+proof fn a_mark_is_found(marks: List<F64>) {
+  claim (least_in(marks) < 0.0) == any i in 0..marks.size { marks[i] < 0.0 }
+}
+
+// A proof can't name a rule or a List's member, so the steps above use these.
+
+fn least_in(list: List<F64>) -> F64 { list.least_coordinate() }
+
+fn outside_marks(bounds: Bounds<List<F64>>, point: List<F64>) -> List<F64> {
+  combined(point, bounds.lower, bounds.upper, coordinate.is_outside)
+}
+
+fn on_bound_marks(bounds: Bounds<List<F64>>, point: List<F64>) -> List<F64> {
+  combined(point, bounds.lower, bounds.upper, coordinate.is_on_a_bound)
+}
+
+fn moved_marks(marks: List<F64>, from: List<F64>, to: List<F64>) -> List<F64> {
+  combined(marks, from, to, coordinate.and_moved)
 }

@@ -4,7 +4,9 @@
 import ./bounds { Bounds }
 import ./coordinate
 import ./objective { Evaluation, Sample, sample_at }
-import ./vector { Boundable, Vector, difference, least_of, marks_any, moved, norm, scaled }
+import ./vector {
+  Boundable, Vector, combined, difference, least_of, marks_any, moved, norm, scaled,
+}
 
 pub trait Region<V: Vector>: Owned + Copy {
   // Whether any bound is finite.
@@ -169,14 +171,10 @@ pub fn sample_within<V: Vector, R: Region<V>, E>(
 }
 
 fn on_bound_marks<V: Boundable>(bounds: Bounds<V>, point: V) -> V {
-  var marks = copy point
-  marks.combine(bounds.lower, bounds.upper, coordinate.is_on_a_bound)
-  marks
+  combined(point, bounds.lower, bounds.upper, coordinate.is_on_a_bound)
 }
 
 // Has the bound that each variable is heading for.
 fn bounds_ahead<V: Boundable>(bounds: Bounds<V>, direction: V) -> V {
-  var ahead = copy direction
-  ahead.combine(bounds.lower, bounds.upper, coordinate.bound_ahead)
-  ahead
+  combined(direction, bounds.lower, bounds.upper, coordinate.bound_ahead)
 }

@@ -104,8 +104,14 @@ fn combine_items<T: Boundable>(
 }
 
 fn least_of_items<T: Boundable>(items: [T]) -> F64 {
+  claim every item in items { not (item.least_coordinate() < result) }
+  claim result == F64.infinity() or any item in items { item.least_coordinate() == result }
+
   var least = F64.infinity()
-  for item in items {
+  for i, item in items {
+    invariant every j in 0..i { not (items[j].least_coordinate() < least) }
+    invariant least == F64.infinity() or any j in 0..i { items[j].least_coordinate() == least }
+
     x = item.least_coordinate()
     if x < least { least = x }
   }
@@ -113,11 +119,15 @@ fn least_of_items<T: Boundable>(items: [T]) -> F64 {
   least
 }
 
-// Returns the least that a rule makes of the three vectors' coordinates for any one variable.
-pub fn least_of<V: Boundable>(take a: V, b: V, c: V, take rule: fn(F64, F64, F64) -> F64) -> F64 {
+pub fn combined<V: Boundable>(take a: V, b: V, c: V, take rule: fn(F64, F64, F64) -> F64) -> V {
   var results = a
   results.combine(b, c, rule)
-  results.least_coordinate()
+  results
+}
+
+// Returns the least that a rule makes of the three vectors' coordinates for any one variable.
+pub fn least_of<V: Boundable>(take a: V, b: V, c: V, take rule: fn(F64, F64, F64) -> F64) -> F64 {
+  combined(a, b, c, rule).least_coordinate()
 }
 
 // Whether a rule from core/coordinate marks any variable.
