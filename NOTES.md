@@ -37,6 +37,10 @@ None.
 - A step moves a variable onto a bound if that variable changes, and ends equal to one of its
   bounds. So crossing from one bound to the other counts, and staying on one doesn't.
 - Bounds that are all infinite give the same calls of my objective as no bounds do.
+- A trial that only rounding would leave short of a bound is put on it.
+- If bounds stop every variable that a search moves, and the slope is still steep by its last trial,
+  that trial goes all the way to them.
+- Near a bound, a survey's probe may take two evaluations.
 - A step is judged by where the point really moved to, after rounding.
 - A point or a gradient whose length overflows counts as not finite, at the start and at a step.
 - When a search in the quasi-Newton direction finds no step, the history is dropped and one more

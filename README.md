@@ -43,10 +43,55 @@ The objective may be a closure. It may use ports, and if it fails, its failure i
 Outside its domain it can return NaN or an infinity, and the line search backs away. But if the
 start, or the value or gradient there, isn't finite, the call fails with `NotFinite`.
 
+## Bounds
+`minimise_within` takes a lower and an upper bound for each variable. Either may be infinite, and
+equal bounds fix a variable. Your objective is never called outside them.
+
+```stet
+// x is at most 2, and y is at least 0.
+inf = F64.infinity()
+bounds = lbfgs.Bounds<List<F64>> { lower: [-inf, 0.0], upper: [2.0, inf] }
+best = lbfgs.minimise_within(bounds, start, bowl)
+Console.print("{best.point}: {best.stop}")  // The point is exactly [2, 0].
+
+// The gradient is the objective's own, [-2, 20]. The free gradient is [0, 0].
+Console.print("{best.gradient} {bounds.free_gradient(best.point, best.gradient)}")
+```
+
+To bound only a few variables, begin with `Bounds<V>.infinite(start)`. Left like that, it gives the
+same path as `minimise`.
+
+- **Refusals.** Before any evaluation, the call fails with `BoundsError.bad_bounds` if a bound is
+  NaN or a pair allows no finite number, or else with `BoundsError.start_outside` if a finite start
+  is outside them. Bounds that are Lists of the wrong size cause a panic.
+- **Stopping.** The *free gradient* has zero for each variable that's on a bound which downhill
+  would take it past, and `gradient_tolerance` applies to its length. A variable that reaches a
+  bound equals it exactly, and can leave it again. One that's too near for the move to lower the
+  value may stay where it is, and the run then ends at the precision limit.
+- **Steps.** A search bends along the bounds, so one step can take many variables to them or from
+  them. A step that moves one onto a bound needs only the weak curvature condition: the free
+  gradient at its end, dotted with the step, is at least c2 times the gradient at its start, dotted
+  with the step. Other steps meet the strong one, and all make the sufficient decrease.
+- **Your own type** needs two more functions, unless it's only used without bounds. Its `dot` has to
+  be the usual sum of products.
+
+```stet
+Xyz is lbfgs.Boundable {
+  fn combine(edit self, a: Xyz, b: Xyz, take rule: fn(F64, F64, F64) -> F64) {
+    self = Xyz { x: rule(@x, a.x, b.x), y: rule(@y, a.y, b.y), z: rule(@z, a.z, b.z) }
+  }
+
+  fn least_coordinate(self) -> F64 { min(@x, min(@y, @z)) }
+}
+```
+
+Bounds add about 4 vectors to a run, and about 25 vector operations to an iteration. With a million
+variables, an iteration took about twice as long as without them.
+
 ## Why a run stops
 | `Stop` | Meaning |
 |-|-|
-| `small_gradient` | The gradient's Euclidean length is at most `gradient_tolerance`. |
+| `small_gradient` | The gradient's Euclidean length is at most `gradient_tolerance`. With bounds, it's the free gradient's. |
 | `precision_limit` | No further progress was found that could be told from rounding error. If the gradient is right, and the fit is within the limits in "Variables of different scales", that's the minimum. Otherwise something lower may exist. |
 | `line_search_failed(:still_steep)` | The slope never flattened, so there may be no minimum. |
 | `line_search_failed(:not_finite)` | The objective stopped being finite before its slope flattened. |
@@ -78,10 +123,10 @@ briefly needs about twice the memory, and up to about 400 iterations' work.
 A survey's probes (see "Variables of different scales") go no further from the current point than
 `first_step`, or that point's own length if that's more. So keep a molecule near the origin.
 
-A line search has no such limit. Its first trial goes where the history or a survey puts the
+Only bounds limit a line search. Its first trial goes where the history or a survey puts the
 minimum, and it goes further while the slope stays steep. In 1,000 relaxations of 4 to 13 atoms, one
-trial put an atom 98 units away. So return NaN where your objective has no value, and don't fail.
-If it does fail, `minimise` passes that on, while a `Minimiser` still has the last point.
+trial put an atom 98 units away. So give bounds, or return NaN where your objective has no value.
+If it fails, `minimise` passes that on, while a `Minimiser` still has the last point.
 
 ## Variables of different scales
 A column of dollars beside a column of ones makes a narrow valley, whose floor a search straight
@@ -122,6 +167,18 @@ Columns that are far smaller than 1 have tiny slopes, so a run may report `small
 way from the minimum. Set `gradient_tolerance` to 0 for those. That's tested with up to 6 columns,
 down to 1e-10.
 
+**With bounds, the limit is the same:** 15 columns, up to 1e10 apart, with the same exceptions.
+slow/bounded_scales.stet gives those fits signs, boxes, fixed coefficients, boxes with almost no
+room, and bounds that nearly touch the minimum. It starts them about as near to zero as the bounds
+allow, and compares them with the least value within the bounds.
+
+| Columns | 1e4 apart | 1e8 | 1e10 | 1e12 | 1e16 |
+|-|-|-|-|-|-|
+| 3 | 0, 0 | 0, 0 | 0, 0 | 0, 0 | 0, 17 |
+| 6 | 0, 0 | 0, 0 | 0, 0 | 0, 0 | 0, 3 |
+| 10 | 0, 0 | 0, 0 | 0, 0 | 0, 0 | 0, 0 |
+| 15 | 0, 0 | 0, 0 | 0, 0 | 0, 0 | 2, 1 |
+
 **Beyond the limit, rescale.** Divide each column by its typical size, fit, and divide each
 coefficient by the same number. That's also quicker. The gradient's length won't tell you whether a
 fit is right, since it depends on the units.
@@ -153,6 +210,11 @@ Console.print("stopped because {resumed.run(bowl)}")
 The path is the same as an unbroken run's, as long as the objective always gives the same answer at
 the same point.
 
+A `BoundedMinimiser` is the same for a run with bounds. It's made by `new(bounds, start, objective)`,
+and is saved with its bounds. `current()`, `free_gradient()`, `options()`, `iterations()` and
+`evaluations()` read its state. A saved `Minimiser`, from this version or an earlier one, opens as
+either type, with no bounds. A saved `BoundedMinimiser` never opens as a `Minimiser`.
+
 A step that runs out of evaluations begins again when the run resumes. So a run that's only given a
 few more each time, such as 20, may never finish. To work in slices, limit the iterations.
 
@@ -175,27 +237,39 @@ The check allows for the noise that it sees in the value and the gradient. But a
 nearly all its digits, as ln(1 + exp(-z)) has at z = 35, looks like a constant, and can get a right
 gradient blamed too.
 
+`check_gradient_within(bounds, point, objective, directions, options)` stays within bounds, and
+refuses what a run does. It measures from one side wherever a step only fits there. A direction with
+room on neither side, such as one that moves a fixed variable, is `inconclusive`. Narrow bounds
+shorten the steps, so a value that has lost half its digits can then get a right gradient blamed.
+With room for less than about a millionth of the direction, the check may agree, but never blames.
+
 ## What's proved
 These are proved for calls that return, with `List<F64>` and an objective that doesn't fail, has no
 effects and always gives the same answer at the same point.
-- Every step meets the strong Wolfe conditions, as computed in floats from its two ends, and
-  strictly lowers the value to a finite one. A call of `step` that stops leaves the point alone.
+- Every step meets the strong Wolfe conditions, or the weak ones under "Bounds" if it moves a
+  variable onto a bound, as computed in floats from its two ends. It strictly lowers the value to a
+  finite one. A call of `step` that stops leaves the point alone.
+- After its start, a run or a check only calls the objective through one function, which keeps it
+  within the bounds that it's given. A start that's accepted is inside its bounds, and a check gives
+  that function your bounds. That a run does so is only tested.
+- The free gradient is the gradient, with zero for just the variables that a bound blocks.
 - The point and the gradient have finite lengths, at the start and after every step. Each is checked
   before it's accepted. It's only tested that one coordinate that isn't finite spoils a length.
-- `minimise` returns the start or a point with a lower value, with the objective's own value and
-  gradient there.
+- `minimise` and `minimise_within` return the start or a point with a lower value, with the
+  objective's own value and gradient there.
 - A run ends if its objective's calls do, and its counts stay within the budget.
-- It reports `small_gradient` exactly when the gradient's computed length is within the tolerance,
-  and a spent budget only when that count has reached its limit.
+- It reports `small_gradient` exactly when the free gradient's computed length is within the
+  tolerance, and a spent budget only when that count has reached its limit.
 - The history never holds more than `history_size` steps. Each step's real changes in point and
   gradient, s and y, are added to it, unless s·y / |y| isn't positive and finite. It then loses only
-  its oldest step, when it's full, or else all the earlier ones.
+  its oldest step, when it's full, or else all the earlier ones. With bounds, y leaves out the
+  variables that stayed on one, which isn't proved.
 - The direction that the history gives is BFGS's formula for those steps, as computed in floats.
   That a step searches there first is only tested.
-- `run` ends just where calls of `step` would. A run that's paused by its budget of iterations, and
-  then given a larger one, reaches the same state as an unbroken run, with the same counts and
-  reason.
-- A run that's saved as bytes is read back with all of its state, bit for bit.
+- With no bounds, `run` ends just where calls of `step` would. Such a run that's paused by its
+  budget of iterations, and then given a larger one, reaches the same state as an unbroken run, with
+  the same counts and reason.
+- A run that's saved as bytes is read back with all of its state and any bounds, bit for bit.
 - The length that a survey chooses for a probe is at most `first_step`, or the point's length if
   that's more. That the probe goes just that far is only tested.
 - A gradient check only passes if it had a direction, and each of its results has a measured slope
@@ -207,6 +281,8 @@ effects and always gives the same answer at the same point.
 - That a fit with a right gradient is at its minimum when it reaches the precision limit, and all of
   the survey but its reach and its count of evaluations. Drawn regressions are compared with
   Newton's method.
+- With bounds: that pausing keeps the path, that each point you're given is inside them, that
+  infinite ones change nothing, and which calls are refused.
 - The measurement of the value's rounding error, and how near to the point its evaluations are.
 - The vector arithmetic and lengths that the proofs rely on, and that the count of evaluations is
   the number of calls.
