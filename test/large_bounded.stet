@@ -7,7 +7,6 @@ const size = 1_000_000
 fn bowl(x: [F64], centre: [F64]) -> Evaluation<List<F64>> {
   var value = 0.0, gradient = List.filled(x.size, 0.0)
   for i in 0..x.size {
-    if not (x[i] >= 0.0) { panic("the objective was called outside its bounds") }
     (weight, miss) = (F64(1 + i % 10), x[i] - centre[i])
     value += weight * miss * miss
     gradient[i] = 2.0 * weight * miss

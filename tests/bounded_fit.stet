@@ -11,10 +11,7 @@ const inf = F64.infinity()
 pub data BoundedFit { regression: Regression, bounds: Bounds<Point>, start: Point }
 
 pub fn BoundedFit.solve(self) -> Outcome<Point> {
-  minimise_within(@bounds, @start, w => {
-    if @nearest(w) != w { panic("the objective was called outside its bounds") }
-    @regression.evaluate(w)
-  })
+  minimise_within(@bounds, @start, w => @regression.evaluate(w))
 }
 
 // How a coefficient's bounds lie, beside zero and its best value.

@@ -1,6 +1,8 @@
 // Whatever units its columns are in, a fit with bounds has to end where Newton's method does.
 
+import lbfgs { minimise_within }
 import ./bounded_fit { draw_bounds }
+import ./problems { expect_within }
 import ./regression { Model, allowed_miss, draw }
 
 type ColumnCount = Int where 2 <= it <= 6
@@ -8,7 +10,11 @@ type Digits = Int where 0 <= it <= 10
 
 fn check_fit(seed: Int, model: Model, column_count: Int, ratio: F64) {
   fit = draw_bounds(seed, draw(seed, model, column_count, ratio))
-  outcome = fit.solve()
+  outcome = minimise_within(fit.bounds, fit.start, w => {
+    expect_within(fit.bounds, w)
+    fit.regression.evaluate(w)
+  })
+
   expect outcome.stop is :small_gradient | :precision_limit
   expect fit.miss(outcome.value) <= allowed_miss(outcome.stop)
 }
