@@ -121,9 +121,10 @@ pub fn minimise_within<V: Boundable, E>(
     identical(result.value, last.value) and identical(result.gradient, last.gradient)
   }
 
-  claim if succeeds {
-    free = (old bounds).free_gradient(result.point, result.gradient)
-    (result.stop is :small_gradient) == (norm(free) <= options.gradient_tolerance)
+  claim if succeeds
+      and (old bounds).free_gradient(result.point, result.gradient) returns free
+      and norm(free) returns length {
+    (result.stop is :small_gradient) == (length <= options.gradient_tolerance)
       and result.iterations <= budget.iterations
       and result.evaluations <= budget.evaluations
       and (result.stop is not :iterations_spent or result.iterations == budget.iterations)
