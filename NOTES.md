@@ -1,7 +1,10 @@
 # Notes
 
 ## Open questions
-None.
+- Should a run that has given up search again when its bounds change? The ticket says that nothing
+  else about the run changes, and doesn't mention that case. But a run that stayed stopped would
+  report the precision limit above the least value that its wider bounds allow, or a slope that
+  never flattens inside a finite box, against rules 3 and 7. So any different bounds let it go on.
 
 ## Rules that must always hold
 1. Every step that's taken strictly lowers my objective to a finite value, by the sufficient
@@ -23,7 +26,11 @@ None.
 8. A survey calls my objective no further from the current point than `first_step`, or that point's
    own length if that's more, apart from rounding.
 9. My objective is never called outside my bounds, even by a rounding error, by any part of a run or
-   a check. No point that I'm given is outside them.
+   a check. No point that I'm given is outside them. Once I've changed a run's bounds, every rule
+   here is about the new ones.
+10. Changing a run's bounds makes no evaluation. The run keeps its point, value and gradient, its
+    options, its remembered steps, its budget and its counts.
+11. A change of bounds that's refused, or that gives a run the bounds that it has, changes nothing.
 
 ## Other rules
 - Rule 7's limit is a measured one. "As nearly as rounding permits" is ten digits of the value, or
@@ -33,6 +40,8 @@ None.
 - There's no longest step. Only bounds limit where a line search calls my objective.
 - A call with bounds of the wrong size panics, whatever else is wrong. Otherwise it refuses bad
   bounds, then a start that isn't finite, and then one that's outside, all before any evaluation.
+- A change of bounds is refused in the same way, with the run's current point as the start.
+- Bounds are the same if they're equal as numbers, so -0 in place of 0 is no change.
 - If the start, or the value or gradient there, isn't finite, the failure says which of the three.
 - A step moves a variable onto a bound if that variable changes, and ends equal to one of its
   bounds. So crossing from one bound to the other counts, and staying on one doesn't.
@@ -59,7 +68,8 @@ None.
   slope as far as it may probe. A step along such a slope is only taken if it lowers the value by a
   millionth, or by what the gradients at its two ends predict, to 1%.
 - Once a run has stopped at a failed line search or the precision limit, it stays stopped, and makes
-  no more evaluations.
+  no more evaluations, until it's given different bounds. It then searches again, even if they're
+  narrower, or it's given the old ones back first.
 - If several reasons to stop apply, a small gradient comes first, then a search that has given up,
   then the iterations, and then the evaluations.
 - A trial that's lower but isn't a Wolfe step is never returned, even when the run ends there.
