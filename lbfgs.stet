@@ -3,7 +3,7 @@
 pub module
 
 import bytes { Bytes }
-import ./core/bounds as limits { check_start }
+import ./core/bounds as limits { check_inside, check_start, check_usable }
 import ./core/history { History }
 import ./core/line_search { DeadEnd, Finding, Step, is_wolfe_step, search }
 import ./core/noise { measure_noise }
@@ -285,6 +285,14 @@ pub fn BoundedMinimiser.free_gradient(self) -> V {
 }
 
 pub fn BoundedMinimiser.set_budget(edit self, budget: Budget) { @state.set_budget(budget) }
+
+// Replaces the bounds, with no evaluation. It refuses what `new` would with the current point as
+// the start, and then changes nothing.
+pub fn BoundedMinimiser.set_bounds(edit self, take bounds: Bounds<V>) fails BoundsError {
+  check_usable(@state.current.point, bounds)
+  check_inside(@state.current.point, bounds)
+  @bounds = bounds
+}
 
 pub fn BoundedMinimiser.run<V: Boundable, E>(
   edit self,

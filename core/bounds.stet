@@ -27,10 +27,18 @@ BoundsError is Shown {
 
 // Refuses bounds that can't be used, and then a start that can't.
 pub fn check_start<V: Boundable>(start: V, bounds: Bounds<V>) fails NotFinite | BoundsError {
-  Bounds { lower, upper } = bounds
-  if marks_any(start, lower, upper, coordinate.has_bad_bounds) { fail BoundsError.bad_bounds }
+  check_usable(start, bounds)
   if not norm(start).is_finite() { fail NotFinite.point }
-  if marks_any(start, lower, upper, coordinate.is_outside) { fail BoundsError.start_outside }
+  check_inside(start, bounds)
+}
+
+// This also panics if the bounds don't have the point's shape.
+pub fn check_usable<V: Boundable>(point: V, bounds: Bounds<V>) fails BoundsError {
+  if marks_any(point, bounds.lower, bounds.upper, coordinate.has_bad_bounds) { fail :bad_bounds }
+}
+
+pub fn check_inside<V: Boundable>(point: V, bounds: Bounds<V>) fails BoundsError {
+  if marks_any(point, bounds.lower, bounds.upper, coordinate.is_outside) { fail :start_outside }
 }
 
 // Returns the gradient, with zero for each variable that's on a bound which downhill would take it

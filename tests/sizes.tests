@@ -1,6 +1,6 @@
 // A gradient or a bound that's a List of the wrong size causes a panic.
 
-import lbfgs { Bounds, Budget, minimise, minimise_within }
+import lbfgs { BoundedMinimiser, Bounds, Budget, minimise, minimise_within }
 import sim
 import tasks
 import ./problems { Point, at }
@@ -43,5 +43,25 @@ test "so does a run with bounds, even if it would have been refused" {
   (lower, start) = each((0.0, 0.0), (2.0, 0.0), (0.0, 5.0), (0.0, F64.nan()))
   bounds = Bounds { lower: List.filled(lower_size, lower), upper: List.filled(upper_size, 1.0) }
   expect bounded_run_panics(bounds, List.filled(size, start))
+    == (lower_size != size or upper_size != size)
+}
+
+fn change_panics(bounds: Bounds<Point>, start: Point) -> Bool {
+  sim.allow_panics(1)
+  tasks.isolated(() => {
+    var run = BoundedMinimiser<Point>.new(Bounds<Point>.infinite(start), start, x => at(0.0, x))
+    run.set_bounds(bounds) catch _ {}
+  }) catch tasks.StopReport(_) {
+    return true
+  }
+
+  false
+}
+
+test "and so does a change of bounds" {
+  (size, lower_size, upper_size) = (each(0..3), each(0..3), each(0..3))
+  (lower, start) = each((0.0, 0.0), (2.0, 0.0), (0.0, 5.0))
+  bounds = Bounds { lower: List.filled(lower_size, lower), upper: List.filled(upper_size, 1.0) }
+  expect change_panics(bounds, List.filled(size, start))
     == (lower_size != size or upper_size != size)
 }
