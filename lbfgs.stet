@@ -3,7 +3,7 @@
 pub module
 
 import bytes { Bytes }
-import ./core/bounds as limits { check_inside, check_start, check_usable }
+import ./core/bounds as limits { are_same, check_inside, check_start, check_usable }
 import ./core/history { History }
 import ./core/line_search { DeadEnd, Finding, Step, is_wolfe_step, search }
 import ./core/noise { measure_noise }
@@ -287,11 +287,15 @@ pub fn BoundedMinimiser.free_gradient(self) -> V {
 pub fn BoundedMinimiser.set_budget(edit self, budget: Budget) { @state.set_budget(budget) }
 
 // Replaces the bounds, with no evaluation. It refuses what `new` would with the current point as
-// the start, and then changes nothing.
+// the start, and then changes nothing. If they differ, a run that had given up searches again.
 pub fn BoundedMinimiser.set_bounds(edit self, take bounds: Bounds<V>) fails BoundsError {
   check_usable(@state.current.point, bounds)
   check_inside(@state.current.point, bounds)
+  if are_same(bounds, @bounds) { return }
   @bounds = bounds
+
+  // Giving up within the old bounds says nothing about the new ones.
+  @state.dead_end = none
 }
 
 pub fn BoundedMinimiser.run<V: Boundable, E>(

@@ -41,6 +41,12 @@ pub fn check_inside<V: Boundable>(point: V, bounds: Bounds<V>) fails BoundsError
   if marks_any(point, bounds.lower, bounds.upper, coordinate.is_outside) { fail :start_outside }
 }
 
+// A Boundable needn't have `==`.
+pub fn are_same<V: Boundable>(a: Bounds<V>, b: Bounds<V>) -> Bool {
+  not marks_any(a.lower, a.lower, b.lower, coordinate.differs)
+    and not marks_any(a.upper, a.upper, b.upper, coordinate.differs)
+}
+
 // Returns the gradient, with zero for each variable that's on a bound which downhill would take it
 // past.
 pub fn Bounds.free_gradient<V: Boundable>(self, point: V, gradient: V) -> V {

@@ -18,6 +18,8 @@ pub fn has_a_bound(_x: F64, low: F64, high: F64) -> F64 {
   mark_if(low.is_finite() or high.is_finite())
 }
 
+pub fn differs(_x: F64, a: F64, b: F64) -> F64 { mark_if(a != b) }
+
 pub fn is_outside(x: F64, low: F64, high: F64) -> F64 { mark_if(not (low <= x <= high)) }
 
 pub fn is_on_a_bound(x: F64, low: F64, high: F64) -> F64 {

@@ -1,7 +1,7 @@
 // Small runs whose bounds are changed between steps, and whose answers are known.
 
 import bytes
-import lbfgs { BoundedMinimiser, Bounds, BoundsError, Budget, Evaluation, Stop }
+import lbfgs { BoundedMinimiser, Bounds, BoundsError, Budget, Evaluation, SearchFailure, Stop }
 import ./atoms { Xyz, energy }
 import ./problems { Point, Problem, at, expect_within }
 
@@ -157,4 +157,41 @@ test "a spent budget is still spent" {
   run.set_budget(Budget {})
   expect is_an_end(run.run(valley))
   expect (run.current().point[0] - 1.0).hypot(run.current().point[1] - 1.0) <= 1e-4
+}
+
+// The bound is too near for a move to it to lower the value.
+fn at_precision_limit() -> BoundedMinimiser<F64> {
+  var run = BoundedMinimiser<F64>.new(Bounds { lower: 0.0, upper: inf }, 1e-30, ramp)
+  expect run.run(ramp) == :precision_limit
+  run
+}
+
+test "a run at the precision limit goes on within wider bounds" {
+  var run = at_precision_limit()
+  run.set_bounds(Bounds { lower: -0.5, upper: inf })
+  expect run.run(ramp) == :small_gradient and run.current().point == -0.5
+}
+
+test "but it stays stopped if they're the same as numbers, or are refused" {
+  var run = at_precision_limit()
+  saved = bytes.encode(run)
+  run.set_bounds(Bounds { lower: each(0.0, -0.0), upper: inf })
+  expect run.set_bounds(Bounds { lower: -1.0, upper: 0.0 }) fails :start_outside
+  expect run.set_bounds(Bounds { lower: -1.0, upper: -2.0 }) fails :bad_bounds
+  expect bytes.encode(run) == saved
+  expect run.run(_ => panic("it has given up")) == :precision_limit
+}
+
+test "a run whose line search failed goes on within narrower bounds" {
+  (edge, why) = each((inf, SearchFailure.still_steep), (3.0, SearchFailure.not_finite))
+  var run = Run.new(x_between(-inf, inf), [0.0, 0.0], p => slope_up_to(edge, p))
+  expect run.run(p => slope_up_to(edge, p)) == :line_search_failed(why)
+
+  run.set_bounds(x_between(-inf, 2.0))
+  expect run.run(p => slope_up_to(edge, p)) == :small_gradient
+  expect run.current().point == [2.0, 0.0]
+}
+
+fn slope_up_to(edge: F64, p: Point) -> Evaluation<Point> {
+  at(if p[0] < edge { -p[0] } else { F64.nan() }, [-1.0, 0.0])
 }
