@@ -67,6 +67,13 @@ test "and is followed if it does, even after a pause" {
     == unbroken.history.direction(paused.current.point)
 }
 
+test "a change of bounds keeps the remembered steps, and the rest of a run's state" {
+  state = chain_run(30, 3)
+  var run = BoundedMinimiser { bounds: Bounds<List<F64>>.infinite(state.current.point), state }
+  run.set_bounds(Bounds { lower: state.current.point, upper: List.filled(30, 100.0) })
+  expect not state.history.is_empty() and bytes.encode(run.state) == bytes.encode(state)
+}
+
 test "each reason reads as a phrase" {
   expect "{Stop.precision_limit}"
     == "no further progress was found that could be told from rounding error"

@@ -1,6 +1,7 @@
 // Follows runs with bounds a step at a time, and checks the rules with none of the package's own
 // arithmetic.
 
+import bytes
 import lbfgs {
   BoundedMinimiser, Bounds, Budget, Evaluation, LineSearch, Options, Sample, Stop, minimise,
   minimise_within,
@@ -25,28 +26,39 @@ fn check_each_step(
   objective: fn(Point) -> Evaluation<Point>,
   options: Options = Options {},
 ) -> Stop {
-  var run = BoundedMinimiser<Point>.new(bounds, start, objective, options), calls = 1
+  var run = BoundedMinimiser<Point>.new(bounds, start, objective, options)
+  expect run.options() == options and run.evaluations().used == 1
   loop {
-    before = copy run.current()
-    stop = run.step(x => {
-      calls += 1
-      expect_within(bounds, x)
-      objective(x)
-    })
-
-    (after, free) = (run.current(), free_gradient(bounds, before))
-    expect_within(bounds, after.point)
-    expect objective(after.point) == at(after.value, after.gradient)
-    expect run.free_gradient() == free_gradient(bounds, after)
-    expect run.evaluations().used == calls
-    expect (stop == :small_gradient) == (free.sum(g => g * g).sqrt() <= options.gradient_tolerance)
-    if stop is some(why) {
-      expect after == before
-      return why
-    }
-
-    check_step(bounds, before, after, options.line_search)
+    if checked_step(edit run, bounds, objective) is some(stop) { return stop }
   }
+}
+
+fn checked_step(
+  edit run: BoundedMinimiser<Point>,
+  bounds: Bounds<Point>,
+  objective: fn(Point) -> Evaluation<Point>,
+) -> Stop? {
+  (before, options) = (copy run.current(), run.options())
+  var calls = run.evaluations().used
+  stop = run.step(x => {
+    calls += 1
+    expect_within(bounds, x)
+    objective(x)
+  })
+
+  (after, free) = (run.current(), free_gradient(bounds, before))
+  expect_within(bounds, after.point)
+  expect objective(after.point) == at(after.value, after.gradient)
+  expect run.free_gradient() == free_gradient(bounds, after)
+  expect run.evaluations().used == calls
+  expect (stop == :small_gradient) == (free.sum(g => g * g).sqrt() <= options.gradient_tolerance)
+  if stop is none {
+    check_step(bounds, before, after, options.line_search)
+  } else {
+    expect after == before
+  }
+
+  stop
 }
 
 fn check_step(
@@ -119,6 +131,47 @@ test "even if the objective curves down" (seed: u32) {
 
 test "the rules hold whatever the objective returns" (seed: u32) {
   _ = check_each_step(bounds_around([-1.2, 1.0], seed), [-1.2, 1.0], x => hostile(x, seed))
+}
+
+// Each stage has new bounds around the point that the run has come to, and takes up to this many
+// steps. The last has bounds of its own too, and goes on to the end.
+fn check_stages(
+  start: Point,
+  seed: u32,
+  stages: [(u32, StepCount)],
+  objective: fn(Point) -> Evaluation<Point>,
+) -> Stop {
+  var run = BoundedMinimiser<Point>.new(Bounds<Point>.infinite(start), start, objective)
+  for (stage_seed, steps) in stages {
+    bounds = bounds_around(run.current().point, stage_seed)
+    run.set_bounds(bounds)
+    for _ in 0..steps { _ = checked_step(edit run, bounds, objective) }
+
+    saved = bytes.encode(run)
+    run.set_bounds(bounds)
+    expect bytes.encode(run) == saved
+  }
+
+  bounds = bounds_around(run.current().point, seed)
+  run.set_bounds(bounds)
+  loop {
+    if checked_step(edit run, bounds, objective) is some(stop) { return stop }
+  }
+}
+
+type StepCount = Int where 0 <= it <= 20
+
+test "they hold for the latest bounds, however often those are changed" (
+  seed: u32,
+  stages: List<(u32, StepCount)>,
+) {
+  problem = each(Problem.all)
+  stop = check_stages(problem.start.list(), seed, stages, x => problem.evaluate(x))
+  expect stop is :small_gradient | :precision_limit
+}
+
+test "even with a wild objective" (seed: u32, stages: List<(u32, StepCount)>) {
+  _ = check_stages([-1.2, 1.0], seed, stages, x => hostile(x, seed))
 }
 
 test "many variables reach and leave their bounds in one step" {
