@@ -1,6 +1,6 @@
 // Regressions with bounds, and a way to their least value that shares nothing with the package.
 
-import lbfgs { Bounds, Outcome, minimise_within }
+import lbfgs { BoundedMinimiser, Bounds, Budget, Outcome, Stop, minimise_within }
 import random
 import ./regression { Regression }
 
@@ -12,6 +12,38 @@ pub data BoundedFit { regression: Regression, bounds: Bounds<Point>, start: Poin
 
 pub fn BoundedFit.solve(self) -> Outcome<Point> {
   minimise_within(@bounds, @start, w => @regression.evaluate(w))
+}
+
+// A stage of a run, as a fit that starts where the stage did, and how it ended.
+pub data Stage { fit: BoundedFit, stop: Stop, value: F64 }
+
+// Makes one run in four stages, and returns those that went on to their end. The first three hold
+// some coefficients where they are, on one side or both, and may be cut short. The last has the
+// fit's own bounds.
+pub fn BoundedFit.solve_in_stages(self, seed: Int) -> List<Stage> {
+  var rng = random.new(seed + 3), stages = List<Stage>()
+  var run = BoundedMinimiser<Point>.new(@bounds, @start, w => @regression.evaluate(w))
+  for is_last in [false, false, false, true] {
+    var fit = BoundedFit { ..self, start: run.current().point }
+    for j, w in fit.start {
+      if is_last { break }
+      if rng.below(3) == 0 { fit.bounds.lower[j] = w }
+      if rng.below(3) == 0 { fit.bounds.upper[j] = w }
+    }
+
+    run.set_bounds(fit.bounds)
+    is_cut_short = not is_last and rng.below(3) == 0
+    (usual, used) = (Budget {}, run.iterations().used)
+    run.set_budget(Budget {
+      iterations: used + if is_cut_short { rng.below(20) } else { usual.iterations },
+      evaluations: run.evaluations().used + usual.evaluations,
+    })
+
+    stop = run.run(w => @regression.evaluate(w))
+    if not is_cut_short { stages.push(Stage { fit, stop, value: run.current().value }) }
+  }
+
+  stages
 }
 
 // How a coefficient's bounds lie, beside zero and its best value.

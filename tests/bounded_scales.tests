@@ -28,6 +28,22 @@ test "a fit reaches the least value that its bounds allow" (
   check_fit(seed, model, column_count, 10.0.powi(digits))
 }
 
+fn check_stages(seed: Int, model: Model, column_count: Int, ratio: F64) {
+  for stage in draw_bounds(seed, draw(seed, model, column_count, ratio)).solve_in_stages(seed) {
+    expect stage.stop is :small_gradient | :precision_limit
+    expect stage.fit.miss(stage.value) <= allowed_miss(stage.stop)
+  }
+}
+
+test "so does each stage of a run whose bounds are changed" (
+  seed: u32,
+  model: Model,
+  column_count: ColumnCount,
+  digits: Digits,
+) {
+  check_stages(seed, model, column_count, 10.0.powi(digits))
+}
+
 test "even if a long probe would be moved over to where the loss is straight" {
   seed = each(319, 482, 841, 1324, 1480)
   check_fit(seed, Model.all[seed % 3], 6, 1e8)
