@@ -289,6 +289,9 @@ pub fn BoundedMinimiser.set_budget(edit self, budget: Budget) { @state.set_budge
 // Replaces the bounds, with no evaluation. It refuses what `new` would with the current point as
 // the start, and then changes nothing. If they differ, a run that had given up searches again.
 pub fn BoundedMinimiser.set_bounds(edit self, take bounds: Bounds<V>) fails BoundsError {
+  claim identical(@state, Minimiser { ..old @state, dead_end: @state.dead_end })
+  claim identical(self, old self) or @state.dead_end is none
+
   check_usable(@state.current.point, bounds)
   check_inside(@state.current.point, bounds)
   if are_same(bounds, @bounds) { return }

@@ -9,7 +9,7 @@ import ./core/vector { Boundable, combined }
 import ./core/coordinate
 import ./gradient_check { CheckOptions, GradientCheck, check_gradient, check_gradient_within }
 import ./lbfgs {
-  BoundedMinimiser, Bounds, Budget, Evaluation, Minimiser, Options, Outcome, minimise,
+  BoundedMinimiser, Bounds, BoundsError, Budget, Evaluation, Minimiser, Options, Outcome, minimise,
   minimise_within,
 }
 
@@ -54,6 +54,31 @@ pub fn minimise_list_within(
   claim never uses sample_at except [first_sample, sample_within, objective]
 
   minimise_within(bounds, start, objective, options, budget)
+}
+
+// Bounds are compared by `==`, so -0 in place of 0 is no change.
+pub fn set_list_bounds(edit run: BoundedMinimiser<List<F64>>, bounds: Bounds<List<F64>>) {
+  claim succeeds == (are_usable(bounds) and is_within(bounds, run.current().point))
+  claim (fails BoundsError.bad_bounds) == not are_usable(bounds)
+  claim if succeeds { run.bounds == bounds }
+  claim if fails or bounds == old run.bounds { identical(run, old run) }
+
+  run.set_bounds(bounds)
+}
+
+// A step keeps to the bounds that the run has now, whichever ones its history was made under.
+pub fn step_list_within(
+  edit run: BoundedMinimiser<List<F64>>,
+  objective: fn(List<F64>) -> Evaluation<List<F64>>,
+) {
+  claim never uses sample_at except [sample_within, objective]
+  claim before sample_within<List<F64>, Bounds<List<F64>>>(used) {
+    identical(used, old run.bounds)
+  } except [objective]
+
+  claim sample_within<List<F64>, Everywhere> never called except [objective]
+
+  _ = run.step(objective)
 }
 
 pub fn check_list_within(
@@ -145,6 +170,14 @@ spec fn is_within(bounds: Bounds<List<F64>>, point: [F64]) -> Bool {
   bounds.lower.size == point.size
     and bounds.upper.size == point.size
     and every i in 0..point.size { bounds.lower[i] <= point[i] <= bounds.upper[i] }
+}
+
+// Each pair allows some finite number.
+spec fn are_usable(bounds: Bounds<List<F64>>) -> Bool {
+  Bounds { lower, upper } = bounds
+  lower.size == upper.size and every i in 0..lower.size {
+    lower[i] <= upper[i] and lower[i] < F64.infinity() and upper[i] > -F64.infinity()
+  }
 }
 
 // The claims on steps and stops share `free_gradient` and `lands` with the code. These two say what
