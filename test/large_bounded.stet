@@ -1,6 +1,7 @@
-// Minimises a bowl of a million variables, about half of which end on their bounds.
+// Minimises a bowl of a million variables, about half of which end on their bounds. It does that in
+// one go, and then in two stages.
 
-import lbfgs { Bounds, Evaluation, minimise_within }
+import lbfgs { BoundedMinimiser, Bounds, Evaluation, Stop, minimise_within }
 
 const size = 1_000_000
 
@@ -15,17 +16,44 @@ fn bowl(x: [F64], centre: [F64]) -> Evaluation<List<F64>> {
   Evaluation { value, gradient }
 }
 
-fn main() -> u8 {
-  centre = List.filled_by(size, i => F64(i).sin())
-  bounds = Bounds { lower: List.filled(size, 0.0), upper: List.filled(size, F64.infinity()) }
-  began = Clock.monotonic()
-  outcome = minimise_within(bounds, List.filled(size, 1.0), x => bowl(x, centre))
-  Console.print("{outcome.iterations} iterations in {Clock.monotonic() - began}: {outcome.stop}")
-  if outcome.stop is not :small_gradient | :precision_limit or outcome.iterations > 200 { return 1 }
+fn at_least(low: F64) -> Bounds<List<F64>> {
+  Bounds { lower: List.filled(size, low), upper: List.filled(size, F64.infinity()) }
+}
 
-  for i, x in outcome.point {
-    if not x.is_near(max(centre[i], 0.0), if centre[i] < -0.01 { 0.0 } else { 0.01 }) { return 1 }
+fn is_solved(stop: Stop, iterations: Int, point: [F64], centre: [F64]) -> Bool {
+  if stop is not :small_gradient | :precision_limit or iterations > 200 { return false }
+
+  for i, x in point {
+    tolerance = if centre[i] < -0.01 { 0.0 } else { 0.01 }
+    if not x.is_near(max(centre[i], 0.0), tolerance) { return false }
   }
 
-  0
+  true
+}
+
+fn solves_in_one_go(centre: [F64]) -> Bool {
+  began = Clock.monotonic()
+  outcome = minimise_within(at_least(0.0), List.filled(size, 1.0), x => bowl(x, centre))
+  Console.print("{outcome.iterations} iterations in {Clock.monotonic() - began}: {outcome.stop}")
+  is_solved(outcome.stop, outcome.iterations, outcome.point, centre)
+}
+
+fn solves_in_stages(centre: [F64]) -> Bool {
+  start = List.filled(size, 1.0)
+  var run = BoundedMinimiser<List<F64>>.new(at_least(0.5), start, x => bowl(x, centre))
+  _ = run.run(x => bowl(x, centre))
+
+  wider = at_least(0.0)
+  began = Clock.monotonic()
+  run.set_bounds(wider)
+  Console.print("changed the bounds in {Clock.monotonic() - began}")
+
+  stop = run.run(x => bowl(x, centre))
+  Console.print("{run.iterations().used} iterations in two stages: {stop}")
+  is_solved(stop, run.iterations().used, run.current().point, centre)
+}
+
+fn main() -> u8 {
+  centre = List.filled_by(size, i => F64(i).sin())
+  if solves_in_one_go(centre) and solves_in_stages(centre) { 0 } else { 1 }
 }
