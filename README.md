@@ -218,6 +218,33 @@ either type, with no bounds. A saved `BoundedMinimiser` never opens as a `Minimi
 A step that runs out of evaluations begins again when the run resumes. So a run that's only given a
 few more each time, such as 20, may never finish. To work in slices, limit the iterations.
 
+## Changing a run's bounds
+`set_bounds` gives a `BoundedMinimiser` a whole new set, before its first step or after any call.
+They may be wider or narrower, and may fix or free any variable. To add bounds to a run later, begin
+it with `Bounds<V>.infinite(start)`.
+
+```stet
+// x is held at 0 while y settles, and is then let go.
+held = lbfgs.Bounds<List<F64>> { lower: [0.0, -inf], upper: [0.0, inf] }
+var staged = lbfgs.BoundedMinimiser<List<F64>>.new(held, start, bowl)
+Console.print("with x held: {staged.run(bowl)}")
+
+staged.set_bounds(lbfgs.Bounds<List<F64>>.infinite(start))
+Console.print("with x free: {staged.run(bowl)}")
+```
+
+- **What's kept.** The change makes no evaluation. The run keeps its point, value and gradient, its
+  options, its remembered steps, its budget and its counts. So a spent budget is still spent.
+- **A run that had stopped** at a small gradient goes on if its new free gradient isn't within the
+  tolerance. One that had stopped at the precision limit or a failed line search searches again if
+  the bounds differ. Bounds that equal its own as numbers change nothing.
+- **Refusals.** It fails with `BoundsError.bad_bounds`, or else with `BoundsError.start_outside` if
+  the current point is outside the new bounds, and the run is then as it was. A point that's on a
+  bound is inside. Bounds that are Lists of the wrong size cause a panic.
+
+With a million variables, a change took about 20 ms. The limit in "Variables of different scales"
+held for each finished stage of the 12,000 runs that slow/staged_fits.stet draws.
+
 ## Checking a gradient
 `check_gradient(point, objective, directions, options)` compares the gradient's slope along each
 direction with central differences, over ever shorter steps. It gives both slopes and a verdict for
@@ -250,8 +277,13 @@ effects and always gives the same answer at the same point.
   variable onto a bound, as computed in floats from its two ends. It strictly lowers the value to a
   finite one. A call of `step` that stops leaves the point alone.
 - After its start, a run or a check only calls the objective through one function, which keeps it
-  within the bounds that it's given. A start that's accepted is inside its bounds, and a check gives
-  that function your bounds. That a run does so is only tested.
+  within the bounds that it's given. A start that's accepted is inside its bounds. A check gives
+  that function your bounds, and `step` gives it those that the run has at the time. That `run` and
+  `minimise_within` do so, by calling `step`, is only tested.
+- `set_bounds` succeeds exactly when the bounds aren't bad and the point is inside them, and fails
+  with `bad_bounds` exactly when they're bad. Once it succeeds, the run's bounds equal the new ones.
+  It keeps the point, value, gradient, options, history, budget and counts. If it's refused, or is
+  given the bounds that the run has, the whole run stays the same, bit for bit.
 - The free gradient is the gradient, with zero for just the variables that a bound blocks.
 - The point and the gradient have finite lengths, at the start and after every step. Each is checked
   before it's accepted. It's only tested that one coordinate that isn't finite spoils a length.
@@ -282,7 +314,8 @@ effects and always gives the same answer at the same point.
   the survey but its reach and its count of evaluations. Drawn regressions are compared with
   Newton's method.
 - With bounds: that pausing keeps the path, that each point you're given is inside them, that
-  infinite ones change nothing, and which calls are refused.
+  infinite ones change nothing, and which starts are refused.
+- That a change to bounds of the wrong size panics, and that a run finds its minimum after a change.
 - The measurement of the value's rounding error, and how near to the point its evaluations are.
 - The vector arithmetic and lengths that the proofs rely on, and that the count of evaluations is
   the number of calls.
