@@ -272,40 +272,56 @@ With room for less than about a millionth of the direction, the check may agree,
 
 ## What's proved
 These are proved for calls that return, with `List<F64>` and an objective that doesn't fail, has no
-effects and always gives the same answer at the same point.
-- Every step meets the strong Wolfe conditions, or the weak ones under "Bounds" if it moves a
-  variable onto a bound, as computed in floats from its two ends. It strictly lowers the value to a
-  finite one. A call of `step` that stops leaves the point alone.
-- After its start, a run or a check only calls the objective through one function, which keeps it
-  within the bounds that it's given. A start that's accepted is inside its bounds. A check gives
-  that function your bounds, and `step` gives it those that the run has at the time. That `run` and
-  `minimise_within` do so, by calling `step`, is only tested.
-- `set_bounds` succeeds exactly when the bounds aren't bad and the point is inside them, and fails
-  with `bad_bounds` exactly when they're bad. Once it succeeds, the run's bounds equal the new ones.
-  It keeps the point, value, gradient, options, history, budget and counts. If it's refused, or is
-  given the bounds that the run has, the whole run stays the same, bit for bit.
-- The free gradient is the gradient, with zero for just the variables that a bound blocks.
-- The point and the gradient have finite lengths, at the start and after every step. Each is checked
-  before it's accepted. It's only tested that one coordinate that isn't finite spoils a length.
+effects and always gives the same answer at the same point. They're about numbers as computed in
+floats. None of them says that a run reaches a minimum.
+
+**Steps and answers**
+- Every step strictly lowers the value to a finite one, by the sufficient decrease. A call of `step`
+  that gives a reason to stop leaves the point alone.
+- Every step meets the strong Wolfe conditions, unless it moves a variable onto a bound. Such a step
+  meets the weak curvature condition under "Bounds", but working out its slope at the end is only
+  tested.
 - `minimise` and `minimise_within` return the start or a point with a lower value, with the
   objective's own value and gradient there.
-- A run ends if its objective's calls do, and its counts stay within the budget.
-- It reports `small_gradient` exactly when the free gradient's computed length is within the
-  tolerance, and a spent budget only when that count has reached its limit.
-- The history never holds more than `history_size` steps. Each step's real changes in point and
-  gradient, s and y, are added to it, unless s·y / |y| isn't positive and finite. It then loses only
-  its oldest step, when it's full, or else all the earlier ones. With bounds, y leaves out the
-  variables that stayed on one, which isn't proved.
-- The direction that the history gives is BFGS's formula for those steps, as computed in floats.
-  That a step searches there first is only tested.
-- With no bounds, `run` ends just where calls of `step` would. Such a run that's paused by its
-  budget of iterations, and then given a larger one, reaches the same state as an unbroken run, with
-  the same counts and reason.
+- The point and the gradient have finite lengths. That's checked at the start and at every step.
+
+**Stopping**
+- A run ends if its objective's calls do, and never takes a count past its budget.
+- It reports a spent budget only when that count has reached its limit.
+- It reports `small_gradient` exactly when the free gradient's length is within the tolerance.
+- The free gradient is the gradient, with zero for just the variables that a bound blocks.
+
+**Bounds**
+- Your objective is never called outside your bounds, but only part of that is proved. The helper
+  that evaluates a trial point keeps it inside, for `step` and for a gradient check. That nothing
+  calls your objective in another way is only tested.
+- A gradient check never starts outside its bounds. For a run, that's only tested.
+- `set_bounds` succeeds exactly when the bounds aren't bad and the point is inside them. It fails
+  with `bad_bounds` exactly when they're bad.
+- Once it succeeds, the run has the new bounds. It keeps its point, value, gradient, options,
+  history, budget and counts.
+- If it's refused, or is given the bounds that the run has, the run stays the same, bit for bit.
+
+**Pausing and saving**
+- With no bounds, `run` ends just where calls of `step` would.
+- With no bounds, a run that spends its iterations, and is then given more, ends in the same state
+  as an unbroken run, with the same counts and reason.
 - A run that's saved as bytes is read back with all of its state and any bounds, bit for bit.
+
+**The history and the survey**
+- The history never holds more than `history_size` steps. It only forgets its oldest step, when it's
+  full, or else all of them at once.
+- Each step's changes in point and gradient, s and y, are added to it, unless s·y / |y| isn't
+  positive and finite. With bounds, y leaves out the variables that stayed on one, which isn't
+  proved.
+- The direction that the history gives is BFGS's formula for those steps. That a step searches there
+  first is only tested.
 - The length that a survey chooses for a probe is at most `first_step`, or the point's length if
   that's more. That the probe goes just that far is only tested.
-- A gradient check only passes if it had a direction, and each of its results has a measured slope
-  that, with its estimated error, is within the tolerance.
+
+**The gradient checker**
+- A check only passes if it had a direction, and every direction's measured slope matches the
+  gradient's to within the tolerance, even allowing for its estimated error.
 
 ## What's only tested
 - That runs find a minimum: on standard problems, two published results and a million variables.
@@ -313,12 +329,16 @@ effects and always gives the same answer at the same point.
 - That a fit with a right gradient is at its minimum when it reaches the precision limit, and all of
   the survey but its reach and its count of evaluations. Drawn regressions are compared with
   Newton's method.
-- With bounds: that pausing keeps the path, that each point you're given is inside them, that
-  infinite ones change nothing, and which starts are refused.
+- That a run starts with the `LineSearch` and `history_size` that you give it. The proofs above are
+  about the ones that it holds.
+- With bounds: that `run` and `minimise_within` keep to them as `step` does, that each point you're
+  given is inside them, that pausing keeps the path, that infinite ones change nothing, and which
+  starts are refused.
 - That a change to bounds of the wrong size panics, and that a run finds its minimum after a change.
 - The measurement of the value's rounding error, and how near to the point its evaluations are.
-- The vector arithmetic and lengths that the proofs rely on, and that the count of evaluations is
-  the number of calls.
+- The vector arithmetic and lengths that the proofs rely on. That includes a length not being finite
+  when one coordinate isn't.
+- That the count of evaluations is the number of calls of your objective.
 - That the path stays the same if the budget of evaluations is changed or runs out, or the objective
   fails.
 - That a run which the first version saved can be resumed. Every build also checks the layout.
