@@ -89,3 +89,110 @@ of these things tested. The committed code has none of them.
 - `BoundedMinimiser.new` accepts a start that's outside its bounds.
 - `free_slope` returns its absolute value, so that any step onto a bound meets the weak condition.
 - `Minimiser.new` ignores the `line_search` that it's given.
+
+## 2027-01-07, at ac782a9
+
+A second look at the same code, mostly with objectives that aren't regressions. The two bugs above
+are still open.
+
+### Bugs
+Each uses the default options and budget, and an exact gradient, unless it says otherwise.
+
+**1. A curve fit of three parameters reports the precision limit partway along its valley.**
+
+```stet
+// Fits a thermistor's resistance to a * exp(b / (temperature + c)).
+fn thermistor(p: List<F64>) -> Evaluation<List<F64>> {
+  var value = 0.0, gradient = List.filled(3, 0.0)
+  for i, y in [35000.0, 24000.0, 16000.0, 12000.0, 8300.0, 6000.0, 4400.0, 3300.0] {
+    t = 50.0 + 10.0 * F64(i) + p[2]
+    e = (p[1] / t).exp()
+    r = p[0] * e - y
+    value += r * r
+    gradient[0] += 2.0 * r * e
+    gradient[1] += 2.0 * r * p[0] * e / t
+    gradient[2] -= 2.0 * r * p[0] * e * p[1] / (t * t)
+  }
+
+  Evaluation { value, gradient }
+}
+```
+
+- Input: `minimise` of that, from [0.001, 8000, 273].
+- Right answer: [0.00496995, 6279.44, 348.235], with the value 427,321.02, as a search in 50-digit
+  arithmetic confirms. The model's three columns of derivatives are under 1e6 apart where it starts,
+  stops and should stop, and none is below 1. So rule 7 applies.
+- It gave `precision_limit` after 78 iterations, at [0.000728606, 7988.03, 401.632], with the value
+  440,304.35. So a is 7 times too small. That's no local minimum, since the valley falls all the way
+  to the right answer: [0.00073483169935, 7980, 401.3951006] is already 100 lower.
+- Nothing warns of it. A new run from there takes no step, a `gradient_tolerance` of 0 changes
+  nothing, and the checker is `inconclusive` there, as it is at the true minimum. Rescaling the
+  variables finds the right answer.
+- Of 288 round starts, 59 stopped over 0.1% above the least value. With each variable at least 0,
+  the start [0.01, 10000, 273] stops at 470,901.45.
+
+**2. A trace amount in a chemical equilibrium leaves the main amount wrong.** The free energy is the
+sum of xᵢ(ln xᵢ − 1 + cᵢ), whose gradient is ln xᵢ + cᵢ. It's convex, and each run starts from all
+ones. This resembles both of the earlier review's bugs, but needs neither counts nor so tiny a
+bound.
+- Input: c = [−1, 10, 31], by `minimise_within`, with each amount at least 1e-15.
+- Right answer: xᵢ = exp(−cᵢ), so [2.71828, 4.54e-5, 3.44e-14], with the value −2.718327.
+- It gave `precision_limit` after 4 iterations, at [1.1227, 6.3e-5, 1e-15], with the value −2.1155.
+  The first variable's slope is still −0.88, and moving it alone gains 0.6.
+- With no bounds, c = [−1, 31] gives `precision_limit` with the first amount at 1.725. In both, the
+  right amounts are about 1e14 apart, which you may count as beyond README.md's limit, though the
+  square roots of their curvatures are only 1e7 apart.
+- Amounts that are about 1e9 apart fail too, with another reason. With no bounds,
+  c = [−1, 10, 18, 20] gives `line_search_failed(:not_finite)` at the value 1.18, with the second
+  amount at 0.40. With c = −1 and three whole numbers up to 20, 83 of the 1,771 sets stopped short.
+
+**3. With no bounds, a straight slope that ends in a penalty gets a right gradient blamed.**
+- Input: `minimise` of −x + 1e6 max(x − 10000, 0)², from 0. It's convex, with a continuous slope.
+- Right answer: x = 10000.0000005. `minimise_within` finds that in 2 iterations, given only the
+  bound x ≥ −1e9, which it never comes near.
+- It gave `line_search_failed(:no_wolfe_step)` at its start, after 109 evaluations. So did a weight
+  of 1e4 with the wall at 1e6, and 1e8 with it at 1000. README.md's warning about sharp bends is for
+  scales that are far apart, and this has one variable.
+
+**4. The checker passes a gradient that leaves out a large periodic term.**
+- Input: `check_gradient` of x + 100 sin(2πx), with the gradient given as 1, at 2000.3, along the
+  direction 2000.
+- Right answer: `disagrees` or `inconclusive`, since the true slope is −193.2. README.md advises a
+  shorter direction, and 1 does give `disagrees`. But it says that a narrower feature leaves the
+  check inconclusive, and that only a faint ripple can pass, so rule 6 applies.
+- It gave `agrees`. It also passed 2x for x² + sin(2πfx), at 0.3217 along the direction 1, for f of
+  400, 2,000 and 10,000, though not for 440.
+
+**5. The largest history size panics.**
+- Input: bug 1's fit from [0.02, 4000, 250], with `history_size: Size.largest()`, to remember every
+  step. `Options` accepts that.
+- Right answer: the minimum, which a `history_size` of 1,000,000,000 finds.
+- It panicked at lbfgs.stet:492, with "not a valid Size". Rosenbrock's valley finishes with the same
+  option, so a user's first trial may not show it.
+
+### For the owner to decide
+- **Large responses can give a small gradient with no fit.** Fit a normal distribution's mean and
+  log deviation to 1e7, 2e7 and 3e7, by likelihood, from zero. It reports `small_gradient` with a
+  mean of 9e-7. The reason is true, and a `gradient_tolerance` of 0 finds 2e7. This is like the
+  timestamps above, but its only column is ones. Should README.md warn of it?
+- **A molecule in metres needs `first_step` set.** With the tolerance scaled to its units, 126 of
+  200 clusters of 13 argon atoms stopped short, at a small gradient or the precision limit. None did
+  with a `first_step` of 1e-11. README.md only says to choose the tolerance for your units.
+- **A `max_trials` of 10 blames right gradients.** 243 of 300 regressions gave `no_wolfe_step` at
+  their minimum. With 20 or more, none did.
+- **A damaged saved run can open.** One bit was flipped in each of a run's 461 bytes in turn, and
+  334 of those opened. Nothing promises otherwise.
+
+### Also tried, with no bug found
+- About 35,000 bounded quadratics built from their answers, with up to 60 variables. They had slopes
+  or fixed values of up to 1e12, starts one bit from a bound, and minima on a bound with no slope.
+- 2,000 runs of five stages, with the objective failing, the evaluations running out and the run
+  being saved, at drawn moments. Each kept its path, its bounds and a true count of calls.
+- Molecules with overlapping atoms, in a box, on a wall and far from the origin. Lasso, non-negative
+  least squares, GARCH, Weibull, growth, peak and diode fits, and one run inside another's
+  objective.
+- Regressions from other starts, with histories of 1 to 100 and first steps of 1e-8 to 1e8. Some
+  with short histories spent their budget. Some with the longest first step and columns 1e8 apart
+  gave `no_wolfe_step` at their minimum.
+- About 380,000 gradient checks at round points, some on a bound. No slope that was 0.1% off passed,
+  and the blamed right ones that I looked at had values that had lost all their digits.
