@@ -2,6 +2,9 @@
 
 pub module
 
+// No options, budget or bounds that are accepted may overflow a size or put an index out of range.
+must only panic explicitly
+
 import bytes { Bytes }
 import ./core/bounds as limits { are_same, check_inside, check_start, check_usable }
 import ./core/history { History }
