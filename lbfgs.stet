@@ -12,7 +12,7 @@ import ./core/line_search { DeadEnd, Finding, Step, is_wolfe_step, search }
 import ./core/noise { measure_noise }
 import ./core/objective as objectives { first_sample, is_finite_sample, is_true_sample }
 import ./core/region { Everywhere, Region }
-import ./core/survey { is_real_fall, survey }
+import ./core/survey { is_real_fall, max_directions, survey }
 import ./core/vector { difference, norm, scale_by_ratio }
 
 pub trait Vector = vector.Vector
@@ -484,8 +484,10 @@ fn find_step_by_survey<V: Vector, R: Region<V>, E>(
   negligible_gradient = if must_finish { 1e-3 * gradient_tolerance } else { 0.0 }
 
   // A survey that can't keep all the sharply curved directions goes round among them. The last word
-  // comes once the history is dropped, so it has that room too.
-  capacity = if must_finish { history_size } else { 2 * history_size }
+  // comes once the history is dropped, so it has that room too. It keeps one pair at most for each
+  // direction, so more room would go unused.
+  room = min(history_size, max_directions)
+  capacity = if must_finish { room } else { 2 * room }
   (direction, is_faint) = match take survey(
     rules,
     region,

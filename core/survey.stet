@@ -28,7 +28,7 @@ pub type Survey<V> = promising(V) | unfinished(V) | faint(V) | nothing | out_of_
 
 // In exact arithmetic, a survey would need one for each variable. This bounds its cost in a large
 // problem, and leaves room for rounding in a small one.
-const max_directions = 100
+pub const max_directions = 100
 
 // The first probe is `first_step` long, and none is longer than both that and the point itself.
 // At most `capacity` pairs are kept, besides the latest. It looks no further once the gradient
