@@ -48,6 +48,11 @@ pub type DeadEnd = precision_limit | failed(SearchFailure)
 
 pub type Finding<V> = found(Step<V>) | dead_end(DeadEnd) | out_of_evaluations
 
+// A logarithm makes a wall of a tiny bound. The value barely rises there, so a step onto it can be
+// a Wolfe step, but the slope is so steep that only the shortest steps can leave. So a step is a
+// last resort if it lands with a rise that's this many times as steep as its first fall.
+const greatest_rebound = 1e4
+
 // The first trial is from.point + direction. As a method, this would be exported with LineSearch.
 // `measured_noise` is from core/noise, and counts if it's more than `precision` allows for.
 pub fn search<V: Vector, R: Region<V>, E>(
@@ -79,7 +84,7 @@ pub fn search<V: Vector, R: Region<V>, E>(
   noise = max(measured_noise, rules.precision * from.value.abs())
   end = region.path_end(from.point, direction)
   var bracket = Bracket { short: start }, step = 1.0, is_minimum_adjacent = false
-  var short_estimates = 0
+  var short_estimates = 0, last_resort: Step<V>? = none
   for trial in 1..=rules.max_trials {
     if meter.is_spent() { return :out_of_evaluations }
     meter.used += 1
@@ -96,17 +101,25 @@ pub fn search<V: Vector, R: Region<V>, E>(
     lands = region.lands(from.point, to.point)
     slope = if lands { region.free_slope(to, displacement) } else { to.gradient.dot(displacement) }
     after = Probe { step: 1.0, value: to.value, slope }
+    rebound = if lands { to.gradient.dot(displacement) } else { 0.0 }
     if rules.accepts(before, after, lands) {
-      if is_finite_sample(to) { return :found(Step { to, displacement }) }
+      if not is_finite_sample(to) {
+        // The slopes are finite, but the point's length or the gradient's overflows.
+        bracket.long = Probe { step, value: F64.infinity(), slope: F64.infinity() }
+        step = bracket.next_step() else break
+        continue
+      }
 
-      // The slopes are finite, but the point's length or the gradient's overflows.
-      bracket.long = Probe { step, value: F64.infinity(), slope: F64.infinity() }
-      step = bracket.next_step() else break
-      continue
+      if rebound <= greatest_rebound * -before.slope { return :found(Step { to, displacement }) }
+      last_resort = Step { to, displacement }
     }
 
+    // The path's slope leaves out a variable that has stopped, even if it has run up a wall.
+    has_overshot = rebound > before.slope.abs()
+    path_slope = if has_overshot { rebound / step } else { region.path_slope(to, direction) }
+    probe = Probe { step, value: to.value, slope: path_slope }
+
     // Once some variables have stopped, the slope at the start is no measure of the others'.
-    probe = Probe { step, value: to.value, slope: region.path_slope(to, direction) }
     is_falling = if lands { probe.slope < 0.0 } else { rules.is_steep(before, after) }
     if after.is_finite() and before.slope < 0.0 and not is_falling {
       // The line's minimum is about this close, or closer.
@@ -127,6 +140,8 @@ pub fn search<V: Vector, R: Region<V>, E>(
     if is_short and bracket.long is not none { short_estimates += 1 }
     step = bracket.next_step(halves: short_estimates >= 3 and region.has_edge()) else break
   }
+
+  if take last_resort is some(landing) { return :found(landing) }
 
   // This doesn't end the search early, since a step that's tiny beside the whole point can still
   // matter to its smaller coordinates.

@@ -179,3 +179,18 @@ test "it backs away from a bound where the objective isn't finite, and only trie
 
   expect finding is :found(step) and step.to.point[0].is_near(1.0, 1e-9) and trials == 2
 }
+
+// This is least where x is `best`.
+fn barrier(p: Pair, best: F64) -> Evaluation<Pair> {
+  Evaluation { value: p[0] - best * p[0].ln(), gradient: [1.0 - best / p[0], 0.0] }
+}
+
+test "it stops short of a tiny bound that a logarithm makes a wall of" {
+  (finding, _) = search_above(1e-50, [1.0, 1.0], [-1.0, 0.0], p => barrier(p, 0.002))
+  expect finding is :found(step) and 0.001 < step.to.point[0] < 0.02
+}
+
+test "unless the wall is too thin to hold any other step" {
+  (finding, _) = search_above(1e-50, [1.0, 1.0], [-1.0, 0.0], p => barrier(p, 1e-20))
+  expect finding is :found(step) and step.to.point[0] == 1e-50
+}
