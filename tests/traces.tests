@@ -1,0 +1,18 @@
+// A trace amount is too small to change the value, and mustn't keep the others from their minimum.
+
+import ./ends { end_of, minimise_above }
+import ./mixtures { Mixture }
+import ./problems { Point }
+
+fn check_mixture(take energies: Point, least: F64) {
+  mixture = Mixture { energies }
+  outcome = minimise_above(1e-15, mixture.ones(), x => mixture.evaluate(x))
+  expect end_of(outcome, least) == :at_minimum and outcome.point[0].is_near(2.718282, 1e-4)
+}
+
+test "the main amount is right beside a trace" { check_mixture([-1.0, 10.0, 31.0], -2.71832722839) }
+
+test "bounds are the way round for traces that stop a run with none" {
+  check_mixture([-1.0, 31.0], -2.71828182846)
+  check_mixture([-1.0, 10.0, 18.0, 20.0], -2.71832724568)
+}
