@@ -1,7 +1,7 @@
 // A trace amount is too small to change the value, and mustn't keep the others from their minimum.
 
 import ./ends { end_of, minimise_above }
-import ./mixtures { Mixture }
+import ./mixtures { Mixture, draw_mixture }
 import ./problems { Point }
 
 fn check_mixture(take energies: Point, least: F64) {
@@ -15,4 +15,19 @@ test "the main amount is right beside a trace" { check_mixture([-1.0, 10.0, 31.0
 test "bounds are the way round for traces that stop a run with none" {
   check_mixture([-1.0, 31.0], -2.71828182846)
   check_mixture([-1.0, 10.0, 18.0, 20.0], -2.71832724568)
+}
+
+type AmountCount = Int where 2 <= it <= 15
+
+// The bound has this many places, down to about the smallest float.
+type Places = Int where 15 <= it <= 323
+
+test "any mixture reaches its minimum, however small its traces and its bound are" (
+  seed: u32,
+  size: AmountCount,
+  places: Places,
+) {
+  (mixture, floor) = (draw_mixture(seed, size, each(20.0, 35.0, 700.0)), 0.1.pow(F64(places)))
+  outcome = minimise_above(floor, mixture.ones(), x => mixture.evaluate(x))
+  expect end_of(outcome, mixture.least_value(floor)) == :at_minimum
 }
