@@ -6,13 +6,14 @@ pub module
 must only panic explicitly
 
 import bytes { Bytes }
+import ./core/balance { balance }
 import ./core/bounds as limits { are_same, check_inside, check_start, check_usable }
 import ./core/history { History }
 import ./core/line_search { DeadEnd, Finding, Step, is_wolfe_step, search }
 import ./core/noise { measure_noise }
 import ./core/objective as objectives { first_sample, is_finite_sample, is_true_sample }
 import ./core/region { Everywhere, Region }
-import ./core/survey { is_real_fall, max_directions, survey }
+import ./core/survey { Report, Survey, is_real_fall, max_directions, survey }
 import ./core/vector { difference, norm, scale_by_ratio }
 
 pub trait Vector = vector.Vector
@@ -468,7 +469,8 @@ fn find_step<V: Vector, R: Region<V>, E>(
   ) else finding
 }
 
-// Searches in the direction that a survey proposes. Returns none if that shows nothing new.
+// Searches in the direction that a survey proposes. If the survey is blocked, this also balances
+// the variables, and takes the lower step. Returns none if that shows nothing new.
 fn find_step_by_survey<V: Vector, R: Region<V>, E>(
   options: Options,
   region: R,
@@ -488,7 +490,7 @@ fn find_step_by_survey<V: Vector, R: Region<V>, E>(
   // direction, so more room would go unused.
   room = min(history_size, max_directions)
   capacity = if must_finish { room } else { 2 * room }
-  (direction, is_faint) = match take survey(
+  Report { proposal, is_blocked } = survey(
     rules,
     region,
     current,
@@ -498,7 +500,27 @@ fn find_step_by_survey<V: Vector, R: Region<V>, E>(
     edit evaluations,
     objective,
     measured_noise,
-  ) {
+  )
+
+  best = follow(rules, region, current, proposal, edit evaluations, objective, must_finish)
+  if not is_blocked or not region.has_edge() or best is some(:out_of_evaluations) { return best }
+
+  balanced =
+    balance(rules, region, current, first_step, edit evaluations, objective, measured_noise)
+  better(best, follow(rules, region, current, balanced, edit evaluations, objective, must_finish))
+}
+
+// Searches where a proposal points. Returns none if that shows nothing new.
+fn follow<V: Vector, R: Region<V>, E>(
+  rules: LineSearch,
+  region: R,
+  current: Sample<V>,
+  take proposal: Survey<V>,
+  edit evaluations: Meter,
+  objective: fn(V) -> Evaluation<V> fails E,
+  must_finish: Bool,
+) -> Finding<V>? fails E {
+  (direction, is_faint) = match take proposal {
     :promising(proposed) => (proposed, false)
     :unfinished(proposed) if not must_finish => (proposed, false)
     :faint(proposed) => (proposed, true)
@@ -510,6 +532,17 @@ fn find_step_by_survey<V: Vector, R: Region<V>, E>(
   finding = search(rules, region, current, direction, edit evaluations, objective)
   if is_faint and finding is :found(step) and not is_real_fall(current, step) { return none }
   if finding is :dead_end(:precision_limit | :failed(:no_wolfe_step)) { none } else { finding }
+}
+
+// A search that's cut short spoils the comparison, since the path mustn't depend on the budget.
+fn better<V: Vector>(take earlier: Finding<V>?, take later: Finding<V>?) -> Finding<V>? {
+  is_later_better = match later {
+    some(:out_of_evaluations) => true
+    some(:found(step)) => earlier is not some(:found(rival)) or step.to.value < rival.to.value
+    else => earlier is none
+  }
+
+  if is_later_better { later } else { earlier }
 }
 
 fn stop_for(dead_end: DeadEnd) -> Stop {

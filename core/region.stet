@@ -12,6 +12,9 @@ pub trait Region<V: Vector>: Owned + Copy {
   // Whether any bound is finite.
   has_edge(self) -> Bool uses nothing { false }
 
+  // Applies a rule as `Boundable.combine` does. It's only for a region that has an edge.
+  combine(self, edit _x: V, _a: V, _b: V, take _rule: fn(F64, F64, F64) -> F64) uses nothing {}
+
   // Moves a point to the nearest one that's inside.
   confine(self, edit _point: V) uses nothing {}
 
@@ -74,6 +77,11 @@ pub Everywhere is Region
 
 pub Bounds<V: Boundable> is Region<V> {
   fn has_edge(self) -> Bool { marks_any(@lower, @lower, @upper, coordinate.has_a_bound) }
+
+  fn combine(self, edit x: V, a: V, b: V, take rule: fn(F64, F64, F64) -> F64) {
+    x.combine(a, b, rule)
+  }
+
   fn confine(self, edit point: V) { point.combine(@lower, @upper, coordinate.nearest_between) }
 
   fn lands(self, from: V, to: V) -> Bool {

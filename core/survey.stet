@@ -26,6 +26,9 @@ data Lead<V> { displacement: V, fall: F64 }
 // only the gradients show a fall along it, so a step that's found there needs `is_real_fall`.
 pub type Survey<V> = promising(V) | unfinished(V) | faint(V) | nothing | out_of_evaluations
 
+// A survey is `blocked` if it couldn't measure its way past a gradient that may hide a real fall.
+pub data Report<V> { proposal: Survey<V>, is_blocked: Bool = false }
+
 // In exact arithmetic, a survey would need one for each variable. This bounds its cost in a large
 // problem, and leaves room for rounding in a small one.
 pub const max_directions = 100
@@ -43,9 +46,9 @@ pub fn survey<V: Vector, R: Region<V>, E>(
   edit meter: Meter,
   objective: fn(V) -> Evaluation<V> fails E,
   measured_noise: F64 = 0.0,
-) -> Survey<V> fails E {
+) -> Report<V> fails E {
   proved require first_step > 0.0
-  claim if succeeds and result is :out_of_evaluations { meter.used >= meter.limit }
+  claim if succeeds and result.proposal is :out_of_evaluations { meter.used >= meter.limit }
   claim meter.limit == old meter.limit
   claim old meter.used <= meter.used <= max(old meter.used, meter.limit)
 
@@ -55,15 +58,25 @@ pub fn survey<V: Vector, R: Region<V>, E>(
   var model = Model<V, R>.new(region.moves_from(from.point), from.gradient, capacity)
   reach = max(first_step, norm(from.point))
   var prober = Prober<V> { noise, reach, max_trials: rules.max_trials, length: first_step }
-  var directions = 0, last_resort: Survey<V> = :nothing
+
+  // Within its reach, a convex objective can't hide a real fall behind a gradient that's this
+  // short.
+  harmless_gradient = least_fall * noise / reach
+  var directions = 0, last_resort: Survey<V> = :nothing, is_blocked = true
   while directions < max_directions {
     decreases max_directions - directions
 
     // With the claim on Prober, this is what bounds every probe.
     invariant identical(prober.reach, max(first_step, norm(from.point)))
 
+    downhill = model.downhill_on(model.face)
+    unexplained = norm(downhill)
+    if is_blocked and unexplained <= harmless_gradient {
+      is_blocked = norm(model.downhill_on(model.free_face())) > harmless_gradient
+    }
+
     var has_more = false
-    if model.next_direction(negligible) is some(direction) {
+    if unexplained > negligible and model.conjugate(downhill) is some(direction) {
       match take prober.measure(region, from, direction, edit meter, objective) {
         :curved(pair) => has_more = model.add(pair)
         :cramped(change) => has_more = model.slide(direction, prober.length, change)
@@ -72,7 +85,7 @@ pub fn survey<V: Vector, R: Region<V>, E>(
           has_more = model.slide(direction, prober.straight_length, none)
         }
         :unclear => has_more = model.slide(direction, prober.straight_length, none)
-        :out_of_evaluations => return :out_of_evaluations
+        :out_of_evaluations => return Report { proposal: :out_of_evaluations }
       }
     }
 
@@ -91,12 +104,16 @@ pub fn survey<V: Vector, R: Region<V>, E>(
   }
 
   // The measured noise errs on the high side, so a smaller fall than that is still worth a search.
-  if not (best.fall > least_noise) { return last_resort }
-  if directions < max_directions {
+  is_finished = directions < max_directions
+  proposal: Survey<V> = if not (best.fall > least_noise) {
+    last_resort
+  } else if is_finished {
     :promising(best.displacement)
   } else {
     :unfinished(best.displacement)
   }
+
+  Report { proposal, is_blocked: is_blocked and is_finished }
 }
 
 // Rounding can give a gradient a steady slope along a level line, and far enough out it lowers the
@@ -127,11 +144,19 @@ fn Model.new(take moves: R, gradient: V, capacity: Size) -> Model<V, R> {
   Model { minimum, gradient, capacity, pairs: [], moves, face }
 }
 
-// Returns a unit vector that's downhill from the minimum, and conjugate to the earlier directions.
-fn Model.next_direction(self, negligible: F64) -> V? {
-  var direction = scaled(@gradient, -1.0)
-  @face.drop_fixed(edit direction)
-  if not (norm(direction) > negligible) { return none }
+// Holds just the variables that downhill would take past a bound.
+fn Model.free_face(self) -> R { @moves.face(@minimum.displacement, scaled(@gradient, -1.0)) }
+
+// Straight downhill from the minimum, apart from the variables that a face holds.
+fn Model.downhill_on(self, face: R) -> V {
+  var downhill = scaled(@gradient, -1.0)
+  face.drop_fixed(edit downhill)
+  downhill
+}
+
+// Makes a unit vector of a direction, which is conjugate to the earlier ones.
+fn Model.conjugate(self, take downhill: V) -> V? {
+  var direction = downhill
 
   // What rounding leaves of a sharply curved direction can swamp a gentle one, so this goes twice.
   for _ in 0..2 {
@@ -205,7 +230,7 @@ fn Model.land(edit self, room: F64, heading: V) {
 // any. If the last ones gained nothing, rounding chose them, and it would do so for ever.
 fn Model.release(edit self) -> Bool {
   if @fall_at_release is some(before) and not (@minimum.fall > before) { return false }
-  face = @moves.face(@minimum.displacement, scaled(@gradient, -1.0))
+  face = @free_face()
   if not face.frees_more_than(@face) { return false }
   @face = face
   @fall_at_release = @minimum.fall

@@ -19,7 +19,7 @@ fn survey_from(
     10,
     edit meter,
     objective,
-  )
+  ).proposal
 }
 
 // A narrow valley whose floor is at y = 1e-8 * x. There, it has this value and slope by x.
@@ -94,7 +94,7 @@ fn proposal_within(bounds: Bounds<Point>, point: Point) -> Point {
     bowl(p)
   })
 
-  :promising(step) = found else panic("there's a way down")
+  :promising(step) = found.proposal else panic("there's a way down")
   sample_within(bounds, moved(point, 1.0, step), bowl).point
 }
 
@@ -112,4 +112,24 @@ test "a variable with almost no room doesn't hide another's fall" {
   width = each(0.0, 5e-324, 1e-100, 1e-23, 1e-16)
   [x, y] = proposal_within(Bounds { lower: [0.0, 0.0], upper: [9.0, width] }, [0.5, 0.0])
   expect x.is_near(10.0 / 3.0, 1e-6) and y == width
+}
+
+fn is_blocked_at(point: Point, objective: fn(Point) -> Evaluation<Point>) -> Bool {
+  var meter = Meter { used: 0, limit: 1000 }
+  from = sample_at(point, objective)
+  survey(LineSearch {}, Everywhere {}, from, 1.0, 0.0, 10, edit meter, objective).is_blocked
+}
+
+// A parabola in x, beside an amount y that's best at 1e-14.
+fn with_trace(p: Point) -> Evaluation<Point> {
+  slope = (1e14 * p[1]).ln()
+  Evaluation {
+    value: 1.0 + (p[0] - 5.0).powi(2) + p[1] * (slope - 1.0),
+    gradient: [2.0 * (p[0] - 5.0), slope],
+  }
+}
+
+test "it says when a direction that it can't measure may hide a fall" {
+  expect is_blocked_at([1.0, 1e-15], with_trace)
+  expect not is_blocked_at(start, bowl) and not is_blocked_at([5.0 + 1e-7, 5e-8], bowl)
 }

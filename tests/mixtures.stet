@@ -30,5 +30,7 @@ pub fn Mixture.least_value(self, floor: F64) -> F64 {
 pub fn draw_mixture(seed: Int, size: Size, greatest: F64) -> Mixture {
   var rng = random.new(seed)
   energies = List.filled_by(size, i => rng.float() * if i == 0 { -5.0 } else { greatest })
-  Mixture { energies: if seed % 2 == 0 { energies.map(energy => energy.round()) } else { energies } }
+  Mixture {
+    energies: if seed % 2 == 0 { energies.map(energy => energy.round()) } else { energies },
+  }
 }
