@@ -1,6 +1,7 @@
 // A curve's parameters make a narrow valley that bends, and a fit has to follow it to the end.
 
-import ./curves { least_for_thermistor, thermistor }
+import random
+import ./curves { Shape, draw_curve, least_for_thermistor, thermistor }
 import ./ends { end_of, minimise_above }
 import ./problems { Point }
 
@@ -23,4 +24,18 @@ test "from any round start, with bounds or without" {
   c = each(200.0, 250.0, 273.0, 300.0)
   check_thermistor(none, [a, b, c])
   check_thermistor(0.0, [a, b, c])
+}
+
+test "or from anywhere between them" (seed: u32) {
+  var rng = random.new(seed)
+  start: Point = [1e-3.pow(rng.float()), 1000.0 + 9000.0 * rng.float(), 200.0 + 100.0 * rng.float()]
+  check_thermistor(each(none, some(0.0)), start)
+}
+
+test "a curve of any shape ends where the Gauss-Newton method does" (seed: u32, shape: Shape) {
+  curve = draw_curve(seed, shape)
+  expect curve.solve(has_bounds: true) == :at_minimum
+
+  // With no bound on its rate, a decay can go flat, and that's a local minimum.
+  if shape != :decay { expect curve.solve(has_bounds: false) == :at_minimum }
 }
