@@ -2,7 +2,7 @@
 
 import ./ends { end_of, minimise_above }
 import ./problems { Point }
-import ./rates { Rates }
+import ./rates { Rates, draw_rates }
 
 fn check_rates(fit: Rates, least: F64, best: Point) {
   outcome = minimise_above(each(none, some(1e-10)), fit.ones(), x => fit.evaluate(x))
@@ -18,4 +18,26 @@ test "rates from a millionth to a million are all right" {
 test "even one that has only a few counts" {
   fit = Rates { counts: [10.0, 1.0, 1e5, 1e5], exposures: [1.0, 1e6, 1e4, 1.0] }
   check_rates(fit, -1_181_549.26614, [10.0, 1e-6, 10.0, 1e5])
+}
+
+type RateCount = Int where 1 <= it <= 15
+type Digits = Int where 0 <= it <= 8
+
+fn check_drawn_rates(seed: Int, size: RateCount, digits: Digits) {
+  fit = draw_rates(seed, size, digits)
+  outcome = minimise_above(each(none, some(1e-10), some(1e-300)), fit.ones(), x => fit.evaluate(x))
+  expect end_of(outcome, fit.least_value()) == :at_minimum
+}
+
+test "any rates reach their minimum, with bounds or without" (
+  seed: u32,
+  size: RateCount,
+  digits: Digits,
+) {
+  check_drawn_rates(seed, size, digits)
+}
+
+// Some of these crawl between one survey and the next.
+test "even if there are more of them than the history can hold" {
+  check_drawn_rates(each(0..60), 15, 6)
 }
