@@ -285,31 +285,24 @@ fn Prober.measure<V: Vector, R: Region<V>, E>(
   for _ in 0..@max_trials {
     if 0.0 <= width < @length { @length = width }
 
-    // Near a bound there may be no room on either side of the point, so the probe is moved over.
-    var shifted: Sample<V>? = none
-    if region.start_with_room(from.point, @length, direction) is some(point) {
-      if meter.is_spent() { return :out_of_evaluations }
-      meter.used += 1
-      shifted = sample_within(region, point, objective)
+    Chord { pair, fall, slope, is_shifted } = match take @chord(
+      region,
+      from,
+      direction,
+      edit meter,
+      objective,
+    ) {
+      :measured(chord) => chord
+      :too_far if is_growing => break
+      :too_far => {
+        @length *= 1.0 / growth
+        continue
+      }
+      :out_of_evaluations => return :out_of_evaluations
     }
-
-    start = shifted else from
-    if shifted is not none and not @is_on_same_parabola(from, start) {
-      if is_growing { break }
-      @length *= 1.0 / growth
-      continue
-    }
-
-    if meter.is_spent() { return :out_of_evaluations }
-    meter.used += 1
-    to = @probe(region, from.point, direction, objective)
-    displacement = difference(to.point, start.point)
-    gradient_change = difference(to.gradient, start.gradient)
-    curvature = displacement.dot(gradient_change)
-    fall = start.value - to.value
 
     // On a parabola, the two gradients give the fall exactly.
-    slope = start.gradient.dot(displacement)
+    Pair { displacement, gradient_change, curvature } = take pair
     error = (fall + slope + curvature / 2.0).abs()
 
     // Rounding grows with a probe's length, so the shorter one before is a second look at it.
@@ -320,7 +313,7 @@ fn Prober.measure<V: Vector, R: Region<V>, E>(
     }
 
     fall_to_beat = @lowest?.fall else least_fall * @noise
-    if shifted is none and fall_to_beat < fall < F64.infinity() and @is_harmless(error, fall) {
+    if not is_shifted and fall_to_beat < fall < F64.infinity() and @is_harmless(error, fall) {
       @lowest = Lead { displacement, fall }
     }
 
@@ -351,6 +344,47 @@ fn Prober.measure<V: Vector, R: Region<V>, E>(
   }
 
   :unclear
+}
+
+// What one probe shows. `slope` is the gradient's at its start, along its whole displacement. If it
+// `is_shifted`, that start isn't the point itself.
+data Chord<V> { pair: Pair<V>, fall: F64, slope: F64, is_shifted: Bool }
+
+type Attempt<V> = measured(Chord<V>) | too_far | out_of_evaluations
+
+// Makes one probe of the current length.
+fn Prober.chord<V: Vector, R: Region<V>, E>(
+  self,
+  region: R,
+  from: Sample<V>,
+  direction: V,
+  edit meter: Meter,
+  objective: fn(V) -> Evaluation<V> fails E,
+) -> Attempt<V> fails E {
+  claim if succeeds and result is :out_of_evaluations { meter.used >= meter.limit }
+  claim meter.limit == old meter.limit
+  claim old meter.used <= meter.used <= max(old meter.used, meter.limit)
+
+  // Near a bound there may be no room on either side of the point, so the probe is moved over.
+  var shifted: Sample<V>? = none
+  if region.start_with_room(from.point, @length, direction) is some(point) {
+    if meter.is_spent() { return :out_of_evaluations }
+    meter.used += 1
+    shifted = sample_within(region, point, objective)
+  }
+
+  start = shifted else from
+  is_shifted = shifted is not none
+  if is_shifted and not @is_on_same_parabola(from, start) { return :too_far }
+
+  if meter.is_spent() { return :out_of_evaluations }
+  meter.used += 1
+  to = @probe(region, from.point, direction, objective)
+  displacement = difference(to.point, start.point)
+  gradient_change = difference(to.gradient, start.gradient)
+  (curvature, slope) = (displacement.dot(gradient_change), start.gradient.dot(displacement))
+  pair = Pair { displacement, gradient_change, curvature }
+  :measured(Chord { pair, fall: start.value - to.value, slope, is_shifted })
 }
 
 // A survey only calls the objective here, where the claim on Prober has to hold.

@@ -9,12 +9,12 @@ import ./regression { Regression, Row }
 type Point = List<F64>
 
 // Readings are taken from `first` to `last`. A drawn curve's parameters are from `low` to `high`.
-pub table Shape | first: F64 | last: F64 | low: [F64] | high: [F64] {
-  thermistor | 50.0 | 120.0 | [0.001, 5000.0, 250.0] | [0.1, 7000.0, 350.0]
-  power_law | 1000.0 | 10000.0 | [1e-3, 1.5] | [1.0, 3.0]
-  diode | 0.5 | 0.7 | [1e-6, 0.026] | [1e-3, 0.046]
-  decay | 0.0 | 50.0 | [1e5, 0.03, 5e4] | [1e6, 0.13, 5e5]
-  growth | 0.0 | 100.0 | [1e3, 20.0, 0.07] | [1e7, 500.0, 0.17]
+pub table Shape | first: F64 | last: F64 | low: [F64]             | high: [F64] {
+  thermistor    | 50.0       | 120.0     | [0.001, 5000.0, 250.0] | [0.1, 7000.0, 350.0]
+  power_law     | 1000.0     | 10000.0   | [1e-3, 1.5]            | [1.0, 3.0]
+  diode         | 0.5        | 0.7       | [1e-6, 0.026]          | [1e-3, 0.046]
+  decay         | 0.0        | 50.0      | [1e5, 0.03, 5e4]       | [1e6, 0.13, 5e5]
+  growth        | 0.0        | 100.0     | [1e3, 20.0, 0.07]      | [1e7, 500.0, 0.17]
 }
 
 // The curve's height at t, with its derivative by each parameter.
