@@ -13,7 +13,7 @@ import ./core/line_search { DeadEnd, Finding, Step, is_wolfe_step, search }
 import ./core/noise { measure_noise }
 import ./core/objective as objectives { first_sample, is_finite_sample, is_true_sample }
 import ./core/region { Everywhere, Region }
-import ./core/survey { Report, Survey, is_real_fall, max_directions, survey }
+import ./core/survey { Probing, Report, Survey, is_real_fall, max_directions, survey }
 import ./core/vector { difference, norm, scale_by_ratio }
 
 pub trait Vector = vector.Vector
@@ -469,8 +469,9 @@ fn find_step<V: Vector, R: Region<V>, E>(
   ) else finding
 }
 
-// Searches in the direction that a survey proposes. If the survey is blocked, this also balances
-// the variables, and takes the lower step. Returns none if that shows nothing new.
+// Searches where a wide survey points. If that's blocked, it makes a close one too, and if that is,
+// it balances the variables. It takes the lowest step, since a slight one would only lead to
+// another. Returns none if they show nothing new.
 fn find_step_by_survey<V: Vector, R: Region<V>, E>(
   options: Options,
   region: R,
@@ -490,21 +491,27 @@ fn find_step_by_survey<V: Vector, R: Region<V>, E>(
   // direction, so more room would go unused.
   room = min(history_size, max_directions)
   capacity = if must_finish { room } else { 2 * room }
-  Report { proposal, is_blocked } = survey(
-    rules,
-    region,
-    current,
-    first_step,
-    negligible_gradient,
-    capacity,
-    edit evaluations,
-    objective,
-    measured_noise,
-  )
+  var best: Finding<V>? = none
+  for probing in Probing.all {
+    Report { proposal, is_blocked } = survey(
+      rules,
+      region,
+      current,
+      first_step,
+      negligible_gradient,
+      capacity,
+      edit evaluations,
+      objective,
+      measured_noise,
+      probing,
+    )
 
-  best = follow(rules, region, current, proposal, edit evaluations, objective, must_finish)
-  if not is_blocked or not region.has_edge() or best is some(:out_of_evaluations) { return best }
+    finding = follow(rules, region, current, proposal, edit evaluations, objective, must_finish)
+    best = better(best, finding)
+    if not is_blocked or best is some(:out_of_evaluations) { return best }
+  }
 
+  if not region.has_edge() { return best }
   balanced =
     balance(rules, region, current, first_step, edit evaluations, objective, measured_noise)
   better(best, follow(rules, region, current, balanced, edit evaluations, objective, must_finish))

@@ -6,6 +6,10 @@
 // directions, and builds a quadratic model from that. No probe has to lower the value, so rounding
 // doesn't end it.
 //
+// A wide survey's probes are long enough for the values to bear out each curvature. That's too long
+// where a valley bends, or a logarithm is near zero. A close survey takes the gradients' word for
+// it, so its probes can be far shorter.
+//
 // With bounds, the model's minimum stays within them. A variable that it takes to a bound is held
 // there, and the directions begin again without it. When the rest have nothing more to give, it's
 // the model's gradient that says which variables to let go. The objective's can't: off the valley's
@@ -25,6 +29,8 @@ data Lead<V> { displacement: V, fall: F64 }
 // A direction to search in is `unfinished` if the survey stopped at max_directions. It's `faint` if
 // only the gradients show a fall along it, so a step that's found there needs `is_real_fall`.
 pub type Survey<V> = promising(V) | unfinished(V) | faint(V) | nothing | out_of_evaluations
+
+pub type Probing = wide | close
 
 // A survey is `blocked` if it couldn't measure its way past a gradient that may hide a real fall.
 pub data Report<V> { proposal: Survey<V>, is_blocked: Bool = false }
@@ -46,6 +52,7 @@ pub fn survey<V: Vector, R: Region<V>, E>(
   edit meter: Meter,
   objective: fn(V) -> Evaluation<V> fails E,
   measured_noise: F64 = 0.0,
+  probing: Probing = :wide,
 ) -> Report<V> fails E {
   proved require first_step > 0.0
   claim if succeeds and result.proposal is :out_of_evaluations { meter.used >= meter.limit }
@@ -77,7 +84,12 @@ pub fn survey<V: Vector, R: Region<V>, E>(
 
     var has_more = false
     if unexplained > negligible and model.conjugate(downhill) is some(direction) {
-      match take prober.measure(region, from, direction, edit meter, objective) {
+      shape = match probing {
+        :wide => prober.measure(region, from, direction, edit meter, objective)
+        :close => prober.measure_closely(region, from, direction, edit meter, objective)
+      }
+
+      match take shape {
         :curved(pair) => has_more = model.add(pair)
         :cramped(change) => has_more = model.slide(direction, prober.length, change)
         :still_falling(displacement) => {
@@ -344,6 +356,57 @@ fn Prober.measure<V: Vector, R: Region<V>, E>(
   }
 
   :unclear
+}
+
+// A close probe's curvature is between these multiples of the value's noise. That's about midway,
+// in digits, between the gradient's own rounding and the value's whole size.
+const least_close_curvature = 1e-7
+const greatest_close_curvature = 1e-4
+
+// Tries ever shorter probes, and then ever longer ones, for one with such a curvature.
+fn Prober.measure_closely<V: Vector, R: Region<V>, E>(
+  edit self,
+  region: R,
+  from: Sample<V>,
+  direction: V,
+  edit meter: Meter,
+  objective: fn(V) -> Evaluation<V> fails E,
+) -> Shape<V> fails E {
+  claim identical(@reach, old @reach)
+  claim if succeeds and result is :out_of_evaluations { meter.used >= meter.limit }
+  claim meter.limit == old meter.limit
+  claim old meter.used <= meter.used <= max(old meter.used, meter.limit)
+
+  width = region.width(direction)
+  @straight_length = 0.0
+  var is_growing = false
+  for _ in 0..@max_trials {
+    if 0.0 <= width < @length { @length = width }
+    attempt = @chord(region, from, direction, edit meter, objective)
+    if attempt is :out_of_evaluations { return :out_of_evaluations }
+    if attempt is :measured(Chord { pair, fall, .. })
+        and fall.is_finite()
+        and pair.curvature.abs() <= greatest_close_curvature * @noise {
+      if pair.curvature.abs() > least_close_curvature * @noise { return :curved(bent_upward(pair)) }
+      if @length == width { return :cramped(pair.gradient_change) }
+      @straight_length = @length / growth
+      if not (@length * growth <= @reach) { break }
+      is_growing = true
+    } else if is_growing {
+      break
+    }
+
+    @length *= if is_growing { growth } else { 1.0 / growth }
+  }
+
+  :unclear
+}
+
+// Just off a bent valley's floor, the way along it can curve down. The model's step is still
+// downhill, and about as long as it should be, if it takes that curve to be upward.
+fn bent_upward<V: Vector>(pair: Pair<V>) -> Pair<V> {
+  gradient_change = scaled(pair.gradient_change, pair.curvature.sign())
+  Pair { displacement: pair.displacement, gradient_change, curvature: pair.curvature.abs() }
 }
 
 // What one probe shows. `slope` is the gradient's at its start, along its whole displacement. If it

@@ -133,3 +133,28 @@ test "it says when a direction that it can't measure may hide a fall" {
   expect is_blocked_at([1.0, 1e-15], with_trace)
   expect not is_blocked_at(start, bowl) and not is_blocked_at([5.0 + 1e-7, 5e-8], bowl)
 }
+
+fn close_proposal(point: Point, objective: fn(Point) -> Evaluation<Point>) -> Survey<Point> {
+  var meter = Meter { used: 0, limit: 1000 }
+  from = sample_at(point, objective)
+  survey(
+    LineSearch {},
+    Everywhere {},
+    from,
+    1.0,
+    0.0,
+    10,
+    edit meter,
+    objective,
+    probing: :close,
+  ).proposal
+}
+
+test "a close survey sees past a curve that's too small for the values to show" {
+  expect close_proposal([1.0, 1e-15], with_trace) is :promising(step) and step[0].is_near(4.0, 0.01)
+}
+
+test "and goes downhill along a floor that curves down" {
+  found = close_proposal(start, p => valley(p, 1.0 - p[0] - p[0] * p[0], -2.0 * p[0] - 1.0))
+  expect found is :promising(step) and step[0].is_near(0.5, 0.01)
+}
