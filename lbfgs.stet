@@ -399,6 +399,17 @@ fn Minimiser.step_within<V: Vector, R: Region<V>, E>(
 // also makes a survey after every this many iterations.
 const survey_interval = 1000
 
+// Unless the objective is a parabola, one survey's step doesn't finish the job, so more follow. But
+// in a long, bent valley the history goes further for the cost, so there are only this many.
+const surveys_in_a_row = 30
+
+// Such a step drops the history, which is how the next iteration knows of it.
+fn is_survey_due<V: Vector>(iterations: Int, history: History<V>) -> Bool {
+  since = iterations % survey_interval
+  iterations >= survey_interval
+    and (since == 0 or (since < surveys_in_a_row and history.is_fresh()))
+}
+
 // Searches in the quasi-Newton direction. If that fails, the history may be misleading, so this
 // drops it and searches straight downhill. If that fails too, a survey has the last word. It isn't
 // given the limit on iterations, so pausing by that can't change what it finds.
@@ -419,7 +430,7 @@ fn find_step<V: Vector, R: Region<V>, E>(
   claim is_within_limit(evaluations, old evaluations)
   claim identical(history, old history) or identical(history, (old history).cleared())
 
-  if iterations > 0 and iterations % survey_interval == 0 {
+  if is_survey_due(iterations, history) {
     noise =
       measure_noise(region, current, edit evaluations, objective) else return :out_of_evaluations
 
@@ -433,6 +444,7 @@ fn find_step<V: Vector, R: Region<V>, E>(
       objective,
       must_finish: true,
     )
+    if finding is some(:found(_)) { history.clear() }
     if finding is some(news) and news is not :dead_end(_) { return news }
   }
 

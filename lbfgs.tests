@@ -67,6 +67,21 @@ test "and is followed if it does, even after a pause" {
     == unbroken.history.direction(paused.current.point)
 }
 
+// Each of Newton's steps goes a third of the way to this one's minimum.
+fn quartic(x: F64) -> Evaluation<F64> { Evaluation { value: x.powi(4), gradient: 4.0 * x.powi(3) } }
+
+test "more surveys follow one that finds a step, but only so many" {
+  var minimiser = Minimiser<F64>.new(1.0, quartic, Options { gradient_tolerance: 0.0 })
+  minimiser.iterations.used = survey_interval
+  for i in 0..surveys_in_a_row + 5 {
+    before = minimiser.evaluations.used
+    expect minimiser.step(quartic) is none
+
+    // A survey begins with six evaluations, to measure the noise.
+    expect (minimiser.evaluations.used - before > 6) == (i < surveys_in_a_row)
+  }
+}
+
 test "a change of bounds keeps the remembered steps, and the rest of a run's state" {
   state = chain_run(30, 3)
   var run = BoundedMinimiser { bounds: Bounds<List<F64>>.infinite(state.current.point), state }

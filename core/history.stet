@@ -25,6 +25,9 @@ pub fn History.new(capacity: Size) -> History<V> {
 
 pub fn History.is_empty(self) -> Bool { @pairs.is_empty() }
 
+// Whether it began with the latest step. A history with room for only one can't tell.
+pub fn History.is_fresh(self) -> Bool { @pairs.size == 1 and @capacity > 1 }
+
 pub fn History.clear(edit self) {
   claim @pairs.size == 0
 
