@@ -1,7 +1,7 @@
 // A trace amount is too small to change the value, and mustn't keep the others from their minimum.
 
 import ./ends { end_of, minimise_above }
-import ./mixtures { Mixture, draw_mixture }
+import ./mixtures { Mixture, draw_held_mixture, draw_mixture }
 import ./problems { Point }
 
 fn check_mixture(take energies: Point, least: F64) {
@@ -30,4 +30,14 @@ test "any mixture reaches its minimum, however small its traces and its bound ar
   (mixture, floor) = (draw_mixture(seed, size, each(20.0, 35.0, 700.0)), 0.1.pow(F64(places)))
   outcome = minimise_above(floor, mixture.ones(), x => mixture.evaluate(x))
   expect end_of(outcome, mixture.least_value(floor)) == :at_minimum
+}
+
+fn check_held_mixture(seed: Int, size: AmountCount, greatest: F64, floor: F64) {
+  held = draw_held_mixture(seed, size, greatest)
+  outcome = minimise_above(floor, held.mixture.ones(), x => held.evaluate(x))
+  expect end_of(outcome, held.least_value(floor)) == :at_minimum
+}
+
+test "a trace doesn't hide the valley between amounts whose total is held" {
+  check_held_mixture(112, 5, 100.0, each(1e-15, 1e-50))
 }
