@@ -41,3 +41,7 @@ fn check_held_mixture(seed: Int, size: AmountCount, greatest: F64, floor: F64) {
 test "a trace doesn't hide the valley between amounts whose total is held" {
   check_held_mixture(112, 5, 100.0, each(1e-15, 1e-50))
 }
+
+test "whatever the traces and the bound are" (seed: u32, size: AmountCount, places: Places) {
+  check_held_mixture(seed, size, each(35.0, 100.0), 0.1.pow(F64(places)))
+}
