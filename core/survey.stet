@@ -69,6 +69,7 @@ pub fn survey<V: Vector, R: Region<V>, E>(
   // Within its reach, a convex objective can't hide a real fall behind a gradient that's this
   // short.
   harmless_gradient = least_fall * noise / reach
+  is_weighted = probing == :close and region.has_edge()
   var directions = 0, last_resort: Survey<V> = :nothing, is_blocked = true
   while directions < max_directions {
     decreases max_directions - directions
@@ -76,10 +77,14 @@ pub fn survey<V: Vector, R: Region<V>, E>(
     // With the claim on Prober, this is what bounds every probe.
     invariant identical(prober.reach, max(first_step, norm(from.point)))
 
-    downhill = model.downhill_on(model.face)
+    var downhill = model.downhill_on(model.face)
     unexplained = norm(downhill)
     if is_blocked and unexplained <= harmless_gradient {
       is_blocked = norm(model.downhill_on(model.free_face())) > harmless_gradient
+    }
+
+    if is_weighted {
+      region.combine(edit downhill, from.point, from.point, weighted(_, _, _, reach))
     }
 
     var has_more = false
@@ -126,6 +131,12 @@ pub fn survey<V: Vector, R: Region<V>, E>(
   }
 
   Report { proposal, is_blocked: is_blocked and is_finished }
+}
+
+// Weighs a variable's slope by the square of its size. So the large variables are measured first,
+// before a trace that's too small for any probe can end the survey. Zero is no size to go by.
+fn weighted(slope: F64, x: F64, _b: F64, reach: F64) -> F64 {
+  if x == 0.0 { slope } else { slope * (x / reach) * (x / reach) }
 }
 
 // Rounding can give a gradient a steady slope along a level line, and far enough out it lowers the

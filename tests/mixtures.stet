@@ -70,5 +70,10 @@ pub fn draw_held_mixture(seed: Int, size: Size, greatest: F64) -> HeldMixture {
   var rng = random.new(seed)
   energies = List.filled_by(size, i => rng.float() * if i < 2 { -2.0 } else { greatest })
   weights = energies.map(_ => F64(1 + rng.below(3)))
-  HeldMixture { mixture: Mixture { energies }, weights, total: 3.0, stiffness: 1e6.pow(rng.float()) }
+  HeldMixture {
+    mixture: Mixture { energies },
+    weights,
+    total: 3.0,
+    stiffness: 1e6.pow(rng.float()),
+  }
 }
