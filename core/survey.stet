@@ -39,6 +39,9 @@ pub data Report<V> { proposal: Survey<V>, is_blocked: Bool = false }
 // problem, and leaves room for rounding in a small one.
 pub const max_directions = 100
 
+// This is a multiple of the value's noise. By default, it leaves ten digits of the value right.
+const slight_fall = 1e2
+
 // The first probe is `first_step` long, and none is longer than both that and the point itself.
 // At most `capacity` pairs are kept, besides the latest. It looks no further once the gradient
 // that's left unexplained is negligible. `measured_noise` is as it is for a line search.
@@ -66,9 +69,9 @@ pub fn survey<V: Vector, R: Region<V>, E>(
   reach = max(first_step, norm(from.point))
   var prober = Prober<V> { noise, reach, max_trials: rules.max_trials, length: first_step }
 
-  // Within its reach, a convex objective can't hide a real fall behind a gradient that's this
-  // short.
-  harmless_gradient = least_fall * noise / reach
+  // Behind a gradient this short, a parabola whose minimum is within reach hides only a slight
+  // fall.
+  harmless_gradient = 2.0 * slight_fall * noise / reach
   is_weighted = probing == :close and region.has_edge()
   var directions = 0, last_resort: Survey<V> = :nothing, is_blocked = true
   while directions < max_directions {

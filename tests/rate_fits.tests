@@ -41,3 +41,6 @@ test "any rates reach their minimum, with bounds or without" (
 test "even if there are more of them than the history can hold" {
   check_drawn_rates(each(0..60), 15, 6)
 }
+
+// One rate is a little off, and its slope is slight beside the value.
+test "or if what's left to gain is only just over ten digits" { check_drawn_rates(4150, 8, 8) }
