@@ -14,9 +14,10 @@ import ./region { Region, sample_within }
 import ./survey { Survey }
 import ./vector { Vector, difference, norm }
 
-// A stride is a change in the logarithm of a variable's size. It takes 16 trials for one to span
-// every float, and the rest bring it back to where it began.
-const first_stride = 1e-6
+// A stride is a change in the logarithm of a variable's size. The first is too short to take one
+// out of a narrow valley. It takes 26 trials for a stride to span every float, and the rest bisect
+// that to about four digits.
+const first_stride = 1e-12
 const growth = 4.0
 const trials = 48
 

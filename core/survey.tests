@@ -8,6 +8,7 @@ fn survey_from(
   point: Point,
   objective: fn(Point) -> Evaluation<Point>,
   limit: Int = 1000,
+  probing: Probing = :wide,
 ) -> Survey<Point> {
   var meter = Meter { used: 0, limit }
   survey(
@@ -19,6 +20,7 @@ fn survey_from(
     10,
     edit meter,
     objective,
+    probing: probing,
   ).proposal
 }
 
@@ -54,7 +56,7 @@ test "it doesn't trust a gradient that the values contradict" {
 }
 
 test "it stops when the evaluations run out" {
-  expect survey_from(start, bowl, each(0..5)) is :out_of_evaluations
+  expect survey_from(start, bowl, each(0..5), each(Probing.all)) is :out_of_evaluations
 }
 
 // The values can't show a curve this gentle unless a probe goes 10,000 times as far as it may.
@@ -80,7 +82,7 @@ test "no probe is longer than both the first step and the point" {
   found = survey_from(point, p => {
     farthest = max(farthest, (p[0] - point[0]).hypot(p[1]))
     Evaluation { value: 1.0 + p[1] * p[1], gradient: [1e-30 * (p[0] + 1.0).sin(), 2.0 * p[1]] }
-  })
+  }, probing: each(Probing.all))
 
   expect found is :nothing and 0.0 < farthest <= max(1.0, point[0])
 }
@@ -134,27 +136,13 @@ test "it says when a direction that it can't measure may hide a fall" {
   expect not is_blocked_at(start, bowl) and not is_blocked_at([5.0 + 1e-7, 5e-8], bowl)
 }
 
-fn close_proposal(point: Point, objective: fn(Point) -> Evaluation<Point>) -> Survey<Point> {
-  var meter = Meter { used: 0, limit: 1000 }
-  from = sample_at(point, objective)
-  survey(
-    LineSearch {},
-    Everywhere {},
-    from,
-    1.0,
-    0.0,
-    10,
-    edit meter,
-    objective,
-    probing: :close,
-  ).proposal
-}
-
 test "a close survey sees past a curve that's too small for the values to show" {
-  expect close_proposal([1.0, 1e-15], with_trace) is :promising(step) and step[0].is_near(4.0, 0.01)
+  expect survey_from([1.0, 1e-15], with_trace, probing: :close) is :promising(step)
+    and step[0].is_near(4.0, 0.01)
 }
 
 test "and goes downhill along a floor that curves down" {
-  found = close_proposal(start, p => valley(p, 1.0 - p[0] - p[0] * p[0], -2.0 * p[0] - 1.0))
+  found =
+    survey_from(start, p => valley(p, 1.0 - p[0] - p[0] * p[0], -2.0 * p[0] - 1.0), probing: :close)
   expect found is :promising(step) and step[0].is_near(0.5, 0.01)
 }

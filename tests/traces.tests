@@ -1,5 +1,7 @@
 // A trace amount is too small to change the value, and mustn't keep the others from their minimum.
 
+import bytes
+import lbfgs { BoundedMinimiser, Bounds, Budget }
 import ./ends { end_of, minimise_above }
 import ./mixtures { Mixture, draw_held_mixture, draw_mixture }
 import ./problems { Point }
@@ -42,6 +44,33 @@ test "a trace doesn't hide the valley between amounts whose total is held" {
   check_held_mixture(112, 5, 100.0, each(1e-15, 1e-50))
 }
 
+test "and a stiff total doesn't hide a trace that should be larger" {
+  check_held_mixture(183, 15, 100.0, 1e-300)
+}
+
 test "whatever the traces and the bound are" (seed: u32, size: AmountCount, places: Places) {
   check_held_mixture(seed, size, each(35.0, 100.0), 0.1.pow(F64(places)))
+}
+
+// This run makes both kinds of survey, and balances its variables.
+test "wherever its evaluations run out, a run resumes to the same point" {
+  mixture = Mixture { energies: [-1.0, 10.0, 60.0] }
+  bounds = Bounds { lower: List.filled(3, 1e-50), upper: List.filled(3, F64.infinity()) }
+  begun = BoundedMinimiser<Point>.new(bounds, mixture.ones(), x => mixture.evaluate(x))
+  var unbroken = copy begun
+  stop = unbroken.run(x => mixture.evaluate(x))
+  for evaluations in 1..unbroken.evaluations().used {
+    var paused = copy begun, calls = 1
+    paused.set_budget(Budget { evaluations })
+    early_stop = paused.run(x => {
+      calls += 1
+      mixture.evaluate(x)
+    })
+
+    expect early_stop == :evaluations_spent and calls == evaluations
+    var resumed =
+      bytes.try_decode<BoundedMinimiser<Point>>(bytes.encode(paused)) else panic("it reads back")
+    resumed.set_budget(Budget {})
+    expect resumed.run(x => mixture.evaluate(x)) == stop and resumed.current() == unbroken.current()
+  }
 }
