@@ -25,7 +25,12 @@ type Digits = Int where 0 <= it <= 8
 
 fn check_drawn_rates(seed: Int, size: RateCount, digits: Digits) {
   fit = draw_rates(seed, size, digits)
-  outcome = minimise_above(each(none, some(1e-10), some(1e-300)), fit.ones(), x => fit.evaluate(x))
+  floor = each(none, some(1e-10), some(1e-300))
+  outcome = minimise_above(floor, fit.ones(), x => fit.evaluate(x))
+
+  // Beyond README.md's limit for no bounds, a search may run out of trials while it's backing away
+  // from negative rates. It has to say so.
+  if floor is none and digits > 6 and outcome.stop == :line_search_failed(:not_finite) { return }
   expect end_of(outcome, fit.least_value()) == :at_minimum
 }
 
@@ -44,3 +49,7 @@ test "even if there are more of them than the history can hold" {
 
 // One rate is a little off, and its slope is slight beside the value.
 test "or if what's left to gain is only just over ten digits" { check_drawn_rates(4150, 8, 8) }
+
+test "a run that can't back away from negative rates doesn't blame rounding" {
+  check_drawn_rates(242, 12, 8)
+}

@@ -1,0 +1,92 @@
+// Measures the limits that README.md gives for curves, rates and mixtures, and exits with 1 if a
+// fit within them goes wrong. It takes about fifteen minutes:
+//   stet build slow/other_fits.stet -o tmp/other_fits && tmp/other_fits
+
+import ../tests/curves { Shape, draw_curve }
+import ../tests/ends { End, end_of, minimise_above }
+import ../tests/mixtures { draw_held_mixture, draw_mixture }
+import ../tests/rates { draw_rates }
+
+const fits = 1000
+
+// Prints how the fits ended, and returns whether they all reached their minimum.
+fn measure<E>(title: Str, end_for: fn(Int) -> End fails E) -> Bool fails E {
+  ends = List.filled_by(fits, seed => end_for(seed))
+  Console.print(
+    "{title}: {ends.count(end => end == :short)} / {ends.count(end => end == :unfinished)}"
+  )
+  ends.all(end => end == :at_minimum)
+}
+
+fn name_of(floor: F64?) -> Text {
+  if floor is some(low) { "at least {low}" } else { "with no bounds" }
+}
+
+fn curves_hold() -> Bool {
+  var holds = true
+  for shape in Shape.all {
+    for has_bounds in [false, true] {
+      title = "{shape}, {if has_bounds { "with" } else { "with no" }} bounds"
+      is_right = measure(title, seed => draw_curve(seed, shape).solve(has_bounds))
+      if not is_right and (has_bounds or shape != :decay) { holds = false }
+    }
+  }
+
+  holds
+}
+
+fn rates_hold() -> Bool {
+  var holds = true
+  for size in [4, 8, 12, 15, 20] {
+    for digits in [3, 6, 8, 10] {
+      for floor in [none, some(1e-10), some(1e-300)] {
+        is_right = measure("{size} rates, up to 1e{digits}, {name_of(floor)}", seed => {
+          fit = draw_rates(seed, size, digits)
+          end_of(minimise_above(floor, fit.ones(), x => fit.evaluate(x)), fit.least_value())
+        })
+
+        if not is_right and size <= 15 and (digits <= 6 or floor is not none) { holds = false }
+      }
+    }
+  }
+
+  holds
+}
+
+fn mixtures_hold() -> Bool {
+  var holds = true
+  for size in [2, 4, 8, 15] {
+    for greatest in [20.0, 35.0, 100.0, 700.0] {
+      for floor in [none, some(0.0), some(1e-15), some(1e-50), some(1e-300), some(5e-324)] {
+        (low, title) = (floor else 0.0, "{size} amounts, energies to {greatest}, {name_of(floor)}")
+
+        // One row of these is enough to show that they're outside the limit.
+        if low == 0.0 and size != 4 { continue }
+        is_right = measure(title, seed => {
+          mixture = draw_mixture(seed, size, greatest)
+          outcome = minimise_above(floor, mixture.ones(), x => mixture.evaluate(x))
+          end_of(outcome, mixture.least_value(max(low, 5e-324)))
+        })
+
+        if low == 0.0 { continue }
+        is_held_right = measure("{title}, held", seed => {
+          held = draw_held_mixture(seed, size, greatest)
+          end_of(
+            minimise_above(low, held.mixture.ones(), x => held.evaluate(x)),
+            held.least_value(low),
+          )
+        })
+
+        if not (is_right and is_held_right) { holds = false }
+      }
+    }
+  }
+
+  holds
+}
+
+fn main() -> u8 {
+  Console.print("Of {fits} fits: stopped as if at the minimum but weren't / gave another reason")
+  holds = [curves_hold(), rates_hold(), mixtures_hold()]
+  if holds.has(false) { 1 } else { 0 }
+}
