@@ -1,6 +1,6 @@
 // A cluster's energy doesn't change if it's moved or turned, so a survey meets flat directions.
 
-import lbfgs { Evaluation, Minimiser, Options }
+import lbfgs { Evaluation, Minimiser, Options, minimise }
 import random
 import ./problems { Point, at }
 
@@ -64,3 +64,15 @@ test "a relaxed cluster isn't probed far away, where its objective fails" (
 }
 
 test "that goes for each size of cluster" { check_relaxation(0, each(4..=13), 1e-10) }
+
+// The number here is how many they took when there was only one kind of survey.
+test "clusters take no more than a tenth more evaluations than they used to" {
+  var total = 0
+  for atoms in 4..=13 {
+    for seed in 0..20 {
+      total += minimise(rough_cluster(u32(seed), atoms), energy).evaluations
+    }
+  }
+
+  expect total <= 18_919 * 11 / 10
+}

@@ -96,3 +96,14 @@ test "even if the fall that's out of reach is slight, or is far from a parabola"
   seed = each(4132, 11221, 943, 9097)
   check_tiny_columns(seed, Model.all[seed % 3], 2, 10)
 }
+
+// The number here is how many they took when there was only one kind of survey.
+test "fits take no more than a tenth more evaluations than they used to" {
+  var total = 0
+  for seed in 0..300 {
+    regression = draw(seed, Model.all[seed % 3], 2 + seed % 5, 10.0.powi(seed % 11))
+    total += minimise(regression.zeros(), w => regression.evaluate(w)).evaluations
+  }
+
+  expect total <= 40_656 * 11 / 10
+}
