@@ -12,10 +12,7 @@ pub fn minimise_above(
 ) -> Outcome<Point> {
   low = floor else return minimise(start, objective)
   bounds = Bounds { lower: start.map(_ => low), upper: start.map(_ => F64.infinity()) }
-  minimise_within(bounds, start, x => {
-    if not x.all(t => t >= low) { panic("the objective was called outside its bounds") }
-    objective(x)
-  })
+  minimise_within(bounds, start, objective)
 }
 
 // A run ends `short` if its reason says that it's at the minimum, and it isn't.

@@ -40,7 +40,11 @@ test "any rates reach their minimum above any such bound" (
   places: Places,
 ) {
   fit = draw_rates(seed, size, 3)
-  outcome = minimise_above(tiny(places), fit.ones(), x => fit.evaluate(x))
+  outcome = minimise_above(tiny(places), fit.ones(), x => {
+    expect x.all(rate => rate >= tiny(places))
+    fit.evaluate(x)
+  })
+
   expect end_of(outcome, fit.least_value()) == :at_minimum
 }
 

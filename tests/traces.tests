@@ -30,13 +30,21 @@ test "any mixture reaches its minimum, however small its traces and its bound ar
   places: Places,
 ) {
   (mixture, floor) = (draw_mixture(seed, size, each(20.0, 35.0, 700.0)), 0.1.pow(F64(places)))
-  outcome = minimise_above(floor, mixture.ones(), x => mixture.evaluate(x))
+  outcome = minimise_above(floor, mixture.ones(), x => {
+    expect x.all(amount => amount >= floor)
+    mixture.evaluate(x)
+  })
+
   expect end_of(outcome, mixture.least_value(floor)) == :at_minimum
 }
 
 fn check_held_mixture(seed: Int, size: AmountCount, greatest: F64, floor: F64) {
   held = draw_held_mixture(seed, size, greatest)
-  outcome = minimise_above(floor, held.mixture.ones(), x => held.evaluate(x))
+  outcome = minimise_above(floor, held.mixture.ones(), x => {
+    expect x.all(amount => amount >= floor)
+    held.evaluate(x)
+  })
+
   expect end_of(outcome, held.least_value(floor)) == :at_minimum
 }
 
