@@ -493,6 +493,16 @@ fn find_step_by_survey<V: Vector, R: Region<V>, E>(
   objective: fn(V) -> Evaluation<V> fails E,
   must_finish: Bool,
 ) -> Finding<V>? fails E {
+  claim if succeeds and result is some(:found(step)) {
+    is_sound_step(options, region, current, step, objective)
+  }
+
+  claim if succeeds and result is some(:out_of_evaluations) {
+    evaluations.used >= evaluations.limit
+  }
+
+  claim is_within_limit(evaluations, old evaluations)
+
   Options { line_search: rules, first_step, gradient_tolerance, history_size } = options
 
   // A slope far within the tolerance can hide a long fall, so the last word leaves none out.
@@ -505,6 +515,13 @@ fn find_step_by_survey<V: Vector, R: Region<V>, E>(
   capacity = if must_finish { room } else { 2 * room }
   var best: Finding<V>? = none
   for probing in Probing.all {
+    invariant if best is some(:found(step)) {
+      is_sound_step(options, region, current, step, objective)
+    }
+
+    invariant best is not some(:out_of_evaluations)
+      and is_within_limit(evaluations, old evaluations)
+
     Report { proposal, is_blocked } = survey(
       rules,
       region,
@@ -518,7 +535,7 @@ fn find_step_by_survey<V: Vector, R: Region<V>, E>(
       probing,
     )
 
-    finding = follow(rules, region, current, proposal, edit evaluations, objective, must_finish)
+    finding = follow(options, region, current, proposal, edit evaluations, objective, must_finish)
     best = better(best, finding)
     if not is_blocked or best is some(:out_of_evaluations) { return best }
   }
@@ -526,12 +543,12 @@ fn find_step_by_survey<V: Vector, R: Region<V>, E>(
   if not region.has_edge() { return best }
   balanced =
     balance(rules, region, current, first_step, edit evaluations, objective, measured_noise)
-  better(best, follow(rules, region, current, balanced, edit evaluations, objective, must_finish))
+  better(best, follow(options, region, current, balanced, edit evaluations, objective, must_finish))
 }
 
 // Searches where a proposal points. Returns none if that shows nothing new.
 fn follow<V: Vector, R: Region<V>, E>(
-  rules: LineSearch,
+  options: Options,
   region: R,
   current: Sample<V>,
   take proposal: Survey<V>,
@@ -539,6 +556,16 @@ fn follow<V: Vector, R: Region<V>, E>(
   objective: fn(V) -> Evaluation<V> fails E,
   must_finish: Bool,
 ) -> Finding<V>? fails E {
+  claim if succeeds and result is some(:found(step)) {
+    is_sound_step(options, region, current, step, objective)
+  }
+
+  claim if succeeds and result is some(:out_of_evaluations) {
+    old proposal is :out_of_evaluations or evaluations.used >= evaluations.limit
+  }
+
+  claim is_within_limit(evaluations, old evaluations)
+
   (direction, is_faint) = match take proposal {
     :promising(proposed) => (proposed, false)
     :unfinished(proposed) if not must_finish => (proposed, false)
@@ -548,13 +575,15 @@ fn follow<V: Vector, R: Region<V>, E>(
   }
 
   // The proposal may have come from rounding, so it's no grounds for blaming the gradient.
-  finding = search(rules, region, current, direction, edit evaluations, objective)
+  finding = search(options.line_search, region, current, direction, edit evaluations, objective)
   if is_faint and finding is :found(step) and not is_real_fall(current, step) { return none }
   if finding is :dead_end(:precision_limit | :failed(:no_wolfe_step)) { none } else { finding }
 }
 
 // A search that's cut short spoils the comparison, since the path mustn't depend on the budget.
 fn better<V: Vector>(take earlier: Finding<V>?, take later: Finding<V>?) -> Finding<V>? {
+  claim identical(result, old earlier) or identical(result, old later)
+
   is_later_better = match later {
     some(:out_of_evaluations) => true
     some(:found(step)) => earlier is not some(:found(rival)) or step.to.value < rival.to.value

@@ -77,6 +77,7 @@ pub fn search<V: Vector, R: Region<V>, E>(
   claim if succeeds and result is :out_of_evaluations { meter.used >= meter.limit }
   claim meter.limit == old meter.limit
   claim old meter.used <= meter.used <= max(old meter.used, meter.limit)
+  claim before sample_within<V, R>(used) { identical(used, region) } except [objective]
 
   start = Probe { step: 0.0, value: from.value, slope: region.path_slope(from, direction) }
   if not (start.slope < 0.0 and start.is_finite()) { return :dead_end(:failed(:no_wolfe_step)) }
@@ -86,6 +87,14 @@ pub fn search<V: Vector, R: Region<V>, E>(
   var bracket = Bracket { short: start }, step = 1.0, is_minimum_adjacent = false
   var short_estimates = 0, last_resort: Step<V>? = none
   for trial in 1..=rules.max_trials {
+    invariant if last_resort is some(landing) {
+      is_wolfe_step(rules, region, from, landing.to)
+        and is_true_sample(landing.to, objective)
+        and identical(landing.displacement, difference(landing.to.point, from.point))
+        and landing.to.value < from.value
+        and is_finite_sample(landing.to)
+    }
+
     if meter.is_spent() { return :out_of_evaluations }
     meter.used += 1
 

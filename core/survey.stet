@@ -61,6 +61,7 @@ pub fn survey<V: Vector, R: Region<V>, E>(
   claim if succeeds and result.proposal is :out_of_evaluations { meter.used >= meter.limit }
   claim meter.limit == old meter.limit
   claim old meter.used <= meter.used <= max(old meter.used, meter.limit)
+  claim before sample_within<V, R>(used) { identical(used, region) } except [objective]
 
   least_noise = max(rules.precision, F64.epsilon()) * from.value.abs()
   noise = max(measured_noise, least_noise)
@@ -304,20 +305,15 @@ fn Prober.measure<V: Vector, R: Region<V>, E>(
   claim if succeeds and result is :out_of_evaluations { meter.used >= meter.limit }
   claim meter.limit == old meter.limit
   claim old meter.used <= meter.used <= max(old meter.used, meter.limit)
+  claim before sample_within<V, R>(used) { identical(used, region) } except [objective]
 
   width = region.width(direction)
   @straight_length = 0.0
   var is_growing = false, shorter_error = 0.0, shorter_curvature = 0.0
   for _ in 0..@max_trials {
     if 0.0 <= width < @length { @length = width }
-
-    Chord { pair, fall, slope, is_shifted } = match take @chord(
-      region,
-      from,
-      direction,
-      edit meter,
-      objective,
-    ) {
+    attempt = @chord(region, from, direction, edit meter, objective)
+    Chord { pair, fall, slope, is_shifted } = match take attempt {
       :measured(chord) => chord
       :too_far if is_growing => break
       :too_far => {
@@ -390,6 +386,7 @@ fn Prober.measure_closely<V: Vector, R: Region<V>, E>(
   claim if succeeds and result is :out_of_evaluations { meter.used >= meter.limit }
   claim meter.limit == old meter.limit
   claim old meter.used <= meter.used <= max(old meter.used, meter.limit)
+  claim before sample_within<V, R>(used) { identical(used, region) } except [objective]
 
   width = region.width(direction)
   @straight_length = 0.0
@@ -441,6 +438,7 @@ fn Prober.chord<V: Vector, R: Region<V>, E>(
   claim if succeeds and result is :out_of_evaluations { meter.used >= meter.limit }
   claim meter.limit == old meter.limit
   claim old meter.used <= meter.used <= max(old meter.used, meter.limit)
+  claim before sample_within<V, R>(used) { identical(used, region) } except [objective]
 
   // Near a bound there may be no room on either side of the point, so the probe is moved over.
   var shifted: Sample<V>? = none
