@@ -2,9 +2,13 @@
 // usual one, with an objective that isn't known. The package's users can't import it.
 
 import bytes { Bytes }
+import ./core/balance { balance }
 import ./core/bounds as limits { check_start }
-import ./core/objective as objectives { first_sample, sample_at }
+import ./core/line_search { LineSearch, Meter, search }
+import ./core/noise { measure_noise }
+import ./core/objective as objectives { Sample, first_sample, sample_at }
 import ./core/region { Everywhere, Region, sample_within }
+import ./core/survey { Probing, survey }
 import ./core/vector { Boundable, combined }
 import ./core/coordinate
 import ./gradient_check { CheckOptions, GradientCheck, check_gradient, check_gradient_within }
@@ -66,19 +70,87 @@ pub fn set_list_bounds(edit run: BoundedMinimiser<List<F64>>, bounds: Bounds<Lis
   run.set_bounds(bounds)
 }
 
-// A step keeps to the bounds that the run has now, whichever ones its history was made under.
+type Point = List<F64>
+
+// A step keeps to the bounds that the run has now, whichever ones its history was made under. It
+// gives those to each of its four kinds of search, and the two functions after it claim the rest.
 pub fn step_list_within(
   edit run: BoundedMinimiser<List<F64>>,
   objective: fn(List<F64>) -> Evaluation<List<F64>>,
 ) {
   claim never uses sample_at except [sample_within, objective]
-  claim before sample_within<List<F64>, Bounds<List<F64>>>(used) {
+  claim never uses sample_within except [search, survey, balance, measure_noise, objective]
+  claim before search<Point, Bounds<Point>>(_, used) { identical(used, old run.bounds) } except [
+    objective,
+  ]
+  claim before survey<Point, Bounds<Point>>(_, used) { identical(used, old run.bounds) } except [
+    objective,
+  ]
+  claim before balance<Point, Bounds<Point>>(_, used) { identical(used, old run.bounds) } except [
+    objective,
+  ]
+  claim before measure_noise<Point, Bounds<Point>>(used) {
     identical(used, old run.bounds)
   } except [objective]
 
   claim sample_within<List<F64>, Everywhere> never called except [objective]
 
   _ = run.step(objective)
+}
+
+// Any one of the searches but a survey keeps to the bounds that it's given.
+pub fn search_list_within(
+  rules: LineSearch,
+  bounds: Bounds<Point>,
+  from: Sample<Point>,
+  direction: Point,
+  first_step: F64,
+  edit meter: Meter,
+  objective: fn(Point) -> Evaluation<Point>,
+  noise: F64,
+  choice: Int,
+) {
+  claim before sample_within<Point, Bounds<Point>>(used) { identical(used, bounds) } except [
+    objective,
+  ]
+
+  match choice {
+    0 => _ = search(rules, bounds, from, direction, edit meter, objective, noise)
+    1 => _ = balance(rules, bounds, from, first_step, edit meter, objective, noise)
+    else => _ = measure_noise(bounds, from, edit meter, objective)
+  }
+}
+
+// So does a survey.
+pub fn survey_list_within(
+  rules: LineSearch,
+  bounds: Bounds<Point>,
+  from: Sample<Point>,
+  first_step: F64,
+  negligible_gradient: F64,
+  capacity: Size,
+  edit meter: Meter,
+  objective: fn(Point) -> Evaluation<Point>,
+  noise: F64,
+  probing: Probing,
+) {
+  proved require first_step > 0.0
+  claim before sample_within<Point, Bounds<Point>>(used) { identical(used, bounds) } except [
+    objective,
+  ]
+
+  _ = survey(
+    rules,
+    bounds,
+    from,
+    first_step,
+    negligible_gradient,
+    capacity,
+    edit meter,
+    objective,
+    noise,
+    probing,
+  )
 }
 
 pub fn check_list_within(

@@ -37,7 +37,6 @@ pub fn balance<V: Vector, R: Region<V>, E>(
   claim if succeeds and result is :out_of_evaluations { meter.used >= meter.limit }
   claim meter.limit == old meter.limit
   claim old meter.used <= meter.used <= max(old meter.used, meter.limit)
-  claim before sample_within<V, R>(used) { identical(used, region) } except [objective]
 
   var strides = copy from.point
   region.combine(edit strides, from.point, from.gradient, sign_of_downhill)

@@ -77,7 +77,6 @@ pub fn search<V: Vector, R: Region<V>, E>(
   claim if succeeds and result is :out_of_evaluations { meter.used >= meter.limit }
   claim meter.limit == old meter.limit
   claim old meter.used <= meter.used <= max(old meter.used, meter.limit)
-  claim before sample_within<V, R>(used) { identical(used, region) } except [objective]
 
   start = Probe { step: 0.0, value: from.value, slope: region.path_slope(from, direction) }
   if not (start.slope < 0.0 and start.is_finite()) { return :dead_end(:failed(:no_wolfe_step)) }

@@ -61,7 +61,6 @@ pub fn survey<V: Vector, R: Region<V>, E>(
   claim if succeeds and result.proposal is :out_of_evaluations { meter.used >= meter.limit }
   claim meter.limit == old meter.limit
   claim old meter.used <= meter.used <= max(old meter.used, meter.limit)
-  claim before sample_within<V, R>(used) { identical(used, region) } except [objective]
 
   least_noise = max(rules.precision, F64.epsilon()) * from.value.abs()
   noise = max(measured_noise, least_noise)
@@ -78,7 +77,7 @@ pub fn survey<V: Vector, R: Region<V>, E>(
   while directions < max_directions {
     decreases max_directions - directions
 
-    // With the claim on Prober, this is what bounds every probe.
+    // With the `where` on Prober, this is what bounds every probe.
     invariant identical(prober.reach, max(first_step, norm(from.point)))
 
     var downhill = model.downhill_on(model.face)
@@ -274,8 +273,7 @@ type Prober<V: Vector> {
 
   // For this far along the latest direction, the curvature is within the noise.
   straight_length: F64 = 0.0,
-}
-  claim @length >= 0.0 and not (@length > @reach)
+} where length >= 0.0 and not (length > reach)
 
 // A direction is `still_falling` if its curvature is out of reach, but its slope promises a fall.
 // It's `cramped` if the bounds are too narrow for its curvature to show, and then has the
@@ -305,7 +303,6 @@ fn Prober.measure<V: Vector, R: Region<V>, E>(
   claim if succeeds and result is :out_of_evaluations { meter.used >= meter.limit }
   claim meter.limit == old meter.limit
   claim old meter.used <= meter.used <= max(old meter.used, meter.limit)
-  claim before sample_within<V, R>(used) { identical(used, region) } except [objective]
 
   width = region.width(direction)
   @straight_length = 0.0
@@ -386,7 +383,6 @@ fn Prober.measure_closely<V: Vector, R: Region<V>, E>(
   claim if succeeds and result is :out_of_evaluations { meter.used >= meter.limit }
   claim meter.limit == old meter.limit
   claim old meter.used <= meter.used <= max(old meter.used, meter.limit)
-  claim before sample_within<V, R>(used) { identical(used, region) } except [objective]
 
   width = region.width(direction)
   @straight_length = 0.0
@@ -438,7 +434,6 @@ fn Prober.chord<V: Vector, R: Region<V>, E>(
   claim if succeeds and result is :out_of_evaluations { meter.used >= meter.limit }
   claim meter.limit == old meter.limit
   claim old meter.used <= meter.used <= max(old meter.used, meter.limit)
-  claim before sample_within<V, R>(used) { identical(used, region) } except [objective]
 
   // Near a bound there may be no room on either side of the point, so the probe is moved over.
   var shifted: Sample<V>? = none
@@ -462,7 +457,7 @@ fn Prober.chord<V: Vector, R: Region<V>, E>(
   :measured(Chord { pair, fall: start.value - to.value, slope, is_shifted })
 }
 
-// A survey only calls the objective here, where the claim on Prober has to hold.
+// A probe is only made here, so the `where` on Prober bounds its length.
 fn Prober.probe<V: Vector, R: Region<V>, E>(
   self,
   region: R,
