@@ -1,10 +1,7 @@
 # Notes
 
 ## Open questions
-- Should a run that has given up search again when its bounds change? The ticket says that nothing
-  else about the run changes, and doesn't mention that case. But a run that stayed stopped would
-  report the precision limit above the least value that its wider bounds allow, or a slope that
-  never flattens inside a finite box, against rules 3 and 7. So any different bounds let it go on.
+None.
 
 ## Rules that must always hold
 1. Every step that's taken strictly lowers my objective to a finite value, by the sufficient
@@ -21,19 +18,23 @@
    length, however long the run has been going.
 6. The gradient checker doesn't pass a wrong gradient, or blame a right one, except where README.md
    says that it can be fooled. It answers `inconclusive` where it can tell.
-7. Within the limit that README.md gives, a fit with a right gradient that stops for lack of
-   precision is at the least value that its bounds allow, as nearly as rounding permits.
+7. Within the limits that README.md gives, a run with a right gradient that stops for lack of
+   precision is at the least value that its bounds allow, as nearly as rounding permits, whether or
+   not it's a regression.
 8. A survey calls my objective no further from the current point than `first_step`, or that point's
-   own length if that's more, apart from rounding.
+   own length if that's more, apart from rounding. That goes for balancing the variables too.
 9. My objective is never called outside my bounds, even by a rounding error, by any part of a run or
    a check. No point that I'm given is outside them. Once I've changed a run's bounds, every rule
    here is about the new ones.
 10. Changing a run's bounds makes no evaluation. The run keeps its point, value and gradient, its
     options, its remembered steps, its budget and its counts.
 11. A change of bounds that's refused, or that gives a run the bounds that it has, changes nothing.
+12. A lower bound that's there only to keep a logarithm finite doesn't change the minimum that I get,
+    however tiny it is.
+13. No history size that the options accept makes a run panic.
 
 ## Other rules
-- Rule 7's limit is a measured one. "As nearly as rounding permits" is ten digits of the value, or
+- Rule 7's limits are measured ones. "As nearly as rounding permits" is ten digits of the value, or
   ten places if that's below 1. A close fit has fewer good digits, so there it's errors within 1e-14
   of a response's size of the least ones.
 - A run doesn't check my gradient, and makes no survey before it reports a small one.
@@ -49,19 +50,26 @@
 - A trial that only rounding would leave short of a bound is put on it.
 - If bounds stop every variable that a search moves, and the slope is still steep by its last trial,
   that trial goes all the way to them.
+- A step that lands on a bound with a rise over 10,000 times as steep as its first fall is only taken
+  if its search finds no other.
 - Near a bound, a survey's probe may take two evaluations.
 - A step is judged by where the point really moved to, after rounding.
 - A point or a gradient whose length overflows counts as not finite, at the start and at a step.
 - When a search in the quasi-Newton direction finds no step, the history is dropped and one more
   search goes straight downhill. If that finds none either, the run makes a survey, and searches
   where that points. It stops only if all three fail.
-- The reason is then the downhill search's, unless the last search found the slope never flattening,
-  or the objective ceasing to be finite first.
+- A survey is blocked if it ends before its limit of directions, with a gradient left unexplained that
+  could hide a fall of 100 times the value's rounding error. A second one then goes by the gradients
+  alone. If that's blocked too, a run with a finite bound balances its variables, by 48 evaluations.
+  The run searches where each points, and takes the lowest step.
+- If none is found, the reason is the downhill search's, unless one of those searches found the slope
+  never flattening, or the objective ceasing to be finite first.
 - Before a survey, a run measures the value's rounding error, by six evaluations that change the
   point's last few bits. If that's more than `precision` allows for, it counts in its place, and a
   downhill search that found no Wolfe step is made once more.
 - After every 1,000th iteration a run makes a survey first. It steps where that points only if the
-  survey ran out of directions to measure before its limit of 100.
+  survey ran out of directions to measure before its limit of 100. Such a step drops the history,
+  and the next iteration makes a survey too, up to 30 in a row, unless `history_size` is 1.
 - That survey looks no further once the gradient that it leaves unexplained is a thousandth of
   `gradient_tolerance`. The one before a run gives up ignores the tolerance.
 - A survey proposes nothing unless it expects a fall of more than `precision`, or finds a steady

@@ -19,8 +19,8 @@ fn main() -> u8 {
   check = check_gradient(start, bowl, [[1.0, 0.0].list(), [0.0, 1.0].list()])
   Console.print("gradient check: {check.verdict}")
 
-  // Before you take either reason for a minimum, read "Variables of different scales" and "If the
-  // gradient is wrong".
+  // Before you take either reason for a minimum, read "Variables of different scales", "Curves,
+  // rates and trace amounts" and "If the gradient is wrong".
   outcome = minimise(start, bowl)
   if outcome.stop is not :small_gradient | :precision_limit {
     Log.line("no minimum was found: {outcome.stop}")
@@ -72,6 +72,9 @@ same path as `minimise`.
   them. A step that moves one onto a bound needs only the weak curvature condition: the free
   gradient at its end, dotted with the step, is at least c2 times the gradient at its start, dotted
   with the step. Other steps meet the strong one, and all make the sufficient decrease.
+- **Logarithms.** A lower bound that only keeps a logarithm finite may be as tiny as you like. A run
+  can even start on it, if the gradient is finite there. But a bound of 1e-300 can take ten times
+  the evaluations that 1e-15 does.
 - **Your own type** needs two more functions, unless it's only used without bounds. Its `dot` has to
   be the usual sum of products.
 
@@ -92,7 +95,7 @@ variables, an iteration took about twice as long as without them.
 | `Stop` | Meaning |
 |-|-|
 | `small_gradient` | The gradient's Euclidean length is at most `gradient_tolerance`. With bounds, it's the free gradient's. |
-| `precision_limit` | No further progress was found that could be told from rounding error. If the gradient is right, and the fit is within the limits in "Variables of different scales", that's the minimum. Otherwise something lower may exist. |
+| `precision_limit` | No further progress was found that could be told from rounding error. If the gradient is right, and the fit is within the limits in "Variables of different scales" or "Curves, rates and trace amounts", that's the minimum. Otherwise something lower may exist. |
 | `line_search_failed(:still_steep)` | The slope never flattened, so there may be no minimum. |
 | `line_search_failed(:not_finite)` | The objective stopped being finite before its slope flattened. |
 | `line_search_failed(:no_wolfe_step)` | No step met the Wolfe conditions. Check the gradient. |
@@ -117,7 +120,8 @@ the counts of `iterations` and `evaluations`.
 A run holds about `2 * history_size + 6` vectors. With a million variables and the defaults, that's
 about 200 MB, and an iteration took about 25 ms on one core. It makes about
 `4 * history_size + 18` vector operations and copies, and 10 more for each further trial. A survey
-briefly needs about twice the memory, and up to about 400 iterations' work.
+briefly needs about twice the memory, and up to about 400 iterations' work, or twice that if it has
+to be made again with shorter probes.
 
 ## How far from the point your objective is called
 A survey's probes (see "Variables of different scales") go no further from the current point than
@@ -132,7 +136,8 @@ If it fails, `minimise` passes that on, while a `Minimiser` still has the last p
 A column of dollars beside a column of ones makes a narrow valley, whose floor a search straight
 downhill can't see. So before a run gives up, and after every 1,000th iteration, it makes a
 *survey*. That measures the curvature in up to 100 directions, and then the run searches where they
-point. Its evaluations count against the budget.
+point. If a curve is too tight for the values to show, it's made again with shorter probes, and a
+run with bounds may then try each variable on its own. Its evaluations count against the budget.
 
 **With a right gradient and the default options, a fit may have up to 15 columns, whose scales are
 up to 1e10 apart.** Within that limit, every measured fit that stopped at the precision limit had a
@@ -151,9 +156,9 @@ when they weren't, and the second gave another reason, such as a spent budget.
 |-|-|-|-|-|-|
 | 3 | 0, 0 | 0, 0 | 0, 0 | 0, 0 | 0, 0 |
 | 6 | 0, 0 | 0, 0 | 0, 0 | 0, 0 | 1, 0 |
-| 10 | 0, 0 | 0, 0 | 0, 0 | 0, 0 | 1, 0 |
-| 15 | 0, 0 | 0, 0 | 0, 0 | 0, 0 | 4, 0 |
-| 20 | 0, 69 | 0, 144 | 0, 73 | 0, 42 | 9, 10 |
+| 10 | 0, 0 | 0, 0 | 0, 0 | 0, 0 | 2, 0 |
+| 15 | 0, 0 | 0, 0 | 0, 0 | 0, 0 | 3, 0 |
+| 20 | 0, 68 | 0, 143 | 0, 73 | 0, 42 | 8, 9 |
 
 These are outside the limit too, and have been seen to stop short when their scales are far apart:
 - A large column that's the sum or a multiple of others, such as a total beside its parts, or one
@@ -177,17 +182,72 @@ allow, and compares them with the least value within the bounds.
 | 3 | 0, 0 | 0, 0 | 0, 0 | 0, 0 | 0, 17 |
 | 6 | 0, 0 | 0, 0 | 0, 0 | 0, 0 | 0, 3 |
 | 10 | 0, 0 | 0, 0 | 0, 0 | 0, 0 | 0, 0 |
-| 15 | 0, 0 | 0, 0 | 0, 0 | 0, 0 | 2, 1 |
+| 15 | 0, 0 | 0, 0 | 0, 0 | 0, 0 | 0, 0 |
 
 **Beyond the limit, rescale.** Divide each column by its typical size, fit, and divide each
 coefficient by the same number. That's also quicker. The gradient's length won't tell you whether a
 fit is right, since it depends on the units.
 
+## Curves, rates and trace amounts
+These limits are for a right gradient, and the default options and budget. Within them, every
+measured fit ended at a small gradient or the precision limit, within 1e-10 of the least value.
+slow/other_fits.stet draws 1,000 fits for each case, and the two numbers are as above. Other kinds
+of objective haven't been measured.
+
+**A curve may have two or three parameters, if it starts near its readings.** Five shapes were
+fitted by least squares: a thermistor's a·exp(b / (t + c)), a power law, a diode's curve, logistic
+growth and a decay to a baseline. Each had 8 to 19 readings that were off by up to 0.1% to 1%. It
+started with a chosen to match the readings' sum, and the rest within a factor of 1.3 of the truth.
+All gave 0, 0, with each parameter at least 0 and with no bounds, except for the decay with no
+bounds, which gave 7, 0. One real thermistor is also tested from any a of 0.001 to 1, b of 1,000 to
+10,000 and c of 200 to 300.
+
+- A long step can leave a curve flat, as when a decay is over before its second reading or a peak
+  slips between two. The run stops there as if at the minimum. That's likelier from a poor start. So
+  bound each rate or width, as the measured decays with bounds were, and look at the fitted curve.
+- A parameter that's huge, such as an Arrhenius factor of 1e10, has a tiny slope, and so does any
+  parameter if the readings are small. That can give `small_gradient` early, so set
+  `gradient_tolerance` to 0.
+- If the readings are closer to the curve than that, the value has fewer than ten good digits.
+
+**There may be up to 15 rates, with counts and exposures from 1 to 1e6, or to 1e10 with a positive
+lower bound.** The objective is the sum of bx − a ln x, for a count a and an exposure b, from all
+ones. Each cell has no bounds first, and then the worse of 1e-10 and 1e-300.
+
+| Rates | Up to 1e3 | 1e6 | 1e8 | 1e10 |
+|-|-|-|-|-|
+| 4 | 0, 0 / 0, 0 | 0, 0 / 0, 0 | 0, 0 / 0, 0 | 0, 1 / 0, 0 |
+| 8 | 0, 0 / 0, 0 | 0, 0 / 0, 0 | 0, 0 / 0, 0 | 0, 6 / 0, 0 |
+| 12 | 0, 0 / 0, 0 | 0, 0 / 0, 0 | 0, 1 / 0, 0 | 0, 24 / 0, 0 |
+| 15 | 0, 0 / 0, 0 | 0, 0 / 0, 0 | 0, 0 / 0, 0 | 0, 27 / 0, 0 |
+| 20 | 0, 2 / 0, 7 | 0, 230 / 0, 107 | 0, 82 / 0, 6 | 0, 100 / 0, 0 |
+
+**A mixture may have up to 15 amounts, if each has a positive lower bound.** The objective is the
+sum of x(ln x − 1 + c), from all ones, with c from −5 to 700. So a trace may be as small as 1e-304.
+Every case gave 0, 0, with bounds of 1e-15, 1e-50, 1e-300 and 5e-324. So did mixtures with a penalty
+of up to 1e6 that holds their total. An amount that's too small to change the value may be far from
+its own best.
+
+**Trace amounts with no bounds, or a bound of 0, are outside the limit. Give them a bound such as
+1e-15.** With 4 amounts and no bounds, c up to 20 gave 0, 12, and c up to 35 gave 43, 317.
+
+## Other limits
+- A large column that barely varies, such as timestamps, can give `small_gradient` with no slope
+  fitted. Set `gradient_tolerance` to 0, or subtract the column's mean.
+- So can large responses, such as a normal distribution fitted to values of about 1e7, with no mean
+  fitted. Set `gradient_tolerance` to 0.
+- With no bounds, a long, straight slope that ends in a stiff penalty can give `no_wolfe_step` with
+  a right gradient. Give any finite bound, even one that's far away.
+- A molecule in metres stops short as if at its minimum. Set `first_step` to suit, such as 1e-11, as
+  well as the tolerance.
+- A `max_trials` of 10 often gives `no_wolfe_step` with a right gradient. Keep it at 20 or more.
+- A saved run that has been damaged may still open. Keep a checksum with it.
+
 ## If the gradient is wrong
 A run trusts your gradient. A wrong one often ends it with `line_search_failed(:no_wolfe_step)`, but
 **it can also give `small_gradient` or `precision_limit` well above the minimum.** With w + 1 added
-to the gradient's part for one coefficient w, about 1 in 20 small regressions did that. With columns
-1e8 apart, nearly half did, since the slip is then lost beside the largest slopes.
+to the gradient's part for one coefficient w, about 1 in 15 small regressions ended over 0.1% above
+it. With columns 1e8 apart, 1 in 5 did, since the slip is then lost beside the largest slopes.
 
 So call `check_gradient` at the outcome's point too, with a direction for each coefficient that's 1
 over the size of its column. That gave `disagrees` in every such fit that was tried. At a true
@@ -213,7 +273,8 @@ the same point.
 A `BoundedMinimiser` is the same for a run with bounds. It's made by `new(bounds, start, objective)`,
 and is saved with its bounds. `current()`, `free_gradient()`, `options()`, `iterations()` and
 `evaluations()` read its state. A saved `Minimiser`, from this version or an earlier one, opens as
-either type, with no bounds. A saved `BoundedMinimiser` never opens as a `Minimiser`.
+either type, with no bounds. A saved `BoundedMinimiser` never opens as a `Minimiser`. A run that had
+given up when it was saved stays stopped, so to try it with this version, start a new one there.
 
 A step that runs out of evaluations begins again when the run resumes. So a run that's only given a
 few more each time, such as 20, may never finish. To work in slices, limit the iterations.
@@ -258,7 +319,8 @@ each direction, and a verdict for them all.
 The first step is a hundredth of the direction, so make each direction about as long as the
 objective's features. A much narrower feature can leave the check inconclusive, and one that's
 also close to rounding error can get a right gradient blamed. **A gradient that leaves out a fine,
-faint ripple can pass,** since the check ends at the first steps that agree with it.
+faint ripple can pass,** since the check ends at the first steps that agree with it. **So can one that
+leaves out a large periodic term,** if the direction spans many periods. Keep it to about one.
 
 The check allows for the noise that it sees in the value and the gradient. But a value that has lost
 nearly all its digits, as ln(1 + exp(-z)) has at z = 35, looks like a constant, and can get a right
@@ -287,6 +349,8 @@ floats. None of them says that a run reaches a minimum.
 
 **Stopping**
 - A run ends if its objective's calls do, and never takes a count past its budget.
+- A run can't overflow a size or put an index out of range, whatever its `history_size` and other
+  options are. Its only panics are for Lists of the wrong size, unless memory runs out.
 - It reports a spent budget only when that count has reached its limit.
 - It reports `small_gradient` exactly when the free gradient's length is within the tolerance.
 - The free gradient is the gradient, with zero for just the variables that a bound blocks.
@@ -328,7 +392,10 @@ floats. None of them says that a run reaches a minimum.
   Directions are compared with dense BFGS.
 - That a fit with a right gradient is at its minimum when it reaches the precision limit, and all of
   the survey but its reach and its count of evaluations. Drawn regressions are compared with
-  Newton's method.
+  Newton's method, curves with the Gauss-Newton method, and rates and mixtures with their known
+  minimum.
+- That a tiny lower bound doesn't change the minimum, and how far from the point a run goes when it
+  tries each variable on its own.
 - That a run starts with the `LineSearch` and `history_size` that you give it. The proofs above are
   about the ones that it holds.
 - With bounds: that `run` and `minimise_within` keep to them as `step` does, that each point you're
