@@ -230,6 +230,13 @@ proof fn a_step_ignores_its_limit(
         and identical(next, with_budget(next, full))
     }
   }
+
+  // The two runs differ only in a limit that the search for a step isn't given.
+  (a, b) = (with_budget(run, short), with_budget(run, full))
+  prove identical(a.options, b.options) and identical(a.current, b.current)
+  prove identical(with_budget(a, full), b)
+    and a.evaluations == b.evaluations
+    and a.iterations.used == b.iterations.used
 }
 
 fn with_budget(run: Run, budget: Budget) -> Run {

@@ -289,6 +289,14 @@ const least_fall = 1e4
 // The ratio between the lengths of one probe and the next.
 const growth = 10.0
 
+fn Prober.shorten(edit self) { @length *= 1.0 / growth }
+
+fn Prober.lengthen(edit self) {
+  require @length * growth <= @reach
+
+  @length *= growth
+}
+
 // Tries ever shorter probes, and then ever longer ones, for one that's long enough to rise above
 // rounding, and short enough to fit a parabola.
 fn Prober.measure<V: Vector, R: Region<V>, E>(
@@ -314,7 +322,7 @@ fn Prober.measure<V: Vector, R: Region<V>, E>(
       :measured(chord) => chord
       :too_far if is_growing => break
       :too_far => {
-        @length *= 1.0 / growth
+        @shorten()
         continue
       }
       :out_of_evaluations => return :out_of_evaluations
@@ -359,7 +367,7 @@ fn Prober.measure<V: Vector, R: Region<V>, E>(
     if can_grow and is_straight { is_growing = true }
     if is_growing and not (curvature.abs() < greatest_curvature * @noise) { break }
     if is_growing { (shorter_error, shorter_curvature) = (error, curvature) }
-    @length *= if is_growing { growth } else { 1.0 / growth }
+    if is_growing { @lengthen() } else { @shorten() }
   }
 
   :unclear
@@ -403,7 +411,7 @@ fn Prober.measure_closely<V: Vector, R: Region<V>, E>(
       break
     }
 
-    @length *= if is_growing { growth } else { 1.0 / growth }
+    if is_growing { @lengthen() } else { @shorten() }
   }
 
   :unclear
