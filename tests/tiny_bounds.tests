@@ -1,7 +1,7 @@
 // A lower bound that only keeps a logarithm finite doesn't change the minimum, however tiny it is.
 
 import bytes
-import lbfgs { BoundedMinimiser, Bounds, Evaluation, minimise_within }
+import lbfgs { BoundedMinimiser, Bounds, Evaluation, Options, minimise_within }
 import random
 import ./ends { end_of, minimise_above }
 import ./problems { Point, at }
@@ -93,7 +93,10 @@ test "and rates that are only counted together" (seed: u32, size: VariableCount,
     (exposures, List.filled_by(size, j => exposures[j] * best[j]).sum())
   })
 
-  outcome = minimise_above(tiny(places), List.filled(size, 1.0), x => summed_rates(rows, x))
+  // A large rate with few counts has a tiny slope, which the default tolerance would stop at.
+  bounds = Bounds { lower: best.map(_ => tiny(places)), upper: best.map(_ => F64.infinity()) }
+  options = Options { gradient_tolerance: 0.0 }
+  outcome = minimise_within(bounds, best.map(_ => 1.0), x => summed_rates(rows, x), options)
   expect end_of(outcome, summed_rates(rows, best).value) == :at_minimum
 }
 
