@@ -77,7 +77,7 @@ pub fn survey<V: Vector, R: Region<V>, E>(
   while directions < max_directions {
     decreases max_directions - directions
 
-    // With the `where` on Prober, this is what bounds every probe.
+    // With the claim on Prober, this is what bounds every probe.
     invariant identical(prober.reach, max(first_step, norm(from.point)))
 
     var downhill = model.downhill_on(model.face)
@@ -273,7 +273,8 @@ type Prober<V: Vector> {
 
   // For this far along the latest direction, the curvature is within the noise.
   straight_length: F64 = 0.0,
-} where length >= 0.0 and not (length > reach)
+}
+  claim @length >= 0.0 and not (@length > @reach)
 
 // A direction is `still_falling` if its curvature is out of reach, but its slope promises a fall.
 // It's `cramped` if the bounds are too narrow for its curvature to show, and then has the
@@ -465,7 +466,7 @@ fn Prober.chord<V: Vector, R: Region<V>, E>(
   :measured(Chord { pair, fall: start.value - to.value, slope, is_shifted })
 }
 
-// A probe is only made here, so the `where` on Prober bounds its length.
+// A probe is only made here, so the claim on Prober bounds its length.
 fn Prober.probe<V: Vector, R: Region<V>, E>(
   self,
   region: R,
