@@ -73,8 +73,8 @@ same path as `minimise`.
   gradient at its end, dotted with the step, is at least c2 times the gradient at its start, dotted
   with the step. Other steps meet the strong one, and all make the sufficient decrease.
 - **Logarithms.** A lower bound that only keeps a logarithm finite may be as tiny as you like. A run
-  can even start on it, if the gradient is finite there. But a bound of 1e-300 can take ten times
-  the evaluations that 1e-15 does.
+  can even start on it, if the gradient is finite there. But a bound of 1e-300 can take over ten
+  times the evaluations that 1e-15 does.
 - **Your own type** needs two more functions, unless it's only used without bounds. Its `dot` has to
   be the usual sum of products.
 
@@ -349,8 +349,8 @@ floats. None of them says that a run reaches a minimum.
 
 **Stopping**
 - A run ends if its objective's calls do, and never takes a count past its budget.
-- A run can't overflow a size or put an index out of range, whatever its `history_size` and other
-  options are. Its only panics are for Lists of the wrong size, unless memory runs out.
+- No `history_size` or other option that's accepted can make a run overflow a size or put an index
+  out of range. That's proved for every call. Running out of memory isn't ruled out.
 - It reports a spent budget only when that count has reached its limit.
 - It reports `small_gradient` exactly when the free gradient's length is within the tolerance.
 - The free gradient is the gradient, with zero for just the variables that a bound blocks.
