@@ -182,6 +182,22 @@ test "but it stays stopped if they're the same as numbers, or are refused" {
   expect run.run(_ => panic("it has given up")) == :precision_limit
 }
 
+test "or if its budget is spent too" {
+  var run = at_precision_limit()
+  run.set_budget(Budget { iterations: 0, evaluations: 1 })
+  expect run.run(_ => panic("it has given up")) == :precision_limit
+}
+
+test "it searches again within narrower bounds, or if it's given its old ones back" {
+  var run = at_precision_limit()
+  for lower_bounds in [[0.0].list(), [-1.0, 0.0].list()] {
+    used = run.evaluations().used
+    for lower in lower_bounds { run.set_bounds(Bounds { lower, upper: 1.0 }) }
+    expect run.run(ramp) == :precision_limit and run.current().point == 1e-30
+    expect run.evaluations().used > used
+  }
+}
+
 test "a run whose line search failed goes on within narrower bounds" {
   (edge, why) = each((inf, SearchFailure.still_steep), (3.0, SearchFailure.not_finite))
   var run = Run.new(x_between(-inf, inf), [0.0, 0.0], p => slope_up_to(edge, p))

@@ -1,5 +1,5 @@
 import bytes
-import lbfgs { Budget, Minimiser, Options, Sample, Stop, minimise }
+import lbfgs { Budget, Evaluation, Minimiser, Options, Sample, Stop, minimise }
 import ./problems { Point, Problem }
 import ./regression { Model, Regression, draw }
 
@@ -168,3 +168,30 @@ test "a run's state stops growing once its history is full" {
     expect bytes.encode(minimiser).size <= full_size + 2
   }
 }
+
+test "a budget that's lowered below what's used stops a run, and takes nothing from it" {
+  var run = Minimiser<Point>.new([-1.2, 1.0], valley), unbroken = copy run
+  for _ in 0..10 { expect run.step(valley) is none }
+  for (budget, spent) in [
+    (Budget { iterations: 3 }, Stop.iterations_spent),
+    (Budget { evaluations: 2 }, Stop.evaluations_spent),
+    (Budget { iterations: 3, evaluations: 2 }, Stop.iterations_spent),
+  ] {
+    run.set_budget(budget)
+    expect run.run(_ => panic("nothing is evaluated")) == spent
+    expect run.iterations.used == 10 and run.evaluations.used == 12
+  }
+
+  run.set_budget(Budget {})
+  expect run.run(valley) == unbroken.run(valley) and run.current == unbroken.current
+  expect run.iterations == unbroken.iterations and run.evaluations == unbroken.evaluations
+}
+
+test "a small gradient comes before a spent budget" {
+  var run = Minimiser<Point>.new([-1.2, 1.0], valley)
+  expect run.run(valley) == :small_gradient
+  run.set_budget(Budget { iterations: 0, evaluations: 1 })
+  expect run.run(_ => panic("nothing is evaluated")) == :small_gradient
+}
+
+fn valley(p: Point) -> Evaluation<Point> { Problem.rosenbrock.evaluate(p) }

@@ -60,25 +60,53 @@ test "whatever the traces and the bound are" (seed: u32, size: AmountCount, plac
   check_held_mixture(seed, size, each(35.0, 100.0), 0.1.pow(F64(places)))
 }
 
-// This run makes both kinds of survey, and balances its variables.
-test "wherever its evaluations run out, a run resumes to the same point" {
-  mixture = Mixture { energies: [-1.0, 10.0, 60.0] }
+// A run on this makes both kinds of survey, and balances its variables.
+const deep_trace = Mixture { energies: [-1.0, 10.0, 60.0] }
+
+fn begin_deep_trace() -> BoundedMinimiser<Point> {
   bounds = Bounds { lower: List.filled(3, 1e-50), upper: List.filled(3, F64.infinity()) }
-  begun = BoundedMinimiser<Point>.new(bounds, mixture.ones(), x => mixture.evaluate(x))
+  BoundedMinimiser<Point>.new(bounds, deep_trace.ones(), x => deep_trace.evaluate(x))
+}
+
+test "wherever its evaluations run out, a run resumes to the same point" {
+  begun = begin_deep_trace()
   var unbroken = copy begun
-  stop = unbroken.run(x => mixture.evaluate(x))
+  stop = unbroken.run(x => deep_trace.evaluate(x))
   for evaluations in 1..unbroken.evaluations().used {
     var paused = copy begun, calls = 1
     paused.set_budget(Budget { evaluations })
     early_stop = paused.run(x => {
       calls += 1
-      mixture.evaluate(x)
+      deep_trace.evaluate(x)
     })
 
     expect early_stop == :evaluations_spent and calls == evaluations
     var resumed =
       bytes.try_decode<BoundedMinimiser<Point>>(bytes.encode(paused)) else panic("it reads back")
     resumed.set_budget(Budget {})
-    expect resumed.run(x => mixture.evaluate(x)) == stop and resumed.current() == unbroken.current()
+    expect resumed.run(x => deep_trace.evaluate(x)) == stop
+      and resumed.current() == unbroken.current()
+  }
+}
+
+data Interrupted {}
+
+test "and so it does wherever its objective fails" {
+  var unbroken = begin_deep_trace()
+  stop = unbroken.run(x => deep_trace.evaluate(x))
+  expect stop is :small_gradient | :precision_limit
+  expect unbroken.current().value.is_near(-2.71832722839, 1e-10)
+
+  for failing_call in 2..=unbroken.evaluations().used {
+    var run = begin_deep_trace(), calls = 1
+    expect run.run(x => {
+      calls += 1
+      if calls == failing_call { fail Interrupted {} }
+      deep_trace.evaluate(x)
+    }) fails Interrupted {}
+
+    expect calls == failing_call and run.evaluations().used == calls
+    expect run.run(x => deep_trace.evaluate(x)) == stop and run.current() == unbroken.current()
+    expect run.iterations() == unbroken.iterations()
   }
 }
