@@ -10,6 +10,7 @@ import ./core/balance { balance }
 import ./core/bounds as limits { are_same, check_inside, check_start, check_usable }
 import ./core/history { History }
 import ./core/line_search { DeadEnd, Finding, Step, is_wolfe_step, search }
+import ./core/meter { is_within_limit }
 import ./core/noise { measure_noise }
 import ./core/objective as objectives { first_sample, is_finite_sample, is_true_sample }
 import ./core/region { Everywhere, Region }
@@ -25,7 +26,7 @@ pub type Sample<V> = objectives.Sample<V>
 pub type NotFinite = objectives.NotFinite
 pub type LineSearch = line_search.LineSearch
 pub type SearchFailure = line_search.SearchFailure
-pub type Meter = line_search.Meter
+pub type Meter = meter.Meter
 
 pub data Options {
   // A run stops once the gradient's Euclidean length is at most this.
@@ -662,11 +663,6 @@ spec fn Minimiser.remembers_step_from<V: Vector, R: Region<V>>(
   y = region.gradient_change(earlier.current, @current)
   @history.is_after_step(earlier.history, s, y)
     or @history.is_after_step(earlier.history.cleared(), s, y)
-}
-
-// `set_budget` can put a limit below what's already used, and then no more may be.
-spec fn is_within_limit(meter: Meter, earlier: Meter) -> Bool {
-  meter.limit == earlier.limit and earlier.used <= meter.used <= max(earlier.used, meter.limit)
 }
 
 // A small gradient is reported whenever there is one.

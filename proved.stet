@@ -4,13 +4,14 @@
 import bytes { Bytes }
 import ./core/balance { balance }
 import ./core/bounds as limits { check_start }
-import ./core/line_search { LineSearch, Meter, search }
+import ./core/coordinate
+import ./core/line_search { LineSearch, search }
+import ./core/meter { Meter }
 import ./core/noise { measure_noise }
 import ./core/objective as objectives { Sample, first_sample, sample_at }
 import ./core/region { Everywhere, Region, sample_within }
 import ./core/survey { Probing, survey }
 import ./core/vector { Boundable, combined }
-import ./core/coordinate
 import ./gradient_check { CheckOptions, GradientCheck, check_gradient, check_gradient_within }
 import ./lbfgs {
   BoundedMinimiser, Bounds, BoundsError, Budget, Evaluation, Minimiser, Options, Outcome, minimise,

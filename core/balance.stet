@@ -8,9 +8,10 @@
 // Only a run with bounds can reach its variables one at a time. Like a survey, this only proposes a
 // direction.
 
-import ./line_search { LineSearch, Meter }
+import ./line_search { LineSearch }
+import ./meter { Meter, counted_sample, is_within_limit }
 import ./objective { Evaluation, Sample }
-import ./region { Region, sample_within }
+import ./region { Region }
 import ./survey { Survey }
 import ./vector { Vector, difference, norm }
 
@@ -35,8 +36,7 @@ pub fn balance<V: Vector, R: Region<V>, E>(
   measured_noise: F64,
 ) -> Survey<V> fails E {
   claim if succeeds and result is :out_of_evaluations { meter.used >= meter.limit }
-  claim meter.limit == old meter.limit
-  claim old meter.used <= meter.used <= max(old meter.used, meter.limit)
+  claim is_within_limit(meter, old meter)
 
   var strides = copy from.point
   region.combine(edit strides, from.point, from.gradient, sign_of_downhill)
@@ -48,10 +48,8 @@ pub fn balance<V: Vector, R: Region<V>, E>(
   var at = copy from, longest = first_stride, proposal: Survey<V> = :nothing
   var fall_to_beat = max(measured_noise, rules.precision * from.value.abs())
   for _ in 0..trials {
-    if meter.is_spent() { return :out_of_evaluations }
-    meter.used += 1
     region.combine(edit at.point, strides, from.point, after_stride(_, _, _, share))
-    at = sample_within(region, at.point, objective)
+    at = counted_sample(region, at.point, edit meter, objective) else return :out_of_evaluations
 
     // Off a steep wall, the lowest trial may be too far away for a sufficient decrease.
     displacement = difference(at.point, from.point)

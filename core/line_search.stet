@@ -3,8 +3,9 @@
 
 import bytes { Bytes }
 import ./bracket { Bracket, Probe }
+import ./meter { Meter, counted_sample, is_within_limit }
 import ./objective { Evaluation, Sample, is_finite_sample, is_true_sample }
-import ./region { Region, sample_within }
+import ./region { Region }
 import ./vector { Vector, difference, norm }
 
 pub data LineSearch {
@@ -34,11 +35,6 @@ SearchFailure is Shown {
     }
   }
 }
-
-// How much of a budget has gone.
-pub data Meter { used: Int, limit: Int }
-
-pub fn Meter.is_spent(self) -> Bool { @used >= @limit }
 
 // `displacement` is the new point minus the old.
 pub data Step<V> { to: Sample<V>, displacement: V }
@@ -75,8 +71,7 @@ pub fn search<V: Vector, R: Region<V>, E>(
   }
 
   claim if succeeds and result is :out_of_evaluations { meter.used >= meter.limit }
-  claim meter.limit == old meter.limit
-  claim old meter.used <= meter.used <= max(old meter.used, meter.limit)
+  claim is_within_limit(meter, old meter)
 
   start = Probe { step: 0.0, value: from.value, slope: region.path_slope(from, direction) }
   if not (start.slope < 0.0 and start.is_finite()) { return :dead_end(:failed(:no_wolfe_step)) }
@@ -94,13 +89,11 @@ pub fn search<V: Vector, R: Region<V>, E>(
         and is_finite_sample(landing.to)
     }
 
-    if meter.is_spent() { return :out_of_evaluations }
-    meter.used += 1
-
     // A path that ends has a lowest point, however far away that is.
     is_last_chance = 1 < trial and trial == rules.max_trials and bracket.long is none
     if step > end or (is_last_chance and end.is_finite()) { step = end }
-    to = sample_within(region, region.path_point(from.point, step, direction), objective)
+    point = region.path_point(from.point, step, direction)
+    to = counted_sample(region, point, edit meter, objective) else return :out_of_evaluations
 
     // Rounding can make the real displacement differ from step * direction, so the real one is
     // what gets judged.

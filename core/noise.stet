@@ -3,9 +3,9 @@
 // A value's size doesn't tell how precise it is. A sum of squared errors, for one, is only as
 // precise as the far larger numbers that were subtracted to get those errors.
 
-import ./line_search { Meter }
+import ./meter { Meter, counted_sample, is_within_limit }
 import ./objective { Evaluation, Sample }
-import ./region { Region, sample_within }
+import ./region { Region }
 import ./vector { Vector, difference, moved }
 
 // Moving the point by these fractions of itself changes the last few bits of every coordinate,
@@ -24,14 +24,11 @@ pub fn measure_noise<V: Vector, R: Region<V>, E>(
   objective: fn(V) -> Evaluation<V> fails E,
 ) -> F64? fails E {
   claim if succeeds and result is none { meter.used >= meter.limit }
-  claim meter.limit == old meter.limit
-  claim old meter.used <= meter.used <= max(old meter.used, meter.limit)
+  claim is_within_limit(meter, old meter)
 
   var noise = 0.0
   for nudge in nudges {
-    if meter.is_spent() { return none }
-    meter.used += 1
-    to = sample_within(region, moved(from.point, nudge, from.point), objective)
+    to = try counted_sample(region, moved(from.point, nudge, from.point), edit meter, objective)
 
     // Over so short a way, the slopes at the two ends give the true change.
     displacement = difference(to.point, from.point)

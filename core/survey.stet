@@ -18,9 +18,10 @@
 // It only proposes a direction: core/line_search decides whether there's a step to take.
 
 import ./history { Pair }
-import ./line_search { LineSearch, Meter, Step }
+import ./line_search { LineSearch, Step }
+import ./meter { Meter, counted_sample, is_within_limit }
 import ./objective { Evaluation, Sample }
-import ./region { Region, sample_within }
+import ./region { Region }
 import ./vector { Vector, difference, moved, norm, scale_by_ratio, scaled }
 
 // A displacement, and how far the value should fall over it.
@@ -59,8 +60,7 @@ pub fn survey<V: Vector, R: Region<V>, E>(
 ) -> Report<V> fails E {
   proved require first_step > 0.0
   claim if succeeds and result.proposal is :out_of_evaluations { meter.used >= meter.limit }
-  claim meter.limit == old meter.limit
-  claim old meter.used <= meter.used <= max(old meter.used, meter.limit)
+  claim is_within_limit(meter, old meter)
 
   least_noise = max(rules.precision, F64.epsilon()) * from.value.abs()
   noise = max(measured_noise, least_noise)
@@ -310,8 +310,7 @@ fn Prober.measure<V: Vector, R: Region<V>, E>(
 ) -> Shape<V> fails E {
   claim identical(@reach, old @reach)
   claim if succeeds and result is :out_of_evaluations { meter.used >= meter.limit }
-  claim meter.limit == old meter.limit
-  claim old meter.used <= meter.used <= max(old meter.used, meter.limit)
+  claim is_within_limit(meter, old meter)
 
   width = region.width(direction)
   @straight_length = 0.0
@@ -390,8 +389,7 @@ fn Prober.measure_closely<V: Vector, R: Region<V>, E>(
 ) -> Shape<V> fails E {
   claim identical(@reach, old @reach)
   claim if succeeds and result is :out_of_evaluations { meter.used >= meter.limit }
-  claim meter.limit == old meter.limit
-  claim old meter.used <= meter.used <= max(old meter.used, meter.limit)
+  claim is_within_limit(meter, old meter)
 
   width = region.width(direction)
   @straight_length = 0.0
@@ -441,40 +439,27 @@ fn Prober.chord<V: Vector, R: Region<V>, E>(
   objective: fn(V) -> Evaluation<V> fails E,
 ) -> Attempt<V> fails E {
   claim if succeeds and result is :out_of_evaluations { meter.used >= meter.limit }
-  claim meter.limit == old meter.limit
-  claim old meter.used <= meter.used <= max(old meter.used, meter.limit)
+  claim is_within_limit(meter, old meter)
 
   // Near a bound there may be no room on either side of the point, so the probe is moved over.
   var shifted: Sample<V>? = none
   if region.start_with_room(from.point, @length, direction) is some(point) {
-    if meter.is_spent() { return :out_of_evaluations }
-    meter.used += 1
-    shifted = sample_within(region, point, objective)
+    shifted = counted_sample(region, point, edit meter, objective)
+    if shifted is none { return :out_of_evaluations }
   }
 
   start = shifted else from
   is_shifted = shifted is not none
   if is_shifted and not @is_on_same_parabola(from, start) { return :too_far }
 
-  if meter.is_spent() { return :out_of_evaluations }
-  meter.used += 1
-  to = @probe(region, from.point, direction, objective)
+  // A probe is only made here, so the claim on Prober bounds its length.
+  end = moved(from.point, @length, direction)
+  to = counted_sample(region, end, edit meter, objective) else return :out_of_evaluations
   displacement = difference(to.point, start.point)
   gradient_change = difference(to.gradient, start.gradient)
   (curvature, slope) = (displacement.dot(gradient_change), start.gradient.dot(displacement))
   pair = Pair { displacement, gradient_change, curvature }
   :measured(Chord { pair, fall: start.value - to.value, slope, is_shifted })
-}
-
-// A probe is only made here, so the claim on Prober bounds its length.
-fn Prober.probe<V: Vector, R: Region<V>, E>(
-  self,
-  region: R,
-  from: V,
-  unit_direction: V,
-  objective: fn(V) -> Evaluation<V> fails E,
-) -> Sample<V> fails E {
-  sample_within(region, moved(from, @length, unit_direction), objective)
 }
 
 // A probe that starts too far from the point would measure some other place's curvature.

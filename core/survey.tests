@@ -1,6 +1,6 @@
 import ./bounds { Bounds }
 import ./objective { sample_at }
-import ./region { Everywhere }
+import ./region { Everywhere, sample_within }
 
 type Point = [F64; 2]
 
