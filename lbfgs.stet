@@ -11,7 +11,7 @@ import ./core/bounds as limits { are_same, check_inside, check_start, check_usab
 import ./core/history { History }
 import ./core/line_search { DeadEnd, Finding, Step, is_wolfe_step, search }
 import ./core/meter { is_within_limit }
-import ./core/noise { measure_noise }
+import ./core/noise { Noise, assumed_noise, measure_noise }
 import ./core/objective as objectives { first_sample, is_finite_sample, is_true_sample }
 import ./core/region { Everywhere, Region }
 import ./core/survey { Probing, Report, Survey, is_real_fall, max_directions, survey }
@@ -431,8 +431,10 @@ fn find_step<V: Vector, R: Region<V>, E>(
   claim is_within_limit(evaluations, old evaluations)
   claim identical(history, old history) or identical(history, (old history).cleared())
 
+  rules = options.line_search
+  assumed = assumed_noise(rules.precision, current.value)
   if is_survey_due(iterations, history) {
-    noise =
+    measured =
       measure_noise(region, current, edit evaluations, objective) else return :out_of_evaluations
 
     // Half a survey is no better than the history, whose progress such a step would upset.
@@ -440,7 +442,7 @@ fn find_step<V: Vector, R: Region<V>, E>(
       options,
       region,
       current,
-      noise,
+      Noise { assumed, measured },
       edit evaluations,
       objective,
       must_finish: true,
@@ -451,23 +453,21 @@ fn find_step<V: Vector, R: Region<V>, E>(
 
   if not history.is_empty() {
     direction = region.free_direction(current, gradient => history.direction(gradient))
-    finding = search(options.line_search, region, current, direction, edit evaluations, objective)
+    finding = search(rules, region, current, direction, assumed, edit evaluations, objective)
     if finding is not :dead_end(_) { return finding }
     history.clear()
   }
 
   var downhill = region.free_direction(current, gradient => copy gradient)
   scale_by_ratio(edit downhill, -options.first_step, region.free_length(current))
-  var finding = search(options.line_search, region, current, downhill, edit evaluations, objective)
+  var finding = search(rules, region, current, downhill, assumed, edit evaluations, objective)
   if finding is not :dead_end(_) { return finding }
 
   // A value that's noisier than `precision` says can make a right gradient look wrong.
-  noise =
+  measured =
     measure_noise(region, current, edit evaluations, objective) else return :out_of_evaluations
-  is_noisy = noise > options.line_search.precision * current.value.abs()
-  if is_noisy and finding is :dead_end(:failed(:no_wolfe_step)) {
-    finding =
-      search(options.line_search, region, current, downhill, edit evaluations, objective, noise)
+  if measured > assumed and finding is :dead_end(:failed(:no_wolfe_step)) {
+    finding = search(rules, region, current, downhill, measured, edit evaluations, objective)
     if finding is not :dead_end(_) { return finding }
   }
 
@@ -475,7 +475,7 @@ fn find_step<V: Vector, R: Region<V>, E>(
     options,
     region,
     current,
-    noise,
+    Noise { assumed, measured },
     edit evaluations,
     objective,
     must_finish: false,
@@ -489,7 +489,7 @@ fn find_step_by_survey<V: Vector, R: Region<V>, E>(
   options: Options,
   region: R,
   current: Sample<V>,
-  measured_noise: F64,
+  noise: Noise,
   edit evaluations: Meter,
   objective: fn(V) -> Evaluation<V> fails E,
   must_finish: Bool,
@@ -530,21 +530,24 @@ fn find_step_by_survey<V: Vector, R: Region<V>, E>(
       first_step,
       negligible_gradient,
       capacity,
+      noise,
       edit evaluations,
       objective,
-      measured_noise,
       probing,
     )
 
-    finding = follow(options, region, current, proposal, edit evaluations, objective, must_finish)
+    finding =
+      follow(options, region, current, proposal, noise, edit evaluations, objective, must_finish)
     best = better(best, finding)
     if not is_blocked or best is some(:out_of_evaluations) { return best }
   }
 
   if not region.has_edge() { return best }
-  balanced =
-    balance(rules, region, current, first_step, edit evaluations, objective, measured_noise)
-  better(best, follow(options, region, current, balanced, edit evaluations, objective, must_finish))
+  balanced = balance(rules, region, current, first_step, noise.level(), edit evaluations, objective)
+  better(
+    best,
+    follow(options, region, current, balanced, noise, edit evaluations, objective, must_finish),
+  )
 }
 
 // Searches where a proposal points. Returns none if that shows nothing new.
@@ -553,6 +556,7 @@ fn follow<V: Vector, R: Region<V>, E>(
   region: R,
   current: Sample<V>,
   take proposal: Survey<V>,
+  noise: Noise,
   edit evaluations: Meter,
   objective: fn(V) -> Evaluation<V> fails E,
   must_finish: Bool,
@@ -576,7 +580,15 @@ fn follow<V: Vector, R: Region<V>, E>(
   }
 
   // The proposal may have come from rounding, so it's no grounds for blaming the gradient.
-  finding = search(options.line_search, region, current, direction, edit evaluations, objective)
+  finding = search(
+    options.line_search,
+    region,
+    current,
+    direction,
+    noise.assumed,
+    edit evaluations,
+    objective,
+  )
   if is_faint and finding is :found(step) and not is_real_fall(current, step) { return none }
   if finding is :dead_end(:precision_limit | :failed(:no_wolfe_step)) { none } else { finding }
 }

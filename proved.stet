@@ -7,7 +7,7 @@ import ./core/bounds as limits { check_start }
 import ./core/coordinate
 import ./core/line_search { LineSearch, search }
 import ./core/meter { Meter }
-import ./core/noise { measure_noise }
+import ./core/noise { Noise, measure_noise }
 import ./core/objective as objectives { Sample, first_sample, sample_at }
 import ./core/region { Everywhere, Region, sample_within }
 import ./core/survey { Probing, survey }
@@ -116,8 +116,8 @@ pub fn search_list_within(
   ]
 
   match choice {
-    0 => _ = search(rules, bounds, from, direction, edit meter, objective, noise)
-    1 => _ = balance(rules, bounds, from, first_step, edit meter, objective, noise)
+    0 => _ = search(rules, bounds, from, direction, noise, edit meter, objective)
+    1 => _ = balance(rules, bounds, from, first_step, noise, edit meter, objective)
     else => _ = measure_noise(bounds, from, edit meter, objective)
   }
 }
@@ -132,7 +132,7 @@ pub fn survey_list_within(
   capacity: Size,
   edit meter: Meter,
   objective: fn(Point) -> Evaluation<Point>,
-  noise: F64,
+  noise: Noise,
   probing: Probing,
 ) {
   proved require first_step > 0.0
@@ -147,9 +147,9 @@ pub fn survey_list_within(
     first_step,
     negligible_gradient,
     capacity,
+    noise,
     edit meter,
     objective,
-    noise,
     probing,
   )
 }

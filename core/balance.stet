@@ -25,15 +25,15 @@ const trials = 48
 // A displacement would lose a variable to rounding if it shrank by much more.
 const least_fraction = 1e-12
 
-// No trial is further away than a survey's probe may be. `measured_noise` is as it is for a survey.
+// No trial is further away than a survey's probe may be. A fall has to be more than `noise`.
 pub fn balance<V: Vector, R: Region<V>, E>(
   rules: LineSearch,
   region: R,
   from: Sample<V>,
   first_step: F64,
+  noise: F64,
   edit meter: Meter,
   objective: fn(V) -> Evaluation<V> fails E,
-  measured_noise: F64,
 ) -> Survey<V> fails E {
   claim if succeeds and result is :out_of_evaluations { meter.used >= meter.limit }
   claim is_within_limit(meter, old meter)
@@ -46,7 +46,7 @@ pub fn balance<V: Vector, R: Region<V>, E>(
   strides.scale(first_stride)
 
   var at = copy from, longest = first_stride, proposal: Survey<V> = :nothing
-  var fall_to_beat = max(measured_noise, rules.precision * from.value.abs())
+  var fall_to_beat = noise
   for _ in 0..trials {
     region.combine(edit at.point, strides, from.point, after_stride(_, _, _, share))
     at = counted_sample(region, at.point, edit meter, objective) else return :out_of_evaluations

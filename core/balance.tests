@@ -1,4 +1,5 @@
 import ./bounds { Bounds }
+import ./noise { assumed_noise }
 import ./objective { sample_at }
 import ./vector { moved }
 
@@ -14,11 +15,12 @@ fn balance_from(point: Point, best: Point, limit: Int = 1000) -> Survey<Point> {
   var meter = Meter { used: 0, limit }
   bounds = Bounds { lower: [1e-300; 3], upper: [F64.infinity(); 3] }
   from = sample_at(point, p => mixture(p, best))
-  balance(LineSearch {}, bounds, from, 1.0, edit meter, p => {
+  rules = LineSearch {}
+  balance(rules, bounds, from, 1.0, assumed_noise(rules.precision, from.value), edit meter, p => {
     expect p.all(x => x >= 1e-300)
     expect norm(difference(p, point)) <= max(1.0, norm(point)) * (1.0 + 1e-15)
     mixture(p, best)
-  }, 0.0)
+  })
 }
 
 test "it finds each variable's own minimum, however far apart their sizes are" {

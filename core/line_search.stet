@@ -50,15 +50,15 @@ pub type Finding<V> = found(Step<V>) | dead_end(DeadEnd) | out_of_evaluations
 const greatest_rebound = 1e4
 
 // The first trial is from.point + direction. As a method, this would be exported with LineSearch.
-// `measured_noise` is from core/noise, and counts if it's more than `precision` allows for.
+// A change in value of up to `noise` may be only rounding error.
 pub fn search<V: Vector, R: Region<V>, E>(
   rules: LineSearch,
   region: R,
   from: Sample<V>,
   direction: V,
+  noise: F64,
   edit meter: Meter,
   objective: fn(V) -> Evaluation<V> fails E,
-  measured_noise: F64 = 0.0,
 ) -> Finding<V> fails E {
   claim if succeeds and result is :found(step) { is_wolfe_step(rules, region, from, step.to) }
   claim if succeeds and result is :found(step) { is_true_sample(step.to, objective) }
@@ -76,7 +76,6 @@ pub fn search<V: Vector, R: Region<V>, E>(
   start = Probe { step: 0.0, value: from.value, slope: region.path_slope(from, direction) }
   if not (start.slope < 0.0 and start.is_finite()) { return :dead_end(:failed(:no_wolfe_step)) }
 
-  noise = max(measured_noise, rules.precision * from.value.abs())
   end = region.path_end(from.point, direction)
   var bracket = Bracket { short: start }, step = 1.0, is_minimum_adjacent = false
   var short_estimates = 0, last_resort: Step<V>? = none

@@ -1,9 +1,24 @@
 import math { pi }
 import ./bounds { Bounds }
+import ./noise { assumed_noise }
 import ./objective { sample_at }
 import ./region { Everywhere }
 
 fn at(value: F64, gradient: F64) -> Evaluation<F64> { Evaluation { value, gradient } }
+
+// Searches with the noise that the rules assume.
+fn search_in<V: Vector, R: Region<V>>(
+  region: R,
+  start: V,
+  direction: V,
+  edit meter: Meter,
+  objective: fn(V) -> Evaluation<V>,
+  rules: LineSearch = LineSearch {},
+) -> Finding<V> {
+  from = sample_at(start, objective)
+  noise = assumed_noise(rules.precision, from.value)
+  search(rules, region, from, direction, noise, edit meter, objective)
+}
 
 fn search_from(
   x: F64,
@@ -12,7 +27,7 @@ fn search_from(
   rules: LineSearch = LineSearch {},
 ) -> Finding<F64> {
   var meter = Meter { used: 0, limit: 1000 }
-  search(rules, Everywhere {}, sample_at(x, objective), direction, edit meter, objective)
+  search_in(Everywhere {}, x, direction, edit meter, objective, rules)
 }
 
 fn parabola(x: F64) -> Evaluation<F64> { at((x - 3.0) * (x - 3.0), 2.0 * (x - 3.0)) }
@@ -61,15 +76,13 @@ test "it finds a Wolfe step on each published function, from near or far" {
 
 test "a good first trial costs one evaluation" {
   var meter = Meter { used: 0, limit: 1 }
-  finding =
-    search(LineSearch {}, Everywhere {}, sample_at(0.0, parabola), 2.0, edit meter, parabola)
+  finding = search_in(Everywhere {}, 0.0, 2.0, edit meter, parabola)
   expect finding is :found(step) and step.to.point == 2.0 and meter.used == 1
 }
 
 test "it stops when the evaluations run out" {
   var meter = Meter { used: 5, limit: 7 }
-  finding =
-    search(LineSearch {}, Everywhere {}, sample_at(0.0, parabola), 1e-6, edit meter, parabola)
+  finding = search_in(Everywhere {}, 0.0, 1e-6, edit meter, parabola)
   expect finding is :out_of_evaluations and meter.used == 7
 }
 
@@ -104,8 +117,7 @@ fn point_found(
   objective: fn([F64; 3]) -> Evaluation<[F64; 3]>,
 ) -> [F64; 3]? {
   var meter = Meter { used: 0, limit: 1000 }
-  from = sample_at(start, objective)
-  finding = search(LineSearch {}, Everywhere {}, from, [distance, 0.0, 0.0], edit meter, objective)
+  finding = search_in(Everywhere {}, start, [distance, 0.0, 0.0], edit meter, objective)
   if finding is :found(step) { step.to.point } else { none }
 }
 
@@ -142,7 +154,7 @@ fn search_above(
 ) -> (Finding<Pair>, Int) {
   var meter = Meter { used: 0, limit: 1000 }
   bounds = Bounds { lower: [floor; 2], upper: [F64.infinity(); 2] }
-  finding = search(LineSearch {}, bounds, sample_at(start, objective), direction, edit meter, p => {
+  finding = search_in(bounds, start, direction, edit meter, p => {
     expect p[0] >= floor and p[1] >= floor
     objective(p)
   })

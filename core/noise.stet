@@ -1,4 +1,4 @@
-// Measures the rounding error in the objective's value.
+// The rounding error in the objective's value, as it's assumed and as it's measured.
 //
 // A value's size doesn't tell how precise it is. A sum of squared errors, for one, is only as
 // precise as the far larger numbers that were subtracted to get those errors.
@@ -7,6 +7,15 @@ import ./meter { Meter, counted_sample, is_within_limit }
 import ./objective { Evaluation, Sample }
 import ./region { Region }
 import ./vector { Vector, difference, moved }
+
+// How much of a change in value near some point may be rounding error.
+pub data Noise { assumed: F64, measured: F64 }
+
+// What `precision` allows for, which is all that a run goes by until it measures the noise.
+pub fn assumed_noise(precision: F64, value: F64) -> F64 { precision * value.abs() }
+
+// The measured noise counts in place of the assumed if it's more.
+pub fn Noise.level(self) -> F64 { max(@measured, @assumed) }
 
 // Moving the point by these fractions of itself changes the last few bits of every coordinate,
 // whatever its scale. That changes how the objective rounds, and hardly anything else.

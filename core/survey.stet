@@ -20,6 +20,7 @@
 import ./history { Pair }
 import ./line_search { LineSearch, Step }
 import ./meter { Meter, counted_sample, is_within_limit }
+import ./noise { Noise, assumed_noise }
 import ./objective { Evaluation, Sample }
 import ./region { Region }
 import ./vector { Vector, difference, moved, norm, scale_by_ratio, scaled }
@@ -45,7 +46,7 @@ const slight_fall = 1e2
 
 // The first probe is `first_step` long, and none is longer than both that and the point itself.
 // At most `capacity` pairs are kept, besides the latest. It looks no further once the gradient
-// that's left unexplained is negligible. `measured_noise` is as it is for a line search.
+// that's left unexplained is negligible.
 pub fn survey<V: Vector, R: Region<V>, E>(
   rules: LineSearch,
   region: R,
@@ -53,25 +54,29 @@ pub fn survey<V: Vector, R: Region<V>, E>(
   first_step: F64,
   negligible_gradient: F64,
   capacity: Size,
+  given_noise: Noise,
   edit meter: Meter,
   objective: fn(V) -> Evaluation<V> fails E,
-  measured_noise: F64 = 0.0,
   probing: Probing = :wide,
 ) -> Report<V> fails E {
   proved require first_step > 0.0
   claim if succeeds and result.proposal is :out_of_evaluations { meter.used >= meter.limit }
   claim is_within_limit(meter, old meter)
 
-  least_noise = max(rules.precision, F64.epsilon()) * from.value.abs()
-  noise = max(measured_noise, least_noise)
+  noise = with_last_bit(given_noise, from.value)
   negligible = max(negligible_gradient, F64.epsilon() * region.free_length(from))
   var model = Model<V, R>.new(region.moves_from(from.point), from.gradient, capacity)
   reach = max(first_step, norm(from.point))
-  var prober = Prober<V> { noise, reach, max_trials: rules.max_trials, length: first_step }
+  var prober = Prober<V> {
+    noise: noise.level(),
+    reach,
+    max_trials: rules.max_trials,
+    length: first_step,
+  }
 
   // Behind a gradient this short, a parabola whose minimum is within reach hides only a slight
   // fall.
-  harmless_gradient = 2.0 * slight_fall * noise / reach
+  harmless_gradient = 2.0 * slight_fall * noise.level() / reach
   is_weighted = probing == :close and region.has_edge()
   var directions = 0, last_resort: Survey<V> = :nothing, is_blocked = true
   while directions < max_directions {
@@ -125,7 +130,7 @@ pub fn survey<V: Vector, R: Region<V>, E>(
 
   // The measured noise errs on the high side, so a smaller fall than that is still worth a search.
   is_finished = directions < max_directions
-  proposal: Survey<V> = if not (best.fall > least_noise) {
+  proposal: Survey<V> = if not (best.fall > noise.assumed) {
     last_resort
   } else if is_finished {
     :promising(best.displacement)
@@ -134,6 +139,13 @@ pub fn survey<V: Vector, R: Region<V>, E>(
   }
 
   Report { proposal, is_blocked: is_blocked and is_finished }
+}
+
+// The other searches only allow for noise, so they can do with none. But a survey sizes its probes
+// in multiples of it, and with none it could measure no curvature. So even if `precision` is zero,
+// it assumes that the value's last bit is rounded.
+fn with_last_bit(noise: Noise, value: F64) -> Noise {
+  Noise { ..noise, assumed: max(noise.assumed, assumed_noise(F64.epsilon(), value)) }
 }
 
 // Weighs a variable's slope by the square of its size. So the large variables are measured first,

@@ -4,24 +4,27 @@ import ./region { Everywhere, sample_within }
 
 type Point = [F64; 2]
 
+// Surveys with a run's default options, and no measured noise.
+fn report_in<R: Region<Point>>(
+  region: R,
+  point: Point,
+  objective: fn(Point) -> Evaluation<Point>,
+  limit: Int = 1000,
+  probing: Probing = :wide,
+) -> Report<Point> {
+  var meter = Meter { used: 0, limit }
+  (rules, from) = (LineSearch {}, sample_at(point, objective))
+  noise = Noise { assumed: assumed_noise(rules.precision, from.value), measured: 0.0 }
+  survey(rules, region, from, 1.0, 0.0, 10, noise, edit meter, objective, probing)
+}
+
 fn survey_from(
   point: Point,
   objective: fn(Point) -> Evaluation<Point>,
   limit: Int = 1000,
   probing: Probing = :wide,
 ) -> Survey<Point> {
-  var meter = Meter { used: 0, limit }
-  survey(
-    LineSearch {},
-    Everywhere {},
-    sample_at(point, objective),
-    1.0,
-    0.0,
-    10,
-    edit meter,
-    objective,
-    probing: probing,
-  ).proposal
+  report_in(Everywhere {}, point, objective, limit, probing).proposal
 }
 
 // A narrow valley whose floor is at y = 1e-8 * x. There, it has this value and slope by x.
@@ -38,6 +41,13 @@ const start = [0.0, 1e-14]
 test "it points at the minimum of a quadratic" {
   :promising(step) = survey_from(start, bowl) else panic("the floor falls by 25")
   expect step[0].is_near(5.0, 1e-6) and step[1].is_near(5e-8 - 1e-14, 1e-14)
+}
+
+test "even if it's told that there's no noise" {
+  var meter = Meter { used: 0, limit: 1000 }
+  (from, noise) = (sample_at(start, bowl), Noise { assumed: 0.0, measured: 0.0 })
+  report = survey(LineSearch {}, Everywhere {}, from, 1.0, 0.0, 10, noise, edit meter, bowl)
+  expect report.proposal is :promising(step) and step[0].is_near(5.0, 1e-6)
 }
 
 test "it finds nothing where the rest of the fall is only rounding" {
@@ -89,8 +99,7 @@ test "no probe is longer than both the first step and the point" {
 
 // Returns where the survey's first trial would be.
 fn proposal_within(bounds: Bounds<Point>, point: Point) -> Point {
-  var meter = Meter { used: 0, limit: 1000 }
-  found = survey(LineSearch {}, bounds, sample_at(point, bowl), 1.0, 0.0, 10, edit meter, p => {
+  found = report_in(bounds, point, p => {
     for i, x in p { expect bounds.lower[i] <= x <= bounds.upper[i] }
     expect (p[0] - point[0]).hypot(p[1] - point[1]) <= 1.0 + 1e-15
     bowl(p)
@@ -117,9 +126,7 @@ test "a variable with almost no room doesn't hide another's fall" {
 }
 
 fn is_blocked_at(point: Point, objective: fn(Point) -> Evaluation<Point>) -> Bool {
-  var meter = Meter { used: 0, limit: 1000 }
-  from = sample_at(point, objective)
-  survey(LineSearch {}, Everywhere {}, from, 1.0, 0.0, 10, edit meter, objective).is_blocked
+  report_in(Everywhere {}, point, objective).is_blocked
 }
 
 // A parabola in x, beside an amount y that's best at 1e-14.
