@@ -13,8 +13,9 @@ import ./core/line_search { DeadEnd, Finding, Step, is_wolfe_step, search }
 import ./core/meter { is_within_limit }
 import ./core/noise { Noise, assumed_noise, measure_noise }
 import ./core/objective as objectives { first_sample, is_finite_sample, is_true_sample }
+import ./core/proposal { Proposal, is_real_fall }
 import ./core/region { Everywhere, Region }
-import ./core/survey { Probing, Report, Survey, is_real_fall, max_directions, survey }
+import ./core/survey { Probing, Report, max_directions, survey }
 import ./core/vector { difference, norm, scale_by_ratio }
 
 pub trait Vector = vector.Vector
@@ -555,7 +556,7 @@ fn follow<V: Vector, R: Region<V>, E>(
   options: Options,
   region: R,
   current: Sample<V>,
-  take proposal: Survey<V>,
+  take proposal: Proposal<V>,
   noise: Noise,
   edit evaluations: Meter,
   objective: fn(V) -> Evaluation<V> fails E,

@@ -5,14 +5,13 @@
 // the others, so they can all seek the place where their own slope changes sign, at the same time.
 // Each strides there by ever larger factors, and then bisects.
 //
-// Only a run with bounds can reach its variables one at a time. Like a survey, this only proposes a
-// direction.
+// Only a run with bounds can reach its variables one at a time.
 
 import ./line_search { LineSearch }
 import ./meter { Meter, counted_sample, is_within_limit }
 import ./objective { Evaluation, Sample }
+import ./proposal { Proposal, reach_from }
 import ./region { Region }
-import ./survey { Survey }
 import ./vector { Vector, difference, norm }
 
 // A stride is a change in the logarithm of a variable's size. The first is too short to take one
@@ -25,7 +24,7 @@ const trials = 48
 // A displacement would lose a variable to rounding if it shrank by much more.
 const least_fraction = 1e-12
 
-// No trial is further away than a survey's probe may be. A fall has to be more than `noise`.
+// No trial is beyond `reach_from` the point. A fall has to be more than `noise`.
 pub fn balance<V: Vector, R: Region<V>, E>(
   rules: LineSearch,
   region: R,
@@ -34,7 +33,7 @@ pub fn balance<V: Vector, R: Region<V>, E>(
   noise: F64,
   edit meter: Meter,
   objective: fn(V) -> Evaluation<V> fails E,
-) -> Survey<V> fails E {
+) -> Proposal<V> fails E {
   claim if succeeds and result is :out_of_evaluations { meter.used >= meter.limit }
   claim is_within_limit(meter, old meter)
 
@@ -42,10 +41,10 @@ pub fn balance<V: Vector, R: Region<V>, E>(
   region.combine(edit strides, from.point, from.gradient, sign_of_downhill)
 
   // The strides are 1 long for now, so this shares the reach among the variables that will move.
-  share = max(first_step, norm(from.point)) / norm(strides)
+  share = reach_from(from.point, first_step) / norm(strides)
   strides.scale(first_stride)
 
-  var at = copy from, longest = first_stride, proposal: Survey<V> = :nothing
+  var at = copy from, longest = first_stride, proposal: Proposal<V> = :nothing
   var fall_to_beat = noise
   for _ in 0..trials {
     region.combine(edit at.point, strides, from.point, after_stride(_, _, _, share))

@@ -11,7 +11,7 @@ fn mixture(p: Point, best: Point) -> Evaluation<Point> {
   Evaluation { value: p.dot(gradient) - p.sum(), gradient }
 }
 
-fn balance_from(point: Point, best: Point, limit: Int = 1000) -> Survey<Point> {
+fn balance_from(point: Point, best: Point, limit: Int = 1000) -> Proposal<Point> {
   var meter = Meter { used: 0, limit }
   bounds = Bounds { lower: [1e-300; 3], upper: [F64.infinity(); 3] }
   from = sample_at(point, p => mixture(p, best))

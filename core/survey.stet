@@ -14,28 +14,23 @@
 // there, and the directions begin again without it. When the rest have nothing more to give, it's
 // the model's gradient that says which variables to let go. The objective's can't: off the valley's
 // floor, a large column's slope may have either sign.
-//
-// It only proposes a direction: core/line_search decides whether there's a step to take.
 
 import ./history { Pair }
-import ./line_search { LineSearch, Step }
+import ./line_search { LineSearch }
 import ./meter { Meter, counted_sample, is_within_limit }
 import ./noise { Noise, assumed_noise }
 import ./objective { Evaluation, Sample }
+import ./proposal { Proposal, reach_from }
 import ./region { Region }
 import ./vector { Vector, difference, moved, norm, scale_by_ratio, scaled }
 
 // A displacement, and how far the value should fall over it.
 data Lead<V> { displacement: V, fall: F64 }
 
-// A direction to search in is `unfinished` if the survey stopped at max_directions. It's `faint` if
-// only the gradients show a fall along it, so a step that's found there needs `is_real_fall`.
-pub type Survey<V> = promising(V) | unfinished(V) | faint(V) | nothing | out_of_evaluations
-
 pub type Probing = wide | close
 
 // A survey is `blocked` if it couldn't measure its way past a gradient that may hide a real fall.
-pub data Report<V> { proposal: Survey<V>, is_blocked: Bool = false }
+pub data Report<V> { proposal: Proposal<V>, is_blocked: Bool = false }
 
 // In exact arithmetic, a survey would need one for each variable. This bounds its cost in a large
 // problem, and leaves room for rounding in a small one.
@@ -66,7 +61,7 @@ pub fn survey<V: Vector, R: Region<V>, E>(
   noise = with_last_bit(given_noise, from.value)
   negligible = max(negligible_gradient, F64.epsilon() * region.free_length(from))
   var model = Model<V, R>.new(region.moves_from(from.point), from.gradient, capacity)
-  reach = max(first_step, norm(from.point))
+  reach = reach_from(from.point, first_step)
   var prober = Prober<V> {
     noise: noise.level(),
     reach,
@@ -78,7 +73,7 @@ pub fn survey<V: Vector, R: Region<V>, E>(
   // fall.
   harmless_gradient = 2.0 * slight_fall * noise.level() / reach
   is_weighted = probing == :close and region.has_edge()
-  var directions = 0, last_resort: Survey<V> = :nothing, is_blocked = true
+  var directions = 0, last_resort: Proposal<V> = :nothing, is_blocked = true
   while directions < max_directions {
     decreases max_directions - directions
 
@@ -130,7 +125,7 @@ pub fn survey<V: Vector, R: Region<V>, E>(
 
   // The measured noise errs on the high side, so a smaller fall than that is still worth a search.
   is_finished = directions < max_directions
-  proposal: Survey<V> = if not (best.fall > noise.assumed) {
+  proposal: Proposal<V> = if not (best.fall > noise.assumed) {
     last_resort
   } else if is_finished {
     :promising(best.displacement)
@@ -152,14 +147,6 @@ fn with_last_bit(noise: Noise, value: F64) -> Noise {
 // before a trace that's too small for any probe can end the survey. Zero is no size to go by.
 fn weighted(slope: F64, x: F64, _b: F64, reach: F64) -> F64 {
   if x == 0.0 { slope } else { slope * (x / reach) * (x / reach) }
-}
-
-// Rounding can give a gradient a steady slope along a level line, and far enough out it lowers the
-// value too. But that fall is slight, and isn't the one that the slopes at the two ends predict.
-pub fn is_real_fall<V: Vector>(from: Sample<V>, step: Step<V>) -> Bool {
-  fall = from.value - step.to.value
-  slopes = from.gradient.dot(step.displacement) + step.to.gradient.dot(step.displacement)
-  fall > 1e-6 * from.value.abs() or (fall + slopes / 2.0).abs() <= 0.01 * fall
 }
 
 // A quadratic that matches the objective along the directions that have been measured.

@@ -23,7 +23,7 @@ fn survey_from(
   objective: fn(Point) -> Evaluation<Point>,
   limit: Int = 1000,
   probing: Probing = :wide,
-) -> Survey<Point> {
+) -> Proposal<Point> {
   report_in(Everywhere {}, point, objective, limit, probing).proposal
 }
 
