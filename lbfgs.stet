@@ -13,9 +13,10 @@ import ./core/line_search { DeadEnd, Finding, Step, is_wolfe_step, search }
 import ./core/meter { is_within_limit }
 import ./core/noise { Noise, assumed_noise, measure_noise }
 import ./core/objective as objectives { first_sample, is_finite_sample, is_true_sample }
+import ./core/prober { Probing }
 import ./core/proposal { Proposal, is_real_fall }
 import ./core/region { Everywhere, Region }
-import ./core/survey { Probing, Report, max_directions, survey }
+import ./core/survey { Report, max_directions, survey }
 import ./core/vector { difference, norm, scale_by_ratio }
 
 pub trait Vector = vector.Vector

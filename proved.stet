@@ -9,8 +9,9 @@ import ./core/line_search { LineSearch, search }
 import ./core/meter { Meter }
 import ./core/noise { Noise, measure_noise }
 import ./core/objective as objectives { Sample, first_sample, sample_at }
+import ./core/prober { Probing }
 import ./core/region { Everywhere, Region, sample_within }
-import ./core/survey { Probing, survey }
+import ./core/survey { survey }
 import ./core/vector { Boundable, combined }
 import ./gradient_check { CheckOptions, GradientCheck, check_gradient, check_gradient_within }
 import ./lbfgs {

@@ -1,6 +1,7 @@
 import ./bounds { Bounds }
 import ./objective { sample_at }
 import ./region { Everywhere, sample_within }
+import ./vector { moved }
 
 type Point = [F64; 2]
 
