@@ -13,6 +13,7 @@ import ./vector { Vector, difference, moved, scaled }
 pub type Probing = wide | close
 
 pub type Prober<V: Vector> {
+  probing: Probing,
   noise: F64,  // How much of the value may be rounding error.
   max_trials: Size,
   first_length: F64,
@@ -32,10 +33,16 @@ pub type Prober<V: Vector> {
   claim @length >= 0.0 and not (@length > @reach)
   claim @first_length >= 0.0 and not (@first_length > @reach)
 
-pub fn Prober.new(noise: F64, max_trials: Size, first_length: F64, reach: F64) -> Prober<V> {
+pub fn Prober.new(
+  probing: Probing,
+  noise: F64,
+  max_trials: Size,
+  first_length: F64,
+  reach: F64,
+) -> Prober<V> {
   proved require first_length >= 0.0 and not (first_length > reach)
 
-  Prober { noise, max_trials, first_length, reach, length: first_length }
+  Prober { probing, noise, max_trials, first_length, reach, length: first_length }
 }
 
 pub fn Prober.begin_again(edit self) { @length = @first_length }
@@ -45,25 +52,11 @@ pub fn Prober.begin_again(edit self) { @length = @first_length }
 // gradient's change across them.
 pub type Shape<V> = curved(Pair<V>) | cramped(V) | still_falling(V) | unclear | out_of_evaluations
 
-// These are multiples of the value's noise. A smaller curvature or fall could be rounding, and so
-// could a larger curvature's agreement with the values.
-const least_curvature = 1e2
-const greatest_curvature = 1e14
-const least_fall = 1e4
-
 // The ratio between the lengths of one probe and the next.
 const growth = 10.0
 
-fn Prober.shorten(edit self) { @length *= 1.0 / growth }
-
-fn Prober.lengthen(edit self) {
-  require @length * growth <= @reach
-
-  @length *= growth
-}
-
-// Tries ever shorter probes, and then ever longer ones, for one that's long enough to rise above
-// rounding, and short enough to fit a parabola.
+// Tries ever shorter probes along a unit direction, and then ever longer ones, until one shows its
+// shape.
 pub fn Prober.measure<V: Vector, R: Region<V>, E>(
   edit self,
   region: R,
@@ -78,106 +71,122 @@ pub fn Prober.measure<V: Vector, R: Region<V>, E>(
 
   width = region.width(direction)
   @straight_length = 0.0
-  var is_growing = false, shorter_error = 0.0, shorter_curvature = 0.0
+  var shorter: Reading? = none  // This is the last probe's, once they've begun to grow.
   for _ in 0..@max_trials {
     if 0.0 <= width < @length { @length = width }
-    attempt = @chord(region, from, direction, edit meter, objective)
-    Chord { pair, fall, slope, is_shifted } = match take attempt {
-      :measured(chord) => chord
-      :too_far if is_growing => break
-      :too_far => {
-        @shorten()
-        continue
+    verdict: Verdict<V> = match take @chord(region, from, direction, edit meter, objective) {
+      :measured(chord) => match @probing {
+        :wide => @judge_wide(chord, width, shorter)
+        :close => @judge_close(chord, width)
       }
+      :too_far => :too_long
       :out_of_evaluations => return :out_of_evaluations
     }
 
-    // On a parabola, the two gradients give the fall exactly.
-    Pair { displacement, gradient_change, curvature } = take pair
-    error = (fall + slope + curvature / 2.0).abs()
-
-    // Rounding grows with a probe's length, so the shorter one before is a second look at it.
-    is_borne_out = @is_harmless(max(error, growth * shorter_error), curvature)
-    is_measurable = least_curvature * @noise < curvature < greatest_curvature * @noise
-    if is_measurable and is_borne_out {
-      return :curved(Pair { displacement, gradient_change, curvature })
-    }
-
-    fall_to_beat = @lowest?.fall else least_fall * @noise
-    if not is_shifted and fall_to_beat < fall < F64.infinity() and @is_harmless(error, fall) {
-      @lowest = Lead { displacement, fall }
-    }
-
-    is_straight = curvature.abs() <= least_curvature * @noise
-    if is_straight and @length == width { return :cramped(gradient_change) }
-    if is_straight { @straight_length = @length / growth }
-
-    can_grow = @length * growth <= @reach and @length < width
-    if is_growing and not can_grow {
-      if not (error <= @noise) { break }
-
-      // A column of tiny numbers curves too gently for the values to show, but the gradients do.
-      if has_grown(growth * growth, shorter_curvature, curvature) {
-        return :curved(Pair { displacement, gradient_change, curvature })
+    match take verdict {
+      :shows(shape) => return shape
+      :too_short(reading) => {
+        shorter = reading
+        @lengthen()
       }
-
-      if slope < 0.0 and not @is_harmless(-slope, curvature.abs()) {
-        return :still_falling(displacement)
-      }
-
-      break
+      :too_long if shorter is none => @shorten()
+      :too_long => return :unclear
     }
-
-    if can_grow and is_straight { is_growing = true }
-    if is_growing and not (curvature.abs() < greatest_curvature * @noise) { break }
-    if is_growing { (shorter_error, shorter_curvature) = (error, curvature) }
-    if is_growing { @lengthen() } else { @shorten() }
   }
 
   :unclear
 }
+
+type Verdict<V> = shows(Shape<V>) | too_short(Reading) | too_long
+
+fn Prober.shorten(edit self) { @length *= 1.0 / growth }
+
+fn Prober.lengthen(edit self) {
+  require @can_lengthen()
+
+  @length *= growth
+}
+
+fn Prober.can_lengthen(self) -> Bool { @length * growth <= @reach }
+
+// These are multiples of the value's noise. A smaller curvature or fall could be rounding, and so
+// could a larger curvature's agreement with the values.
+const least_curvature = 1e2
+const greatest_curvature = 1e14
+const least_fall = 1e4
+
+// A wide probe has to be long enough to rise above rounding, and short enough to fit a parabola.
+// `width` is the longest that the bounds allow.
+fn Prober.judge_wide(edit self, take chord: Chord<V>, width: F64, shorter: Reading?) -> Verdict<V> {
+  reading = chord.reading()
+  if @is_borne_out(reading, shorter) { return :shows(:curved(take chord.pair)) }
+  if @is_lowest(chord) {
+    @lowest = Lead { displacement: chord.pair.displacement, fall: chord.fall }
+  }
+
+  is_straight = reading.curvature.abs() <= least_curvature * @noise
+  if is_straight and @length == width { return :shows(:cramped(take chord.pair.gradient_change)) }
+  if is_straight { @straight_length = @length / growth }
+
+  // The probes begin to grow at the first straight one that has room to.
+  can_grow = @can_lengthen() and @length < width
+  if shorter is none and not (is_straight and can_grow) { return :too_long }
+  if shorter is some(before) and not can_grow { return :shows(@shape_of_longest(chord, before)) }
+
+  is_in_range = reading.curvature.abs() < greatest_curvature * @noise
+  if is_in_range { :too_short(reading) } else { :shows(:unclear) }
+}
+
+// Whether a curvature is measurable, and the values agree with it. Rounding grows with a probe's
+// length, so the shorter one before is a second look at it.
+fn Prober.is_borne_out(self, reading: Reading, shorter: Reading?) -> Bool {
+  error = max(reading.error, growth * (shorter?.error else 0.0))
+  least_curvature * @noise < reading.curvature < greatest_curvature * @noise
+    and @is_harmless(error, reading.curvature)
+}
+
+// Whether a probe from the point itself has fallen further than any before, as the gradients say.
+fn Prober.is_lowest(self, chord: Chord<V>) -> Bool {
+  fall_to_beat = @lowest?.fall else least_fall * @noise
+  not chord.is_shifted
+    and fall_to_beat < chord.fall < F64.infinity()
+    and @is_harmless(chord.reading().error, chord.fall)
+}
+
+// What a wide probe shows if it can grow no longer, and the values still haven't borne out a curve.
+fn Prober.shape_of_longest(self, take chord: Chord<V>, shorter: Reading) -> Shape<V> {
+  Reading { curvature, error } = chord.reading()
+  if not (error <= @noise) { return :unclear }
+
+  // A column of tiny numbers curves too gently for the values to show, but the gradients do.
+  if has_grown(growth * growth, shorter.curvature, curvature) { return :curved(take chord.pair) }
+
+  is_falling = chord.slope < 0.0 and not @is_harmless(-chord.slope, curvature.abs())
+  if is_falling { :still_falling(take chord.pair.displacement) } else { :unclear }
+}
+
+// Whether something positive has grown by about this factor, which rounding error seldom does.
+fn has_grown(factor: F64, from: F64, to: F64) -> Bool {
+  0.9 * factor * from < to < 1.1 * factor * from
+}
+
+// Where the curvature is `size`, a slope that's off by `error` promises a fall of about
+// error² / size that isn't there. That has to be within the noise.
+fn Prober.is_harmless(self, error: F64, size: F64) -> Bool { error <= @noise.sqrt() * size.sqrt() }
 
 // A close probe's curvature is between these multiples of the value's noise. That's about midway,
 // in digits, between the gradient's own rounding and the value's whole size.
 const least_close_curvature = 1e-7
 const greatest_close_curvature = 1e-4
 
-// Tries ever shorter probes, and then ever longer ones, for one with such a curvature.
-pub fn Prober.measure_closely<V: Vector, R: Region<V>, E>(
-  edit self,
-  region: R,
-  from: Sample<V>,
-  direction: V,
-  edit meter: Meter,
-  objective: fn(V) -> Evaluation<V> fails E,
-) -> Shape<V> fails E {
-  claim identical(@reach, old @reach)
-  claim if succeeds and result is :out_of_evaluations { meter.used >= meter.limit }
-  claim is_within_limit(meter, old meter)
+fn Prober.judge_close(edit self, take chord: Chord<V>, width: F64) -> Verdict<V> {
+  size = chord.pair.curvature.abs()
+  if not (chord.fall.is_finite() and size <= greatest_close_curvature * @noise) { return :too_long }
+  if size > least_close_curvature * @noise { return :shows(:curved(bent_upward(chord.pair))) }
+  if @length == width { return :shows(:cramped(take chord.pair.gradient_change)) }
 
-  width = region.width(direction)
-  @straight_length = 0.0
-  var is_growing = false
-  for _ in 0..@max_trials {
-    if 0.0 <= width < @length { @length = width }
-    attempt = @chord(region, from, direction, edit meter, objective)
-    if attempt is :out_of_evaluations { return :out_of_evaluations }
-    if attempt is :measured(Chord { pair, fall, .. })
-        and fall.is_finite()
-        and pair.curvature.abs() <= greatest_close_curvature * @noise {
-      if pair.curvature.abs() > least_close_curvature * @noise { return :curved(bent_upward(pair)) }
-      if @length == width { return :cramped(pair.gradient_change) }
-      @straight_length = @length / growth
-      if not (@length * growth <= @reach) { break }
-      is_growing = true
-    } else if is_growing {
-      break
-    }
-
-    if is_growing { @lengthen() } else { @shorten() }
-  }
-
-  :unclear
+  @straight_length = @length / growth
+  if @can_lengthen() { :too_short(chord.reading()) } else { :shows(:unclear) }
 }
 
 // Just off a bent valley's floor, the way along it can curve down. The model's step is still
@@ -190,6 +199,14 @@ fn bent_upward<V: Vector>(pair: Pair<V>) -> Pair<V> {
 // What one probe shows. `slope` is the gradient's at its start, along its whole displacement. If it
 // `is_shifted`, that start isn't the point itself.
 data Chord<V> { pair: Pair<V>, fall: F64, slope: F64, is_shifted: Bool }
+
+// A chord's curvature, and how far its fall is from a parabola's.
+data Reading { curvature: F64, error: F64 }
+
+// On a parabola, the two gradients give the fall exactly.
+fn Chord.reading(self) -> Reading {
+  Reading { curvature: @pair.curvature, error: (@fall + @slope + @pair.curvature / 2.0).abs() }
+}
 
 type Attempt<V> = measured(Chord<V>) | too_far | out_of_evaluations
 
@@ -233,12 +250,3 @@ fn Prober.is_on_same_parabola(self, from: Sample<V>, to: Sample<V>) -> Bool {
   error = (to.value - from.value - (before + after) / 2.0).abs()
   error.is_finite() and error <= @noise + 0.01 * (after - before).abs()
 }
-
-// Whether something positive has grown by about this factor, which rounding error seldom does.
-fn has_grown(factor: F64, from: F64, to: F64) -> Bool {
-  0.9 * factor * from < to < 1.1 * factor * from
-}
-
-// Where the curvature is `size`, a slope that's off by `error` promises a fall of about
-// error² / size that isn't there. That has to be within the noise.
-fn Prober.is_harmless(self, error: F64, size: F64) -> Bool { error <= @noise.sqrt() * size.sqrt() }

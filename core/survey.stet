@@ -51,7 +51,7 @@ pub fn survey<V: Vector, R: Region<V>, E>(
   negligible = max(negligible_gradient, F64.epsilon() * region.free_length(from))
   var model = Model<V, R>.new(region.moves_from(from.point), from.gradient, capacity)
   reach = reach_from(from.point, first_step)
-  var prober = Prober<V>.new(noise.level(), rules.max_trials, first_step, reach)
+  var prober = Prober<V>.new(probing, noise.level(), rules.max_trials, first_step, reach)
 
   // Behind a gradient this short, a parabola whose minimum is within reach hides only a slight
   // fall.
@@ -76,12 +76,7 @@ pub fn survey<V: Vector, R: Region<V>, E>(
 
     var has_more = false
     if unexplained > negligible and model.conjugate(downhill) is some(direction) {
-      shape = match probing {
-        :wide => prober.measure(region, from, direction, edit meter, objective)
-        :close => prober.measure_closely(region, from, direction, edit meter, objective)
-      }
-
-      match take shape {
+      match take prober.measure(region, from, direction, edit meter, objective) {
         :curved(pair) => has_more = model.add(pair)
         :cramped(change) => has_more = model.slide(direction, prober.length, change)
         :still_falling(displacement) => {
