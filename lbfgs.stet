@@ -16,7 +16,7 @@ import ./core/objective as objectives { first_sample, is_finite_sample, is_true_
 import ./core/prober { Probing }
 import ./core/proposal { Proposal, is_real_fall }
 import ./core/region { Everywhere, Region }
-import ./core/survey { Report, max_directions, survey }
+import ./core/survey { Plan, Report, max_directions, survey }
 import ./core/vector { difference, norm, scale_by_ratio }
 
 pub trait Vector = vector.Vector
@@ -426,7 +426,7 @@ fn find_step<V: Vector, R: Region<V>, E>(
   objective: fn(V) -> Evaluation<V> fails E,
 ) -> Finding<V> fails E {
   claim if succeeds and result is :found(step) {
-    is_sound_step(options, region, current, step, objective)
+    is_sound_step(options.line_search, region, current, step, objective)
   }
 
   claim if succeeds and result is :out_of_evaluations { evaluations.used >= evaluations.limit }
@@ -439,16 +439,8 @@ fn find_step<V: Vector, R: Region<V>, E>(
     measured =
       measure_noise(region, current, edit evaluations, objective) else return :out_of_evaluations
 
-    // Half a survey is no better than the history, whose progress such a step would upset.
-    finding = find_step_by_survey(
-      options,
-      region,
-      current,
-      Noise { assumed, measured },
-      edit evaluations,
-      objective,
-      must_finish: true,
-    )
+    (plan, noise) = (periodic_plan(options), Noise { assumed, measured })
+    finding = find_step_by_survey(rules, plan, region, current, noise, edit evaluations, objective)
     if finding is some(:found(_)) { history.clear() }
     if finding is some(news) and news is not :dead_end(_) { return news }
   }
@@ -473,31 +465,55 @@ fn find_step<V: Vector, R: Region<V>, E>(
     if finding is not :dead_end(_) { return finding }
   }
 
-  find_step_by_survey(
-    options,
-    region,
-    current,
-    Noise { assumed, measured },
-    edit evaluations,
-    objective,
+  (plan, noise) = (last_plan(options), Noise { assumed, measured })
+  find_step_by_survey(rules, plan, region, current, noise, edit evaluations, objective) else finding
+}
+
+fn periodic_plan(options: Options) -> Plan {
+  Plan {
+    first_step: options.first_step,
+    max_trials: options.line_search.max_trials,
+
+    // It keeps one pair at most for each direction, so more room would go unused.
+    capacity: min(options.history_size, max_directions),
+    negligible_gradient: 1e-3 * options.gradient_tolerance,
+
+    // Half a survey is no better than the history, whose progress such a step would upset.
+    must_finish: true,
+  }
+}
+
+// The survey before a run gives up.
+fn last_plan(options: Options) -> Plan {
+  periodic = periodic_plan(options)
+  Plan {
+    ..periodic,
+
+    // A survey that can't keep all the sharply curved directions goes round among them. This one
+    // comes once the history is dropped, so it has that room too.
+    capacity: 2 * periodic.capacity,
+
+    // A slope far within the tolerance can hide a long fall, so this leaves none out.
+    negligible_gradient: 0.0,
     must_finish: false,
-  ) else finding
+  }
 }
 
 // Searches where a wide survey points. If that's blocked, it makes a close one too, and if that is,
 // it balances the variables. It takes the lowest step, since a slight one would only lead to
 // another. Returns none if they show nothing new.
 fn find_step_by_survey<V: Vector, R: Region<V>, E>(
-  options: Options,
+  rules: LineSearch,
+  plan: Plan,
   region: R,
   current: Sample<V>,
   noise: Noise,
   edit evaluations: Meter,
   objective: fn(V) -> Evaluation<V> fails E,
-  must_finish: Bool,
 ) -> Finding<V>? fails E {
+  proved require plan.first_step > 0.0
   claim if succeeds and result is some(:found(step)) {
-    is_sound_step(options, region, current, step, objective)
+    is_sound_step(rules, region, current, step, objective)
   }
 
   claim if succeeds and result is some(:out_of_evaluations) {
@@ -506,65 +522,40 @@ fn find_step_by_survey<V: Vector, R: Region<V>, E>(
 
   claim is_within_limit(evaluations, old evaluations)
 
-  Options { line_search: rules, first_step, gradient_tolerance, history_size } = options
-
-  // A slope far within the tolerance can hide a long fall, so the last word leaves none out.
-  negligible_gradient = if must_finish { 1e-3 * gradient_tolerance } else { 0.0 }
-
-  // A survey that can't keep all the sharply curved directions goes round among them. The last word
-  // comes once the history is dropped, so it has that room too. It keeps one pair at most for each
-  // direction, so more room would go unused.
-  room = min(history_size, max_directions)
-  capacity = if must_finish { room } else { 2 * room }
   var best: Finding<V>? = none
   for probing in Probing.all {
     invariant if best is some(:found(step)) {
-      is_sound_step(options, region, current, step, objective)
+      is_sound_step(rules, region, current, step, objective)
     }
 
     invariant best is not some(:out_of_evaluations)
       and is_within_limit(evaluations, old evaluations)
 
-    Report { proposal, is_blocked } = survey(
-      rules,
-      region,
-      current,
-      first_step,
-      negligible_gradient,
-      capacity,
-      noise,
-      edit evaluations,
-      objective,
-      probing,
-    )
-
-    finding =
-      follow(options, region, current, proposal, noise, edit evaluations, objective, must_finish)
+    Report { proposal, is_blocked } =
+      survey(Plan { ..plan, probing }, region, current, noise, edit evaluations, objective)
+    finding = follow(rules, region, current, proposal, noise, edit evaluations, objective)
     best = better(best, finding)
     if not is_blocked or best is some(:out_of_evaluations) { return best }
   }
 
   if not region.has_edge() { return best }
-  balanced = balance(rules, region, current, first_step, noise.level(), edit evaluations, objective)
-  better(
-    best,
-    follow(options, region, current, balanced, noise, edit evaluations, objective, must_finish),
-  )
+  balanced =
+    balance(rules, region, current, plan.first_step, noise.level(), edit evaluations, objective)
+  better(best, follow(rules, region, current, balanced, noise, edit evaluations, objective))
 }
 
 // Searches where a proposal points. Returns none if that shows nothing new.
 fn follow<V: Vector, R: Region<V>, E>(
-  options: Options,
+  rules: LineSearch,
   region: R,
   current: Sample<V>,
   take proposal: Proposal<V>,
   noise: Noise,
   edit evaluations: Meter,
   objective: fn(V) -> Evaluation<V> fails E,
-  must_finish: Bool,
 ) -> Finding<V>? fails E {
   claim if succeeds and result is some(:found(step)) {
-    is_sound_step(options, region, current, step, objective)
+    is_sound_step(rules, region, current, step, objective)
   }
 
   claim if succeeds and result is some(:out_of_evaluations) {
@@ -575,22 +566,13 @@ fn follow<V: Vector, R: Region<V>, E>(
 
   (direction, is_faint) = match take proposal {
     :promising(proposed) => (proposed, false)
-    :unfinished(proposed) if not must_finish => (proposed, false)
     :faint(proposed) => (proposed, true)
-    :unfinished(_) | :nothing => return none
+    :nothing => return none
     :out_of_evaluations => return :out_of_evaluations
   }
 
   // The proposal may have come from rounding, so it's no grounds for blaming the gradient.
-  finding = search(
-    options.line_search,
-    region,
-    current,
-    direction,
-    noise.assumed,
-    edit evaluations,
-    objective,
-  )
+  finding = search(rules, region, current, direction, noise.assumed, edit evaluations, objective)
   if is_faint and finding is :found(step) and not is_real_fall(current, step) { return none }
   if finding is :dead_end(:precision_limit | :failed(:no_wolfe_step)) { none } else { finding }
 }
@@ -641,13 +623,13 @@ internal fn Minimiser.after_step<V: Vector, E>(
 
 // What a line search guarantees of the step that it finds.
 spec fn is_sound_step<V: Vector, R: Region<V>, E>(
-  options: Options,
+  rules: LineSearch,
   region: R,
   from: Sample<V>,
   step: Step<V>,
   objective: fn(V) -> Evaluation<V> fails E,
 ) -> Bool {
-  is_wolfe_step(options.line_search, region, from, step.to)
+  is_wolfe_step(rules, region, from, step.to)
     and step.to.value < from.value
     and is_finite_sample(step.to)
     and is_true_sample(step.to, objective)

@@ -9,9 +9,8 @@ import ./core/line_search { LineSearch, search }
 import ./core/meter { Meter }
 import ./core/noise { Noise, measure_noise }
 import ./core/objective as objectives { Sample, first_sample, sample_at }
-import ./core/prober { Probing }
 import ./core/region { Everywhere, Region, sample_within }
-import ./core/survey { survey }
+import ./core/survey { Plan, survey }
 import ./core/vector { Boundable, combined }
 import ./gradient_check { CheckOptions, GradientCheck, check_gradient, check_gradient_within }
 import ./lbfgs {
@@ -125,34 +124,19 @@ pub fn search_list_within(
 
 // So does a survey.
 pub fn survey_list_within(
-  rules: LineSearch,
+  plan: Plan,
   bounds: Bounds<Point>,
   from: Sample<Point>,
-  first_step: F64,
-  negligible_gradient: F64,
-  capacity: Size,
+  noise: Noise,
   edit meter: Meter,
   objective: fn(Point) -> Evaluation<Point>,
-  noise: Noise,
-  probing: Probing,
 ) {
-  proved require first_step > 0.0
+  proved require plan.first_step > 0.0
   claim before sample_within<Point, Bounds<Point>>(used) { identical(used, bounds) } except [
     objective,
   ]
 
-  _ = survey(
-    rules,
-    bounds,
-    from,
-    first_step,
-    negligible_gradient,
-    capacity,
-    noise,
-    edit meter,
-    objective,
-    probing,
-  )
+  _ = survey(plan, bounds, from, noise, edit meter, objective)
 }
 
 pub fn check_list_within(

@@ -5,10 +5,9 @@ import ./line_search { Step }
 import ./objective { Sample }
 import ./vector { Vector, norm }
 
-// A direction to search in is `unfinished` if a survey stopped at its limit of directions. It's
-// `faint` if only the gradients show a fall along it, so a step that's found there needs
-// `is_real_fall`.
-pub type Proposal<V> = promising(V) | unfinished(V) | faint(V) | nothing | out_of_evaluations
+// A direction to search in is `faint` if only the gradients show a fall along it, so a step that's
+// found there needs `is_real_fall`.
+pub type Proposal<V> = promising(V) | faint(V) | nothing | out_of_evaluations
 
 // How far from a point the objective may be called, to make a proposal.
 pub fn reach_from<V: Vector>(point: V, first_step: F64) -> F64 { max(first_step, norm(point)) }

@@ -8,7 +8,6 @@
 //
 // core/prober measures each direction, and core/model keeps the quadratic.
 
-import ./line_search { LineSearch }
 import ./meter { Meter, is_within_limit }
 import ./model { Model }
 import ./noise { Noise, assumed_noise }
@@ -17,6 +16,19 @@ import ./prober { Prober, Probing }
 import ./proposal { Proposal, reach_from }
 import ./region { Region }
 import ./vector { Vector, norm }
+
+pub data Plan {
+  probing: Probing = :wide,
+  first_step: F64,   // The first probe's length.
+  max_trials: Size,  // The most probes in one direction.
+  capacity: Size,    // The most directions that the model keeps, besides the latest.
+
+  // It looks no further once the gradient that's left unexplained is this short.
+  negligible_gradient: F64,
+
+  // Whether its best lead is dropped if it stops at max_directions.
+  must_finish: Bool,
+}
 
 // A survey is `blocked` if it couldn't measure its way past a gradient that may hide a real fall.
 pub data Report<V> { proposal: Proposal<V>, is_blocked: Bool = false }
@@ -28,47 +40,43 @@ pub const max_directions = 100
 // This is a multiple of the value's noise. By default, it leaves ten digits of the value right.
 const slight_fall = 1e2
 
-// The first probe is `first_step` long, and none is longer than both that and the point itself.
-// At most `capacity` pairs are kept, besides the latest. It looks no further once the gradient
-// that's left unexplained is negligible.
+// No probe is longer than both the first one and the point itself.
 pub fn survey<V: Vector, R: Region<V>, E>(
-  rules: LineSearch,
+  plan: Plan,
   region: R,
   from: Sample<V>,
-  first_step: F64,
-  negligible_gradient: F64,
-  capacity: Size,
   given_noise: Noise,
   edit meter: Meter,
   objective: fn(V) -> Evaluation<V> fails E,
-  probing: Probing = :wide,
 ) -> Report<V> fails E {
-  proved require first_step > 0.0
+  proved require plan.first_step > 0.0
   claim if succeeds and result.proposal is :out_of_evaluations { meter.used >= meter.limit }
   claim is_within_limit(meter, old meter)
 
   noise = with_last_bit(given_noise, from.value)
-  negligible = max(negligible_gradient, F64.epsilon() * region.free_length(from))
-  var model = Model<V, R>.new(region.moves_from(from.point), from.gradient, capacity)
-  reach = reach_from(from.point, first_step)
-  var prober = Prober<V>.new(probing, noise.level(), rules.max_trials, first_step, reach)
+  reach = reach_from(from.point, plan.first_step)
+  negligible = max(plan.negligible_gradient, F64.epsilon() * region.free_length(from))
 
   // Behind a gradient this short, a parabola whose minimum is within reach hides only a slight
   // fall.
-  harmless_gradient = 2.0 * slight_fall * noise.level() / reach
-  is_weighted = probing == :close and region.has_edge()
-  var directions = 0, last_resort: Proposal<V> = :nothing, is_blocked = true
+  harmless = 2.0 * slight_fall * noise.level() / reach
+  is_weighted = plan.probing == :close and region.has_edge()
+
+  var model = Model<V, R>.new(region.moves_from(from.point), from.gradient, plan.capacity)
+  var prober = Prober<V>.new(plan.probing, noise.level(), plan.max_trials, plan.first_step, reach)
+  var directions = 0, last_resort: Proposal<V> = :nothing, has_got_through = false
   while directions < max_directions {
     decreases max_directions - directions
 
     // With the claim on Prober, this is what bounds every probe.
-    invariant identical(prober.reach, max(first_step, norm(from.point)))
+    invariant identical(prober.reach, max(plan.first_step, norm(from.point)))
 
     var downhill = model.downhill()
     unexplained = norm(downhill)
-    if is_blocked and unexplained <= harmless_gradient {
-      is_blocked = model.free_length() > harmless_gradient
-    }
+
+    // It's through once only a harmless gradient is left, even counting the variables it holds.
+    has_got_through =
+      has_got_through or (unexplained <= harmless and not (model.free_length() > harmless))
 
     if is_weighted {
       region.combine(edit downhill, from.point, from.point, weighted(_, _, _, reach))
@@ -106,13 +114,13 @@ pub fn survey<V: Vector, R: Region<V>, E>(
   is_finished = directions < max_directions
   proposal: Proposal<V> = if not (best.fall > noise.assumed) {
     last_resort
-  } else if is_finished {
+  } else if is_finished or not plan.must_finish {
     :promising(best.displacement)
   } else {
-    :unfinished(best.displacement)
+    :nothing
   }
 
-  Report { proposal, is_blocked: is_blocked and is_finished }
+  Report { proposal, is_blocked: is_finished and not has_got_through }
 }
 
 // The other searches only allow for noise, so they can do with none. But a survey sizes its probes

@@ -5,7 +5,15 @@ import ./vector { moved }
 
 type Point = [F64; 2]
 
-// Surveys with a run's default options, and no measured noise.
+const usual_plan = Plan {
+  first_step: 1.0,
+  max_trials: 50,
+  capacity: 10,
+  negligible_gradient: 0.0,
+  must_finish: true,
+}
+
+// Surveys with the default precision, and no measured noise.
 fn report_in<R: Region<Point>>(
   region: R,
   point: Point,
@@ -14,9 +22,9 @@ fn report_in<R: Region<Point>>(
   probing: Probing = :wide,
 ) -> Report<Point> {
   var meter = Meter { used: 0, limit }
-  (rules, from) = (LineSearch {}, sample_at(point, objective))
-  noise = Noise { assumed: assumed_noise(rules.precision, from.value), measured: 0.0 }
-  survey(rules, region, from, 1.0, 0.0, 10, noise, edit meter, objective, probing)
+  from = sample_at(point, objective)
+  noise = Noise { assumed: assumed_noise(1e-12, from.value), measured: 0.0 }
+  survey(Plan { ..usual_plan, probing }, region, from, noise, edit meter, objective)
 }
 
 fn survey_from(
@@ -47,7 +55,7 @@ test "it points at the minimum of a quadratic" {
 test "even if it's told that there's no noise" {
   var meter = Meter { used: 0, limit: 1000 }
   (from, noise) = (sample_at(start, bowl), Noise { assumed: 0.0, measured: 0.0 })
-  report = survey(LineSearch {}, Everywhere {}, from, 1.0, 0.0, 10, noise, edit meter, bowl)
+  report = survey(usual_plan, Everywhere {}, from, noise, edit meter, bowl)
   expect report.proposal is :promising(step) and step[0].is_near(5.0, 1e-6)
 }
 
