@@ -1,3 +1,5 @@
+import ./core/strategy { survey_interval, surveys_in_a_row }
+
 fn parabola(x: F64) -> Evaluation<F64> { Evaluation { value: x * x, gradient: 2.0 * x } }
 
 test "a misleading history is dropped, and the run goes on" {

@@ -184,6 +184,21 @@ fn LineSearch.is_level(self, start: Probe, probe: Probe) -> Bool {
   probe.slope.abs() <= @curvature * start.slope.abs()
 }
 
+// What a line search guarantees of the step that it finds.
+pub spec fn is_sound_step<V: Vector, R: Region<V>, E>(
+  rules: LineSearch,
+  region: R,
+  from: Sample<V>,
+  step: Step<V>,
+  objective: fn(V) -> Evaluation<V> fails E,
+) -> Bool {
+  is_wolfe_step(rules, region, from, step.to)
+    and step.to.value < from.value
+    and is_finite_sample(step.to)
+    and is_true_sample(step.to, objective)
+    and identical(step.displacement, difference(step.to.point, from.point))
+}
+
 // The Wolfe conditions, as a user would check them from the two ends of a step.
 pub spec fn is_wolfe_step<V: Vector, R: Region<V>>(
   rules: LineSearch,
