@@ -8,7 +8,20 @@ pub fn Probe.is_finite(self) -> Bool { @value.is_finite() and @slope.is_finite()
 
 // At `short` the objective has fallen enough, and is still falling steeply. At `long` it hasn't
 // fallen enough, or is rising. So if it's smooth between them, a Wolfe step lies there.
-pub data Bracket { short: Probe, long: Probe? = none }
+pub data Bracket {
+  short: Probe,
+  long: Probe? = none,
+  short_estimates: Int = 0,  // How many trials have fallen short since it had a long end.
+}
+
+// Makes a trial one of its ends.
+pub fn Bracket.narrow(edit self, probe: Probe, is_short: Bool) {
+  if is_short and probe.is_finite() { @short = probe } else { @long = probe }
+  if is_short and @long is not none { @short_estimates += 1 }
+}
+
+// Whether its estimates of the minimum keep falling short.
+pub fn Bracket.is_creeping(self) -> Bool { @short_estimates >= 3 }
 
 const growth = 4.0
 

@@ -1,5 +1,9 @@
 // Searches along a direction's path for a step that meets the strong Wolfe conditions, or the weak
 // ones if it moves a variable onto a bound.
+//
+// The plain search tries a step, judges it, and narrows a bracket until one is accepted. Bounds add
+// three things. A trial stops at the path's end, one that lands on a bound has a judge of its own,
+// and a bracket that only creeps is halved.
 
 import bytes { Bytes }
 import ./bracket { Bracket, Probe }
@@ -44,11 +48,6 @@ pub type DeadEnd = precision_limit | failed(SearchFailure)
 
 pub type Finding<V> = found(Step<V>) | dead_end(DeadEnd) | out_of_evaluations
 
-// A logarithm makes a wall of a tiny bound. The value barely rises there, so a step onto it can be
-// a Wolfe step, but the slope is so steep that only the shortest steps can leave. So a step is a
-// last resort if it lands with a rise that's this many times as steep as its first fall.
-const greatest_rebound = 1e4
-
 // The first trial is from.point + direction. As a method, this would be exported with LineSearch.
 // A change in value of up to `noise` may be only rounding error.
 pub fn search<V: Vector, R: Region<V>, E>(
@@ -60,14 +59,8 @@ pub fn search<V: Vector, R: Region<V>, E>(
   edit meter: Meter,
   objective: fn(V) -> Evaluation<V> fails E,
 ) -> Finding<V> fails E {
-  claim if succeeds and result is :found(step) { is_wolfe_step(rules, region, from, step.to) }
-  claim if succeeds and result is :found(step) { is_true_sample(step.to, objective) }
   claim if succeeds and result is :found(step) {
-    identical(step.displacement, difference(step.to.point, from.point))
-  }
-
-  claim if succeeds and result is :found(step) {
-    step.to.value < from.value and is_finite_sample(step.to)
+    is_sound_step(rules, region, from, step, objective)
   }
 
   claim if succeeds and result is :out_of_evaluations { meter.used >= meter.limit }
@@ -76,69 +69,39 @@ pub fn search<V: Vector, R: Region<V>, E>(
   start = Probe { step: 0.0, value: from.value, slope: region.path_slope(from, direction) }
   if not (start.slope < 0.0 and start.is_finite()) { return :dead_end(:failed(:no_wolfe_step)) }
 
+  line = Line<V, R> { rules, region, from, direction, start, noise }
   end = region.path_end(from.point, direction)
-  var bracket = Bracket { short: start }, step = 1.0, is_minimum_adjacent = false
-  var short_estimates = 0, last_resort: Step<V>? = none
-  for trial in 1..=rules.max_trials {
+  var bracket = Bracket { short: start }, step = 1.0
+  var is_minimum_adjacent = false, last_resort: Step<V>? = none
+  for count in 1..=rules.max_trials {
     invariant if last_resort is some(landing) {
-      is_wolfe_step(rules, region, from, landing.to)
-        and is_true_sample(landing.to, objective)
-        and identical(landing.displacement, difference(landing.to.point, from.point))
-        and landing.to.value < from.value
-        and is_finite_sample(landing.to)
+      is_sound_step(rules, region, from, landing, objective)
     }
 
-    // A path that ends has a lowest point, however far away that is.
-    is_last_chance = 1 < trial and trial == rules.max_trials and bracket.long is none
-    if step > end or (is_last_chance and end.is_finite()) { step = end }
+    step = within_path(step, end, bracket, count, rules.max_trials)
     point = region.path_point(from.point, step, direction)
     to = counted_sample(region, point, edit meter, objective) else return :out_of_evaluations
 
     // Rounding can make the real displacement differ from step * direction, so the real one is
     // what gets judged.
-    displacement = difference(to.point, from.point)
-    before = Probe { step: 0.0, value: from.value, slope: from.gradient.dot(displacement) }
     lands = region.lands(from.point, to.point)
-    slope = if lands { region.free_slope(to, displacement) } else { to.gradient.dot(displacement) }
-    after = Probe { step: 1.0, value: to.value, slope }
-    rebound = if lands { to.gradient.dot(displacement) } else { 0.0 }
-    if rules.accepts(before, after, lands) {
-      if not is_finite_sample(to) {
-        // The slopes are finite, but the point's length or the gradient's overflows.
-        bracket.long = Probe { step, value: F64.infinity(), slope: F64.infinity() }
-        step = bracket.next_step() else break
-        continue
+    trial = Step { displacement: difference(to.point, from.point), to }
+    verdict = if lands { line.judge_landing(trial, step) } else { line.judge(trial, step) }
+    miss = match verdict {
+      :accepted => return :found(trial)
+      :lost_in_rounding => return :dead_end(:precision_limit)
+      :missed(miss) => miss
+      :last_resort(miss) => {
+        last_resort = trial
+        miss
       }
-
-      if rebound <= greatest_rebound * -before.slope { return :found(Step { to, displacement }) }
-      last_resort = Step { to, displacement }
     }
 
-    // The path's slope leaves out a variable that has stopped, even if it has run up a wall.
-    has_overshot = rebound > before.slope.abs()
-    path_slope = if has_overshot { rebound / step } else { region.path_slope(to, direction) }
-    probe = Probe { step, value: to.value, slope: path_slope }
-
-    // Once some variables have stopped, the slope at the start is no measure of the others'.
-    is_falling = if lands { probe.slope < 0.0 } else { rules.is_steep(before, after) }
-    if after.is_finite() and before.slope < 0.0 and not is_falling {
-      // The line's minimum is about this close, or closer.
-      if is_lost_in_rounding(before, after, noise) { return :dead_end(:precision_limit) }
-      scale = if lands { max(norm(from.point), norm(direction)) } else { norm(from.point) }
-      if norm(displacement) <= rules.precision * scale { is_minimum_adjacent = true }
-    }
-
-    is_short = if lands {
-      is_falling and before.slope <= 0.0 and rules.has_fallen(before, after, noise)
-    } else {
-      rules.is_steep(start, probe) and rules.has_fallen(start, probe, noise)
-    }
-
-    if is_short and probe.is_finite() { bracket.short = probe } else { bracket.long = probe }
+    if miss.is_minimum_adjacent { is_minimum_adjacent = true }
+    bracket.narrow(miss.probe, miss.is_short)
 
     // Bounds can leave a straight slope that ends in a wall, and estimates only creep up on that.
-    if is_short and bracket.long is not none { short_estimates += 1 }
-    step = bracket.next_step(halves: short_estimates >= 3 and region.has_edge()) else break
+    step = bracket.next_step(halves: bracket.is_creeping() and region.has_edge()) else break
   }
 
   if take last_resort is some(landing) { return :found(landing) }
@@ -151,19 +114,74 @@ pub fn search<V: Vector, R: Region<V>, E>(
   :dead_end(:failed(if long.is_finite() { :no_wolfe_step } else { :not_finite }))
 }
 
-// Here and in is_lost_in_rounding, the slopes are along the whole step.
-fn LineSearch.accepts(self, start: Probe, probe: Probe, lands: Bool) -> Bool {
-  // The value is also compared directly, since a small enough decrease rounds away in the ceiling.
-  probe.is_finite()
-    and probe.value < start.value
-    and probe.value <= @ceiling(start.value, start.slope)
-    and start.slope < 0.0
-    and if lands { probe.slope >= @curvature * start.slope } else { @is_level(start, probe) }
+// What a search's trials are judged against. `start` has the slope along the direction's path.
+data Line<V: Vector, R: Region<V>> {
+  rules: LineSearch,
+  region: read R,
+  from: read Sample<V>,
+  direction: read V,
+  start: Probe,
+  noise: F64,
+}
+
+// Only a trial that lands on a bound can be a `last_resort`.
+type Verdict = accepted | lost_in_rounding | missed(Miss) | last_resort(Miss)
+
+// What a trial says of where to try next. The minimum is adjacent if it's no further off than the
+// trial, and the trial barely moved the point.
+data Miss { probe: Probe, is_short: Bool = false, is_minimum_adjacent: Bool = false }
+
+// Judges a trial by the strong Wolfe conditions.
+fn Line.judge(self, trial: Step<V>, step: F64) -> Verdict {
+  Step { to, displacement } = trial
+  (before, after) = @ends_of(trial, to.gradient.dot(displacement))
+  if @rules.has_decreased(before, after) and @rules.is_level(before, after) {
+    return if is_finite_sample(to) { :accepted } else { overflowed(step) }
+  }
+
+  // If the slope has flattened or turned, the line's minimum is about this close, or closer.
+  is_far_enough = is_finite_descent(before, after) and not @rules.is_steep(before, after)
+  if is_far_enough and is_lost_in_rounding(before, after, @noise) { return :lost_in_rounding }
+
+  probe = Probe { step, value: to.value, slope: @region.path_slope(to, @direction) }
+  :missed(Miss {
+    probe,
+    is_short: @rules.is_steep(@start, probe) and @rules.has_fallen(@start, probe, @noise),
+    is_minimum_adjacent: is_far_enough and @is_tiny(displacement, norm(@from.point)),
+  })
+}
+
+// A trial's two ends, with their slopes along its whole displacement.
+fn Line.ends_of(self, trial: Step<V>, slope_after: F64) -> (Probe, Probe) {
+  before = Probe { step: 0.0, value: @from.value, slope: @from.gradient.dot(trial.displacement) }
+  (before, Probe { step: 1.0, value: trial.to.value, slope: slope_after })
+}
+
+fn Line.is_tiny(self, displacement: V, scale: F64) -> Bool {
+  norm(displacement) <= @rules.precision * scale
+}
+
+// This is for a trial whose slopes are finite, but whose point's length or gradient's overflows.
+fn overflowed(step: F64) -> Verdict {
+  :missed(Miss { probe: Probe { step, value: F64.infinity(), slope: F64.infinity() } })
+}
+
+// Whether a trial set off downhill, and ended where the objective is finite.
+fn is_finite_descent(before: Probe, after: Probe) -> Bool {
+  before.slope < 0.0 and after.is_finite()
+}
+
+// The sufficient decrease. The values are also compared directly, since a small enough decrease
+// rounds away in the ceiling.
+fn LineSearch.has_decreased(self, before: Probe, after: Probe) -> Bool {
+  is_finite_descent(before, after)
+    and after.value < before.value
+    and after.value <= @ceiling(before.value, before.slope)
 }
 
 // Whether the change in value, and the fall that the gradient predicts, may both be only rounding.
-fn is_lost_in_rounding(start: Probe, probe: Probe, noise: F64) -> Bool {
-  -start.slope <= noise and (probe.value - start.value).abs() <= noise
+fn is_lost_in_rounding(before: Probe, after: Probe, noise: F64) -> Bool {
+  -before.slope <= noise and (after.value - before.value).abs() <= noise
 }
 
 // A rise that may be only rounding is ignored here, since the slope is then the better guide.
@@ -183,6 +201,50 @@ fn LineSearch.is_steep(self, start: Probe, probe: Probe) -> Bool {
 fn LineSearch.is_level(self, start: Probe, probe: Probe) -> Bool {
   probe.slope.abs() <= @curvature * start.slope.abs()
 }
+
+// These are what bounds add.
+
+// No trial goes past the path's end. A path that ends has a lowest point, however far away that is,
+// so if every earlier trial was short, the last goes all the way.
+fn within_path(step: F64, end: F64, bracket: Bracket, count: Int, max_trials: Size) -> F64 {
+  is_last_chance = 1 < count and count == max_trials and bracket.long is none
+  if step > end or (is_last_chance and end.is_finite()) { end } else { step }
+}
+
+// A logarithm makes a wall of a tiny bound. The value barely rises there, so a step onto it can be
+// a Wolfe step, but the slope is so steep that only the shortest steps can leave. So a step is a
+// last resort if it lands with a rise that's this many times as steep as its first fall.
+const greatest_rebound = 1e4
+
+// Judges a trial that moves a variable onto a bound, by the weak Wolfe conditions.
+fn Line.judge_landing(self, trial: Step<V>, step: F64) -> Verdict {
+  Step { to, displacement } = trial
+  (before, after) = @ends_of(trial, @region.free_slope(to, displacement))
+  rebound = to.gradient.dot(displacement)
+  is_wolfe = @rules.has_decreased(before, after) and after.slope >= @rules.curvature * before.slope
+  if is_wolfe and not is_finite_sample(to) { return overflowed(step) }
+  if is_wolfe and rebound <= greatest_rebound * -before.slope { return :accepted }
+
+  // The path's slope leaves out a variable that has stopped, even if it has run up a wall.
+  has_overshot = rebound > before.slope.abs()
+  slope = if has_overshot { rebound / step } else { @region.path_slope(to, @direction) }
+
+  // Once some variables have stopped, the slope at the start is no measure of the others'.
+  is_falling = slope < 0.0
+  is_far_enough = is_finite_descent(before, after) and not is_falling
+  if is_far_enough and is_lost_in_rounding(before, after, @noise) { return :lost_in_rounding }
+
+  miss = Miss {
+    probe: Probe { step, value: to.value, slope },
+    is_short: is_falling and before.slope <= 0.0 and @rules.has_fallen(before, after, @noise),
+    is_minimum_adjacent: is_far_enough
+      and @is_tiny(displacement, max(norm(@from.point), norm(@direction))),
+  }
+
+  if is_wolfe { :last_resort(miss) } else { :missed(miss) }
+}
+
+// The claims above are written in terms of these, which are never compiled.
 
 // What a line search guarantees of the step that it finds.
 pub spec fn is_sound_step<V: Vector, R: Region<V>, E>(
