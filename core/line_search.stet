@@ -133,6 +133,8 @@ data Miss { probe: Probe, is_short: Bool = false, is_minimum_adjacent: Bool = fa
 
 // Judges a trial by the strong Wolfe conditions.
 fn Line.judge(self, trial: Step<V>, step: F64) -> Verdict {
+  claim if result is :accepted | :last_resort(_) { @may_take(trial, lands: false) }
+
   Step { to, displacement } = trial
   (before, after) = @ends_of(trial, to.gradient.dot(displacement))
   if @rules.has_decreased(before, after) and @rules.is_level(before, after) {
@@ -218,6 +220,8 @@ const greatest_rebound = 1e4
 
 // Judges a trial that moves a variable onto a bound, by the weak Wolfe conditions.
 fn Line.judge_landing(self, trial: Step<V>, step: F64) -> Verdict {
+  claim if result is :accepted | :last_resort(_) { @may_take(trial, lands: true) }
+
   Step { to, displacement } = trial
   (before, after) = @ends_of(trial, @region.free_slope(to, displacement))
   rebound = to.gradient.dot(displacement)
@@ -259,6 +263,14 @@ pub spec fn is_sound_step<V: Vector, R: Region<V>, E>(
     and is_finite_sample(step.to)
     and is_true_sample(step.to, objective)
     and identical(step.displacement, difference(step.to.point, from.point))
+}
+
+// A judge's part of that, for a trial of its own kind. Claiming it keeps the search's proof short.
+spec fn Line.may_take(self, trial: Step<V>, lands: Bool) -> Bool {
+  Step { to, displacement } = trial
+  if @region.lands(@from.point, to.point) != lands { return true }
+  if not identical(displacement, difference(to.point, @from.point)) { return true }
+  is_wolfe_step(@rules, @region, @from, to) and to.value < @from.value and is_finite_sample(to)
 }
 
 // The Wolfe conditions, as a user would check them from the two ends of a step.
