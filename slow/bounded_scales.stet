@@ -3,7 +3,7 @@
 //   stet build slow/bounded_scales.stet -o tmp/bounded_scales && tmp/bounded_scales
 
 import ../tests/bounded_fit { draw_bounds }
-import ../tests/regression { Model, allowed_miss, draw }
+import ../tests/regression { Model, draw, regression_end }
 
 const fits = 1000
 
@@ -15,12 +15,8 @@ fn main() -> u8 {
       var wrong = List<Int>(), unfinished = List<Int>()
       for seed in 0..fits {
         fit = draw_bounds(seed, draw(seed, Model.all[seed % 3], column_count, 10.0.powi(digits)))
-        outcome = fit.solve()
-        if outcome.stop is not :small_gradient | :precision_limit {
-          unfinished.push(seed)
-        } else if fit.miss(outcome.value) > allowed_miss(outcome.stop) {
-          wrong.push(seed)
-        }
+        end = regression_end(fit.solve(), fit.least_value())
+        if end == :unfinished { unfinished.push(seed) } else if end == :short { wrong.push(seed) }
       }
 
       seeds = wrong + unfinished

@@ -4,7 +4,7 @@
 
 import lbfgs { minimise }
 import random
-import ../tests/regression { allowed_miss, draw_close }
+import ../tests/regression { draw_close }
 
 const fits = 20_000
 
@@ -13,9 +13,7 @@ fn reaches_minimum(seed: Int, column_count: Int) -> Bool {
   (ratio, size) = (10.0.powi(rng.below(11)), 10.0.powi(rng.below(13)))
   fit = draw_close(seed, column_count, ratio, size, size / 10.0.powi(rng.below(18)))
   outcome = minimise(fit.zeros(), w => fit.evaluate(w))
-  if outcome.stop is not :small_gradient | :precision_limit { return false }
-  fit.miss(outcome.value) <= allowed_miss(outcome.stop)
-    or fit.is_within_rounding(outcome.value, size)
+  fit.close_end(outcome, size) == :at_minimum
 }
 
 fn main() -> u8 {

@@ -3,7 +3,7 @@
 //   stet build slow/scales.stet -o tmp/scales && tmp/scales
 
 import lbfgs { minimise }
-import ../tests/regression { Model, allowed_miss, draw }
+import ../tests/regression { Model, draw, regression_end }
 
 const fits = 1000
 
@@ -16,11 +16,8 @@ fn main() -> u8 {
       for seed in 0..fits {
         regression = draw(seed, Model.all[seed % 3], column_count, 10.0.powi(digits))
         outcome = minimise(regression.zeros(), w => regression.evaluate(w))
-        if outcome.stop is not :small_gradient | :precision_limit {
-          unfinished += 1
-        } else if regression.miss(outcome.value) > allowed_miss(outcome.stop) {
-          wrong += 1
-        }
+        end = regression_end(outcome, regression.least_value())
+        if end == :unfinished { unfinished += 1 } else if end == :short { wrong += 1 }
       }
 
       Console.print("{column_count} columns, 1e{digits} apart: {wrong} / {unfinished}")

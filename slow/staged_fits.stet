@@ -3,7 +3,7 @@
 //   stet build slow/staged_fits.stet -o tmp/staged_fits && tmp/staged_fits
 
 import ../tests/bounded_fit { draw_bounds }
-import ../tests/regression { Model, allowed_miss, draw }
+import ../tests/regression { Model, draw, regression_end }
 
 const fits = 1000
 
@@ -16,11 +16,8 @@ fn main() -> u8 {
       for seed in 0..fits {
         fit = draw_bounds(seed, draw(seed, Model.all[seed % 3], column_count, 10.0.powi(digits)))
         for stage in fit.solve_in_stages(seed) {
-          if stage.stop is not :small_gradient | :precision_limit {
-            unfinished.push(seed)
-          } else if stage.fit.miss(stage.value) > allowed_miss(stage.stop) {
-            wrong.push(seed)
-          }
+          end = regression_end(stage.outcome, stage.fit.least_value())
+          if end == :unfinished { unfinished.push(seed) } else if end == :short { wrong.push(seed) }
         }
       }
 

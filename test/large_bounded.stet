@@ -2,6 +2,7 @@
 // one go, and then in two stages.
 
 import lbfgs { BoundedMinimiser, Bounds, Evaluation, Stop, minimise_within }
+import ../tests/ends { says_minimum }
 
 const size = 1_000_000
 
@@ -21,7 +22,7 @@ fn at_least(low: F64) -> Bounds<List<F64>> {
 }
 
 fn is_solved(stop: Stop, iterations: Int, point: [F64], centre: [F64]) -> Bool {
-  if stop is not :small_gradient | :precision_limit or iterations > 200 { return false }
+  if not says_minimum(stop) or iterations > 200 { return false }
 
   for i, x in point {
     tolerance = if centre[i] < -0.01 { 0.0 } else { 0.01 }

@@ -1,6 +1,6 @@
 // Regressions with bounds, and a way to their least value that shares nothing with the package.
 
-import lbfgs { BoundedMinimiser, Bounds, Budget, Outcome, Stop, minimise_within }
+import lbfgs { BoundedMinimiser, Bounds, Budget, Outcome, Sample, Stop, minimise_within }
 import random
 import ./regression { Regression }
 
@@ -15,7 +15,7 @@ pub fn BoundedFit.solve(self) -> Outcome<Point> {
 }
 
 // A stage of a run, as a fit that starts where the stage did, and how it ended.
-pub data Stage { fit: BoundedFit, stop: Stop, value: F64 }
+pub data Stage { fit: BoundedFit, outcome: Outcome<Point> }
 
 // Makes one run in four stages, and returns those that went on to their end. The first three hold
 // some coefficients where they are, on one side or both, and may be cut short. The last has the
@@ -40,10 +40,16 @@ pub fn BoundedFit.solve_in_stages(self, seed: Int) -> List<Stage> {
     })
 
     stop = run.run(w => @regression.evaluate(w))
-    if not is_cut_short { stages.push(Stage { fit, stop, value: run.current().value }) }
+    if not is_cut_short { stages.push(Stage { fit, outcome: outcome_of(run, stop) }) }
   }
 
   stages
+}
+
+fn outcome_of(run: BoundedMinimiser<Point>, stop: Stop) -> Outcome<Point> {
+  Sample { point, value, gradient } = run.current()
+  (iterations, evaluations) = (run.iterations().used, run.evaluations().used)
+  Outcome { stop, point, value, gradient, iterations, evaluations }
 }
 
 // How a coefficient's bounds lie, beside zero and its best value.
@@ -93,12 +99,6 @@ fn BoundedFit.nearest(self, weights: [F64]) -> Point {
 }
 
 pub fn BoundedFit.least_value(self) -> F64 { @regression.evaluate(@best()).value }
-
-// How far a value is from the least one, as a fraction of that, or of 1 if that's larger.
-pub fn BoundedFit.miss(self, value: F64) -> F64 {
-  least = @least_value()
-  (value - least).abs() / max(least.abs(), 1.0)
-}
 
 // Newton's method, with the coefficients that are on a bound held there. When that gains no more,
 // it tries letting go of each in turn.

@@ -7,6 +7,7 @@ import lbfgs {
   minimise_within,
 }
 import random
+import ./ends { says_minimum }
 import ./problems { Point, Problem, at, each_line_search, expect_within, hostile }
 import ./regression { Model, draw }
 
@@ -101,7 +102,7 @@ test "every step meets its conditions, and a minimum on a bound isn't a failure"
   problem = each(Problem.all)
   (start, options) = (problem.start.list(), Options { line_search: each_line_search() })
   stop = check_each_step(bounds_around(start, seed), start, x => problem.evaluate(x), options)
-  expect stop is :small_gradient | :precision_limit
+  expect says_minimum(stop)
 }
 
 test "even if the objective curves down" (seed: u32) {
@@ -126,7 +127,7 @@ test "even if the objective curves down" (seed: u32) {
     Options { line_search: each_line_search() },
   )
 
-  expect stop is :small_gradient | :precision_limit
+  expect says_minimum(stop)
 }
 
 test "the rules hold whatever the objective returns" (seed: u32) {
@@ -167,7 +168,7 @@ test "they hold for the latest bounds, however often those are changed" (
 ) {
   problem = each(Problem.all)
   stop = check_stages(problem.start.list(), seed, stages, x => problem.evaluate(x))
-  expect stop is :small_gradient | :precision_limit
+  expect says_minimum(stop)
 }
 
 test "even with a wild objective" (seed: u32, stages: List<(u32, StepCount)>) {

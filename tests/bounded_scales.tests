@@ -3,7 +3,7 @@
 import lbfgs { minimise_within }
 import ./bounded_fit { draw_bounds }
 import ./problems { expect_within }
-import ./regression { Model, allowed_miss, draw }
+import ./regression { Model, draw, regression_end }
 
 type ColumnCount = Int where 2 <= it <= 6
 type Digits = Int where 0 <= it <= 10
@@ -15,8 +15,7 @@ fn check_fit(seed: Int, model: Model, column_count: Int, ratio: F64) {
     fit.regression.evaluate(w)
   })
 
-  expect outcome.stop is :small_gradient | :precision_limit
-  expect fit.miss(outcome.value) <= allowed_miss(outcome.stop)
+  expect regression_end(outcome, fit.least_value()) == :at_minimum
 }
 
 test "a fit reaches the least value that its bounds allow" (
@@ -30,8 +29,7 @@ test "a fit reaches the least value that its bounds allow" (
 
 fn check_stages(seed: Int, model: Model, column_count: Int, ratio: F64) {
   for stage in draw_bounds(seed, draw(seed, model, column_count, ratio)).solve_in_stages(seed) {
-    expect stage.stop is :small_gradient | :precision_limit
-    expect stage.fit.miss(stage.value) <= allowed_miss(stage.stop)
+    expect regression_end(stage.outcome, stage.fit.least_value()) == :at_minimum
   }
 }
 

@@ -2,6 +2,7 @@
 
 import lbfgs { Bounds, BoundsError, Evaluation, NotFinite, Outcome, minimise_within }
 import ./atoms { Xyz, energy }
+import ./ends { says_minimum }
 import ./problems { Point, Problem, at, expect_within }
 
 const inf = F64.infinity()
@@ -16,7 +17,7 @@ fn solve(
     objective(x)
   })
 
-  expect outcome.stop is :small_gradient | :precision_limit
+  expect says_minimum(outcome.stop)
   outcome
 }
 
@@ -101,7 +102,7 @@ test "two atoms stay put while a third relaxes" {
   })
 
   Xyz { x, y, z } = outcome.point[2]
-  expect outcome.stop is :small_gradient | :precision_limit
+  expect says_minimum(outcome.stop)
   expect (x - 0.75).hypot(y - 0.835117).hypot(z) <= 1e-5
   expect outcome.value.is_near(-2.3203366, 1e-6)
 }

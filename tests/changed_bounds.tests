@@ -3,13 +3,12 @@
 import bytes
 import lbfgs { BoundedMinimiser, Bounds, BoundsError, Budget, Evaluation, SearchFailure, Stop }
 import ./atoms { Xyz, energy }
+import ./ends { says_minimum }
 import ./problems { Point, Problem, at, expect_within }
 
 type Run = BoundedMinimiser<Point>
 
 const inf = F64.infinity()
-
-fn is_an_end(stop: Stop) -> Bool { stop is :small_gradient | :precision_limit }
 
 fn bowl(p: Point) -> Evaluation<Point> {
   (x, y) = (p[0] + 1.0, p[1] - 3.0)
@@ -38,7 +37,7 @@ test "a run that had a small gradient goes on to a wider bound, and so do its co
     })
 
     if stop is some(why) {
-      expect is_an_end(why)
+      expect says_minimum(why)
       break
     }
 
@@ -62,7 +61,7 @@ test "an atom that was held is let go" {
 
   (bounds.lower[1].x, bounds.upper[1].x) = (-inf, inf)
   run.set_bounds(bounds)
-  expect is_an_end(run.run(energy_with_first_held)) and run.current().value.is_near(-3.0, 1e-6)
+  expect says_minimum(run.run(energy_with_first_held)) and run.current().value.is_near(-3.0, 1e-6)
   for (i, j) in [(0, 1), (0, 2), (1, 2)] {
     (a, b) = (run.current().point[i], run.current().point[j])
     expect (a.x - b.x).hypot(a.y - b.y).hypot(a.z - b.z).is_near(1.122462, 1e-5)
@@ -94,7 +93,7 @@ test "infinite bounds can be made finite, and the new ones are saved" {
   var restored = bytes.try_decode<Run>(bytes.encode(run)) else panic("it reads back")
 
   (trials, stop) = finish(edit run)
-  expect is_an_end(stop) and trials.all(p => p[0] <= 0.5)
+  expect says_minimum(stop) and trials.all(p => p[0] <= 0.5)
   expect run.current().point[0] == 0.5 and run.current().point[1].is_near(0.25, 1e-5)
   expect finish(edit restored) == (trials, stop)
 }
@@ -127,7 +126,7 @@ test "a refused change leaves the run as it was" {
   expect run.set_bounds(Bounds { lower: 0.0, upper: 0.5 }) fails :start_outside
   expect run.set_bounds(Bounds { lower: 0.7.nextafter(1.0), upper: 1.0 }) fails :start_outside
   expect bytes.encode(run) == saved
-  expect is_an_end(run.run(ramp)) and run.current().point == 0.1
+  expect says_minimum(run.run(ramp)) and run.current().point == 0.1
 }
 
 test "bad bounds come first, even if an earlier variable is left outside" {
@@ -155,7 +154,7 @@ test "a spent budget is still spent" {
   expect run.run(_ => panic("nothing is evaluated")) == spent
 
   run.set_budget(Budget {})
-  expect is_an_end(run.run(valley))
+  expect says_minimum(run.run(valley))
   expect (run.current().point[0] - 1.0).hypot(run.current().point[1] - 1.0) <= 1e-4
 }
 

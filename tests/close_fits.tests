@@ -2,7 +2,8 @@
 // float holds. It still has to reach its minimum, and say so.
 
 import lbfgs { minimise }
-import ./regression { Regression, Row, allowed_miss, draw_close }
+import ./ends { end_of, says_minimum }
+import ./regression { Regression, Row, draw_close }
 
 // Each firm is worth exactly five billion dollars, plus a million for each year of its age, plus
 // twice its revenue.
@@ -16,7 +17,7 @@ test "a formula that fits exactly is found" {
 
   fit = Regression { model: :least_squares, rows }
   outcome = minimise(fit.zeros(), w => fit.evaluate(w))
-  expect outcome.stop is :small_gradient | :precision_limit
+  expect says_minimum(outcome.stop)
   expect outcome.value < 1e-9
 }
 
@@ -30,15 +31,12 @@ test "a line that fits to four digits doesn't get its gradient blamed" {
 
   fit = Regression { model: :least_squares, rows }
   outcome = minimise(fit.zeros(), w => fit.evaluate(w))
-  expect outcome.stop is :small_gradient | :precision_limit
-  expect fit.miss(outcome.value) <= 1e-10
+  expect end_of(outcome, fit.least_value()) == :at_minimum
 }
 
 fn check_close_fit(fit: Regression, size: F64) {
   outcome = minimise(fit.zeros(), w => fit.evaluate(w))
-  expect outcome.stop is :small_gradient | :precision_limit
-  expect fit.miss(outcome.value) <= allowed_miss(outcome.stop)
-    or fit.is_within_rounding(outcome.value, size)
+  expect fit.close_end(outcome, size) == :at_minimum
 }
 
 type ColumnCount = Int where 2 <= it <= 6

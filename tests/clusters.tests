@@ -2,6 +2,7 @@
 
 import lbfgs { Evaluation, Minimiser, Options, minimise }
 import random
+import ./ends { says_minimum }
 import ./problems { Point, at }
 
 // The Lennard-Jones energy, with three coordinates for each atom.
@@ -47,8 +48,8 @@ fn check_relaxation(seed: u32, atoms: Int, gradient_tolerance: F64) {
       energy(x)
     })
 
-    if stop is not none {
-      expect is_settled and stop is some(:small_gradient | :precision_limit)
+    if stop is some(why) {
+      expect is_settled and says_minimum(why)
       return
     }
   }

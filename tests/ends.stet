@@ -1,6 +1,6 @@
 // Runs a fit with the default options, and judges where it ends.
 
-import lbfgs { Bounds, Evaluation, Outcome, minimise, minimise_within }
+import lbfgs { Bounds, Evaluation, Outcome, Stop, minimise, minimise_within }
 
 type Point = List<F64>
 
@@ -15,11 +15,15 @@ pub fn minimise_above(
   minimise_within(bounds, start, objective)
 }
 
+// Whether a run that stops for this reason says that it's at the minimum.
+pub fn says_minimum(stop: Stop) -> Bool { stop is :small_gradient | :precision_limit }
+
 // A run ends `short` if its reason says that it's at the minimum, and it isn't.
 pub type End = at_minimum | short | unfinished
 
-// It has to be within 1e-10 of the least value, as a fraction of that, or of 1 if that's larger.
-pub fn end_of(outcome: Outcome<Point>, least: F64) -> End {
-  if outcome.stop is not :small_gradient | :precision_limit { return :unfinished }
-  if outcome.value.is_near(least, 1e-10 * max(least.abs(), 1.0)) { :at_minimum } else { :short }
+// It may miss the least value by `tolerance`, as a fraction of that, or of 1 if that's larger.
+pub fn end_of(outcome: Outcome<Point>, least: F64, tolerance: F64 = 1e-10) -> End {
+  if not says_minimum(outcome.stop) { return :unfinished }
+  miss = (outcome.value - least).abs() / max(least.abs(), 1.0)
+  if miss <= tolerance { :at_minimum } else { :short }
 }

@@ -3,6 +3,7 @@
 import bytes
 import lbfgs { BoundedMinimiser, Bounds, Budget, Minimiser, Outcome, minimise, minimise_within }
 import random
+import ./ends { says_minimum }
 import ./problems { Point, expect_within }
 import ./regression { Model, Regression, Row }
 
@@ -42,7 +43,7 @@ fn fit(regression: Regression, budget: Budget = Budget {}) -> Outcome<Point> {
 fn check_fit(regression: Regression, unit: F64 = 1.0) {
   outcome = fit(regression)
   (value, [a, b, c]) = answer(regression.model)
-  expect outcome.stop is :small_gradient | :precision_limit
+  expect says_minimum(outcome.stop)
   expect outcome.value.is_near(value, 1e-6)
   for j, right in [a, b, c * unit] { expect outcome.point[j].is_near(right, 0.01 * right.abs()) }
 }
@@ -117,7 +118,7 @@ fn check_bounded_fit(regression: Regression) {
   })
 
   (value, coefficients) = bounded_answer(regression.model)
-  expect outcome.stop is :small_gradient | :precision_limit
+  expect says_minimum(outcome.stop)
   expect outcome.value.is_near(value, 1e-6)
   for j, right in coefficients {
     is_exact = right == bounds.lower[j] or right == bounds.upper[j]

@@ -2,6 +2,7 @@
 
 import lbfgs { Options, minimise }
 import ./curves { least_for_thermistor, thermistor }
+import ./ends { end_of }
 import ./problems { Point }
 
 // Fits the thermistor, and returns each point that was tried.
@@ -16,8 +17,7 @@ fn calls_with(history_size: Size) -> List<Point> {
     Options { history_size },
   )
 
-  expect outcome.stop is :small_gradient | :precision_limit
-  expect outcome.value.is_near(least_for_thermistor, 1e-10 * least_for_thermistor)
+  expect end_of(outcome, least_for_thermistor) == :at_minimum
   calls
 }
 

@@ -1,8 +1,9 @@
 // Regressions for the tests to fit, and a way to their minimum that shares nothing with the
 // package.
 
-import lbfgs { Evaluation, Stop }
+import lbfgs { Evaluation, Outcome }
 import random
+import ./ends { End, end_of }
 
 pub type Model = least_squares | logistic | poisson
 
@@ -107,30 +108,26 @@ pub fn draw_close(seed: Int, column_count: Int, ratio: F64, size: F64, scatter: 
   regression
 }
 
-// How far above or below its minimum a fit that ends this way may be, as `miss` measures it. A
-// gradient within the default tolerance can leave more than rounding does, if a column barely
-// varies.
-pub fn allowed_miss(stop: Stop) -> F64 {
-  if stop is :small_gradient { 1e-8 } else { 1e-10 }
+// Judges a regression's run. A gradient within the default tolerance can leave more than rounding
+// does, if a column barely varies.
+pub fn regression_end(outcome: Outcome<List<F64>>, least: F64) -> End {
+  end_of(outcome, least, if outcome.stop is :small_gradient { 1e-8 } else { 1e-10 })
 }
 
-// How far a value is from the least one, as a fraction of that, or of 1 if that's larger.
-pub fn Regression.miss(self, value: F64) -> F64 {
+// A close fit's run is also at the minimum if its errors are as small as the least, but for
+// rounding. That puts an error of about 1e-16 of `size`, a response's size, in each of them.
+pub fn Regression.close_end(self, outcome: Outcome<List<F64>>, size: F64) -> End {
   least = @least_value()
-  (value - least).abs() / max(least.abs(), 1.0)
-}
-
-// Whether a least-squares fit with this value has errors as small as the least, but for rounding.
-// That puts an error of about 1e-16 of `size`, a response's size, in each of them.
-pub fn Regression.is_within_rounding(self, value: F64, size: F64) -> Bool {
-  @typical_error(value) - @typical_error(@least_value()) <= 1e-14 * size
+  end = regression_end(outcome, least)
+  is_within_rounding = @typical_error(outcome.value) - @typical_error(least) <= 1e-14 * size
+  if end == :short and is_within_rounding { :at_minimum } else { end }
 }
 
 // The root mean square of the rows' errors.
-pub fn Regression.typical_error(self, value: F64) -> F64 { (2.0 * value / F64(@rows.size)).sqrt() }
+fn Regression.typical_error(self, value: F64) -> F64 { (2.0 * value / F64(@rows.size)).sqrt() }
 
 // Newton's method, which the columns' scales don't affect.
-fn Regression.least_value(self) -> F64 {
+pub fn Regression.least_value(self) -> F64 {
   var weights = @zeros(), step = @newton_step(weights), fraction = 1.0
   var least = @evaluate(weights).value
   while fraction > 1e-6 {

@@ -1,7 +1,8 @@
 // Whatever units its columns are in, a fit has to end where Newton's method does.
 
 import lbfgs { Options, minimise }
-import ./regression { Model, allowed_miss, draw }
+import ./ends { end_of }
+import ./regression { Model, draw, regression_end }
 
 type ColumnCount = Int where 2 <= it <= 6
 type Digits = Int where 0 <= it <= 10
@@ -9,8 +10,7 @@ type Digits = Int where 0 <= it <= 10
 fn check_fit(seed: Int, model: Model, column_count: Int, ratio: F64) {
   regression = draw(seed, model, column_count, ratio)
   outcome = minimise(regression.zeros(), w => regression.evaluate(w))
-  expect outcome.stop is :small_gradient | :precision_limit
-  expect regression.miss(outcome.value) <= allowed_miss(outcome.stop)
+  expect regression_end(outcome, regression.least_value()) == :at_minimum
 }
 
 test "a fit reaches its minimum, however far apart its scales are" (
@@ -44,8 +44,7 @@ fn check_redundant_fit(seed: u32, model: Model) {
   for edit row in redundant.rows { row.columns.push(1.0 - row.columns[1]) }
 
   outcome = minimise(redundant.zeros(), w => redundant.evaluate(w))
-  expect outcome.stop is :small_gradient | :precision_limit
-  expect regression.miss(outcome.value) <= allowed_miss(outcome.stop)
+  expect regression_end(outcome, regression.least_value()) == :at_minimum
 }
 
 test "an indicator column and its opposite don't spoil a fit" (seed: u32, model: Model) {
@@ -68,8 +67,7 @@ fn check_tiny_columns(seed: Int, model: Model, column_count: Int, digits: Int) {
   outcome = minimise(regression.zeros(), w => regression.evaluate(w), options)
   if outcome.stop == :small_gradient and options.gradient_tolerance > 0.0 { return }
 
-  expect outcome.stop is :small_gradient | :precision_limit
-  expect regression.miss(outcome.value) <= 1e-10
+  expect end_of(outcome, regression.least_value()) == :at_minimum
 }
 
 test "columns that are far smaller than 1 don't stop a fit short" (

@@ -3,7 +3,7 @@
 import bytes
 import lbfgs { BoundedMinimiser, Bounds, Evaluation, Options, minimise_within }
 import random
-import ./ends { end_of, minimise_above }
+import ./ends { end_of, minimise_above, says_minimum }
 import ./problems { Point, at }
 import ./rates { Rates, draw_rates }
 
@@ -118,6 +118,6 @@ test "a run that was saved on its bound leaves it" {
   fit = Rates { counts: [1.0, 1000.0], exposures: [500.0, 50.0] }
   var run = bytes.try_decode<BoundedMinimiser<Point>>(on_tiny_bound) else panic("it doesn't open")
   expect run.current().point[0] == 1e-300
-  expect run.run(x => fit.evaluate(x)) is :small_gradient | :precision_limit
+  expect says_minimum(run.run(x => fit.evaluate(x)))
   expect run.current().value.is_near(-1988.51766546, 1e-7)
 }

@@ -2,7 +2,7 @@
 
 import bytes
 import lbfgs { BoundedMinimiser, Bounds, Budget }
-import ./ends { end_of, minimise_above }
+import ./ends { end_of, minimise_above, says_minimum }
 import ./mixtures { Mixture, draw_held_mixture, draw_mixture }
 import ./problems { Point }
 
@@ -94,7 +94,7 @@ data Interrupted {}
 test "and so it does wherever its objective fails" {
   var unbroken = begin_deep_trace()
   stop = unbroken.run(x => deep_trace.evaluate(x))
-  expect stop is :small_gradient | :precision_limit
+  expect says_minimum(stop)
   expect unbroken.current().value.is_near(-2.71832722839, 1e-10)
 
   for failing_call in 2..=unbroken.evaluations().used {

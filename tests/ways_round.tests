@@ -4,6 +4,7 @@ import lbfgs { Bounds, Evaluation, Options, Vector, minimise, minimise_within }
 import math { tau }
 import lbfgs/gradient_check { check_gradient }
 import ./atoms { Xyz, energy }
+import ./ends { says_minimum }
 import ./problems { Point, at }
 
 const no_tolerance = Options { gradient_tolerance: 0.0 }
@@ -22,7 +23,7 @@ test "with no gradient tolerance, a column of timestamps gets its slope" {
     total
   }, no_tolerance)
 
-  expect outcome.stop is :small_gradient | :precision_limit
+  expect says_minimum(outcome.stop)
   expect outcome.point[1].is_near(0.01, 1e-6)
 }
 
@@ -41,7 +42,7 @@ test "and large responses get their mean" {
     total
   }, no_tolerance)
 
-  expect outcome.stop is :small_gradient | :precision_limit
+  expect says_minimum(outcome.stop)
   expect outcome.point[0].is_near(2e7, 1000.0) and outcome.point[1].is_near(15.915363, 1e-4)
 }
 
@@ -51,7 +52,7 @@ test "with a bound that's far away, a straight slope is followed to its penalty"
     Evaluation { value: -x + 1e6 * excess * excess, gradient: -1.0 + 2e6 * excess }
   })
 
-  expect outcome.stop is :small_gradient | :precision_limit
+  expect says_minimum(outcome.stop)
   expect outcome.point.is_near(10_000.0000005, 1e-7)
 }
 
@@ -69,7 +70,7 @@ fn argon_energy(atoms: [Xyz; 3]) -> Evaluation<[Xyz; 3]> {
 test "with a first step and a tolerance to suit, a molecule relaxes in metres" {
   start = [Xyz {}, Xyz { x: 5e-10 }, Xyz { x: 2e-10, y: 3e-10 }]
   outcome = minimise(start, argon_energy, Options { first_step: 1e-11, gradient_tolerance: 1e-18 })
-  expect outcome.stop is :small_gradient | :precision_limit
+  expect says_minimum(outcome.stop)
   expect outcome.value.is_near(-4.95e-21, 1e-30)
   for (i, j) in [(0, 1), (0, 2), (1, 2)] {
     (a, b) = (outcome.point[i], outcome.point[j])

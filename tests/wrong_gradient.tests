@@ -2,6 +2,7 @@
 
 import lbfgs { Evaluation, minimise }
 import lbfgs/gradient_check { Verdict, check_gradient }
+import ./ends { end_of }
 import ./regression { Model, Regression, draw }
 
 // Adds w + 1 to the gradient's part for one coefficient w.
@@ -34,7 +35,7 @@ test "where a slip stops a fit short of its minimum, checking the gradient there
     fit = draw(seed, Model.all[seed % 3], 3, ratio)
     column = seed / 3 % 3
     outcome = minimise(fit.zeros(), w => slipped(fit, column, w))
-    if outcome.stop is :small_gradient | :precision_limit and fit.miss(outcome.value) > 1e-3 {
+    if end_of(outcome, fit.least_value(), tolerance: 1e-3) == :short {
       misled += 1
       expect verdict_at(outcome.point, fit, w => slipped(fit, column, w)) == :disagrees
     }
