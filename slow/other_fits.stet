@@ -3,20 +3,10 @@
 //   stet build slow/other_fits.stet -o tmp/other_fits && tmp/other_fits
 
 import ../tests/curves { Shape, draw_curve }
-import ../tests/ends { End, end_of, minimise_above }
+import ../tests/ends { end_of, minimise_above }
 import ../tests/mixtures { draw_held_mixture, draw_mixture }
 import ../tests/rates { draw_rates }
-
-const fits = 1000
-
-// Prints how the fits ended, and returns whether they all reached their minimum.
-fn measure<E>(title: Str, end_for: fn(Int) -> End fails E) -> Bool fails E {
-  ends = List.filled_by(fits, seed => end_for(seed))
-  Console.print(
-    "{title}: {ends.count(end => end == :short)} / {ends.count(end => end == :unfinished)}"
-  )
-  ends.all(end => end == :at_minimum)
-}
+import ./tally { print_heading, tally }
 
 fn name_of(floor: F64?) -> Text {
   if floor is some(low) { "at least {low}" } else { "with no bounds" }
@@ -27,7 +17,7 @@ fn curves_hold() -> Bool {
   for shape in Shape.all {
     for has_bounds in [false, true] {
       title = "{shape}, {if has_bounds { "with" } else { "with no" }} bounds"
-      is_right = measure(title, seed => draw_curve(seed, shape).solve(has_bounds))
+      is_right = tally(title, seed => [draw_curve(seed, shape).solve(has_bounds)])
       if not is_right and (has_bounds or shape != :decay) { holds = false }
     }
   }
@@ -40,9 +30,9 @@ fn rates_hold() -> Bool {
   for size in [4, 8, 12, 15, 20] {
     for digits in [3, 6, 8, 10] {
       for floor in [none, some(1e-10), some(1e-300)] {
-        is_right = measure("{size} rates, up to 1e{digits}, {name_of(floor)}", seed => {
+        is_right = tally("{size} rates, up to 1e{digits}, {name_of(floor)}", seed => {
           fit = draw_rates(seed, size, digits)
-          end_of(minimise_above(floor, fit.ones(), x => fit.evaluate(x)), fit.least_value())
+          [end_of(minimise_above(floor, fit.ones(), x => fit.evaluate(x)), fit.least_value())]
         })
 
         if not is_right and size <= 15 and (digits <= 6 or floor is not none) { holds = false }
@@ -62,19 +52,17 @@ fn mixtures_hold() -> Bool {
 
         // One row of these is enough to show that they're outside the limit.
         if low == 0.0 and size != 4 { continue }
-        is_right = measure(title, seed => {
+        is_right = tally(title, seed => {
           mixture = draw_mixture(seed, size, greatest)
           outcome = minimise_above(floor, mixture.ones(), x => mixture.evaluate(x))
-          end_of(outcome, mixture.least_value(max(low, 5e-324)))
+          [end_of(outcome, mixture.least_value(max(low, 5e-324)))]
         })
 
         if low == 0.0 { continue }
-        is_held_right = measure("{title}, held", seed => {
+        is_held_right = tally("{title}, held", seed => {
           held = draw_held_mixture(seed, size, greatest)
-          end_of(
-            minimise_above(low, held.mixture.ones(), x => held.evaluate(x)),
-            held.least_value(low),
-          )
+          outcome = minimise_above(low, held.mixture.ones(), x => held.evaluate(x))
+          [end_of(outcome, held.least_value(low))]
         })
 
         if not (is_right and is_held_right) { holds = false }
@@ -86,7 +74,7 @@ fn mixtures_hold() -> Bool {
 }
 
 fn main() -> u8 {
-  Console.print("Of {fits} fits: stopped as if at the minimum but weren't / gave another reason")
+  print_heading()
   holds = [curves_hold(), rates_hold(), mixtures_hold()]
   if holds.has(false) { 1 } else { 0 }
 }
