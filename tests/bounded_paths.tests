@@ -1,27 +1,18 @@
-// Follows runs with bounds a step at a time, and checks the rules with none of the package's own
-// arithmetic.
+// Follows runs with bounds a step at a time.
 
 import bytes
 import lbfgs {
-  BoundedMinimiser, Bounds, Budget, Evaluation, LineSearch, Options, Sample, Stop, minimise,
-  minimise_within,
+  BoundedMinimiser, Bounds, Budget, Evaluation, Options, Stop, minimise, minimise_within,
 }
 import random
 import ./ends { says_minimum }
-import ./problems { Point, Problem, at, each_line_search, expect_within, hostile }
+import ./problems { Point, Problem, at, each_line_search, hostile }
 import ./regression { Model, draw }
+import ./steps { check_each_step, checked_step }
 
 const inf = F64.infinity()
 
-fn free_gradient(bounds: Bounds<Point>, sample: Sample<Point>) -> Point {
-  List.filled_by(sample.point.size, i => {
-    slope = sample.gradient[i]
-    downhill_bound = if slope > 0.0 { bounds.lower[i] } else { bounds.upper[i] }
-    if sample.point[i] == downhill_bound { 0.0 } else { slope }
-  })
-}
-
-fn check_each_step(
+fn check_run(
   bounds: Bounds<Point>,
   start: Point,
   objective: fn(Point) -> Evaluation<Point>,
@@ -29,63 +20,7 @@ fn check_each_step(
 ) -> Stop {
   var run = BoundedMinimiser<Point>.new(bounds, start, objective, options)
   expect run.options() == options and run.evaluations().used == 1
-  loop {
-    if checked_step(edit run, bounds, objective) is some(stop) { return stop }
-  }
-}
-
-fn checked_step(
-  edit run: BoundedMinimiser<Point>,
-  bounds: Bounds<Point>,
-  objective: fn(Point) -> Evaluation<Point>,
-) -> Stop? {
-  (before, options) = (copy run.current(), run.options())
-  var calls = run.evaluations().used
-  stop = run.step(x => {
-    calls += 1
-    expect_within(bounds, x)
-    objective(x)
-  })
-
-  (after, free) = (run.current(), free_gradient(bounds, before))
-  expect_within(bounds, after.point)
-  expect objective(after.point) == at(after.value, after.gradient)
-  expect run.free_gradient() == free_gradient(bounds, after)
-  expect run.evaluations().used == calls
-  expect (stop == :small_gradient) == (free.sum(g => g * g).sqrt() <= options.gradient_tolerance)
-  if stop is none {
-    check_step(bounds, before, after, options.line_search)
-  } else {
-    expect after == before
-  }
-
-  stop
-}
-
-fn check_step(
-  bounds: Bounds<Point>,
-  before: Sample<Point>,
-  after: Sample<Point>,
-  rules: LineSearch,
-) {
-  free = free_gradient(bounds, after)
-  var slope_before = 0.0, slope_after = 0.0, free_slope = 0.0, lands = false
-  for i, x in after.point {
-    expect x.is_finite() and after.gradient[i].is_finite()
-    change = x - before.point[i]
-    slope_before += before.gradient[i] * change
-    slope_after += after.gradient[i] * change
-    free_slope += free[i] * change
-    if change != 0.0 and (x == bounds.lower[i] or x == bounds.upper[i]) { lands = true }
-  }
-
-  expect after.value.is_finite() and after.value < before.value
-  expect after.value <= before.value + rules.sufficient_decrease * slope_before
-  if lands {
-    expect free_slope >= rules.curvature * slope_before
-  } else {
-    expect slope_after.abs() <= rules.curvature * -slope_before
-  }
+  check_each_step(edit run, bounds, objective)
 }
 
 // Each side of each variable has no bound, or one that's at the start, very near it or further off.
@@ -101,7 +36,7 @@ fn gap(edit rng: random.Rng) -> F64 {
 test "every step meets its conditions, and a minimum on a bound isn't a failure" (seed: u32) {
   problem = each(Problem.all)
   (start, options) = (problem.start.list(), Options { line_search: each_line_search() })
-  stop = check_each_step(bounds_around(start, seed), start, x => problem.evaluate(x), options)
+  stop = check_run(bounds_around(start, seed), start, x => problem.evaluate(x), options)
   expect says_minimum(stop)
 }
 
@@ -111,7 +46,7 @@ test "even if the objective curves down" (seed: u32) {
   start = List.filled_by(5, _ => rng.float())
   Bounds { lower, upper } = bounds_around(start, seed)
   box = Bounds { lower: lower.map(x => max(x, -5.0)), upper: upper.map(x => min(x, 5.0)) }
-  stop = check_each_step(
+  stop = check_run(
     box,
     start,
     x => {
@@ -131,7 +66,7 @@ test "even if the objective curves down" (seed: u32) {
 }
 
 test "the rules hold whatever the objective returns" (seed: u32) {
-  _ = check_each_step(bounds_around([-1.2, 1.0], seed), [-1.2, 1.0], x => hostile(x, seed))
+  _ = check_run(bounds_around([-1.2, 1.0], seed), [-1.2, 1.0], x => hostile(x, seed))
 }
 
 // Each stage has new bounds around the point that the run has come to, and takes up to this many
@@ -155,9 +90,7 @@ fn check_stages(
 
   bounds = bounds_around(run.current().point, seed)
   run.set_bounds(bounds)
-  loop {
-    if checked_step(edit run, bounds, objective) is some(stop) { return stop }
-  }
+  check_each_step(edit run, bounds, objective)
 }
 
 type StepCount = Int where 0 <= it <= 20

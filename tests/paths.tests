@@ -1,57 +1,38 @@
-// Follows runs a step at a time, and checks the rules with none of the package's own arithmetic.
+// Follows runs with no bounds a step at a time.
 
-import lbfgs { Budget, Evaluation, LineSearch, Minimiser, Options, Sample, minimise }
+import lbfgs { Bounds, Budget, Evaluation, Minimiser, Options, minimise }
 import random
 import ./problems { Point, Problem, at, each_line_search, hostile }
+import ./steps { check_each_step }
 
-// Runs to the end, and returns how many steps it took.
-fn check_each_step(
+// Runs to the end of a small budget, and returns how many steps it took.
+fn check_short_run(
   start: Point,
   objective: fn(Point) -> Evaluation<Point>,
   options: Options,
 ) -> Int {
   budget = Budget { iterations: 60, evaluations: 400 }
-  var minimiser = Minimiser<Point>.new(start, objective, options, budget), calls = 1
-  loop {
-    before = copy minimiser.current
-    stop = minimiser.step(x => {
-      calls += 1
-      objective(x)
-    })
+  var run = Minimiser<Point>.new(start, objective, options, budget)
+  expect run.options == options and run.evaluations.used == 1
 
-    after = minimiser.current
-    expect objective(after.point) == at(after.value, after.gradient)
-    expect minimiser.evaluations.used == calls <= 400 and minimiser.iterations.used <= 60
-    if stop is not none {
-      expect after == before
-      return minimiser.iterations.used
-    }
-
-    check_step(before, after, options.line_search)
-  }
-}
-
-fn check_step(before: Sample<Point>, after: Sample<Point>, rules: LineSearch) {
-  var slope_before = 0.0, slope_after = 0.0
-  for i, x in after.point {
-    expect x.is_finite() and after.gradient[i].is_finite()
-    slope_before += before.gradient[i] * (x - before.point[i])
-    slope_after += after.gradient[i] * (x - before.point[i])
+  everywhere = Bounds {
+    lower: start.map(_ => -F64.infinity()),
+    upper: start.map(_ => F64.infinity()),
   }
 
-  expect after.value.is_finite() and after.value < before.value
-  expect after.value <= before.value + rules.sufficient_decrease * slope_before
-  expect slope_after.abs() <= rules.curvature * -slope_before
+  _ = check_each_step(edit run, everywhere, objective)
+  expect run.evaluations.used <= 400 and run.iterations.used <= 60
+  run.iterations.used
 }
 
 test "every step on a standard problem is a Wolfe step" {
   problem = each(Problem.all)
   options = Options { gradient_tolerance: 0.0, line_search: each_line_search() }
-  expect check_each_step(problem.start.list(), x => problem.evaluate(x), options) >= 4
+  expect check_short_run(problem.start.list(), x => problem.evaluate(x), options) >= 4
 }
 
 test "the rules hold whatever the objective returns" (seed: u32) {
-  _ = check_each_step([-1.2, 1.0], x => hostile(x, seed), Options {})
+  _ = check_short_run([-1.2, 1.0], x => hostile(x, seed), Options {})
 }
 
 // Scaling by a power of two is exact, so the paths have to match to the bit.
