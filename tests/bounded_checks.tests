@@ -1,11 +1,11 @@
 // The gradient checker, where bounds leave it little room.
 
-import lbfgs { Bounds, BoundsError, Evaluation }
-import random
+import lbfgs { Bounds, BoundsError }
 import lbfgs/gradient_check { Verdict, check_gradient, check_gradient_within }
 import ./bounded_fit { draw_bounds }
 import ./problems { Point, Problem, at, expect_within }
 import ./regression { Model, draw }
+import ./verdicts { verdict_after_cancelling, verdict_between }
 
 const inf = F64.infinity()
 
@@ -31,25 +31,6 @@ test "a direction is measured from the side that has room" {
 }
 
 test "and is inconclusive if neither has" { expect verdict_in_corner([1.0, -1.0]) == :inconclusive }
-
-// Checks a function of one variable, which returns its value and slope.
-fn verdict_between(lower: F64, upper: F64, x: F64, curve: fn(F64) -> (F64, F64)) -> Verdict {
-  var calls = 0
-  check = check_gradient_within(
-    Bounds { lower, upper },
-    x,
-    t => {
-      expect lower <= t <= upper
-      calls += 1
-      (value, gradient) = curve(t)
-      Evaluation { value, gradient }
-    },
-    [1.0],
-  )
-
-  expect calls <= 1 + 2 * 14
-  check.verdict
-}
 
 test "it refuses what a run does, before any evaluation" {
   (lower, upper) = each((2.0, 1.0), (F64.nan(), 1.0), (inf, inf))
@@ -82,35 +63,18 @@ test "a power that has no curvature to speak of at its bound isn't blamed" {
     != :disagrees
 }
 
-// Checks exp(x) on a bound, rounded by way of a number that has up to `digits` more digits.
-fn verdict_after_cancelling(seed: u32, digits: F64, slip: F64) -> Verdict {
-  var rng = random.new(seed)
-  (x, large, weight) = (rng.float(), 10.0.pow(digits * rng.float()), F64(rng.below(2)))
-  (lower, upper) = if rng.below(2) == 0 { (x, inf) } else { (-inf, x) }
-  verdict_between(
-    lower,
-    upper,
-    x,
-    t => (((large + t.exp()) - large) + weight * t * t, slip * t.exp() + weight * 2.0 * t),
-  )
-}
-
 // A one-sided difference has eight times the rounding error, which costs about a digit.
 test "nor is a value that has lost 11 digits, and with 4 lost a slip is still found" (seed: u32) {
-  expect verdict_after_cancelling(seed, 11.0, slip: 1.0) != :disagrees
-  expect verdict_after_cancelling(seed, 4.0, slip: 1.1) == :disagrees
+  expect verdict_after_cancelling(seed, 11.0, slip: 1.0, is_on_bound: true) != :disagrees
+  expect verdict_after_cancelling(seed, 4.0, slip: 1.1, is_on_bound: true) == :disagrees
 }
 
 test "nor is a fit, where it ends" (seed: u32, model: Model) {
   fit = draw_bounds(seed, draw(seed, model, 3, 1e8))
-  directions = List.filled_by(
-    3,
-    j => List.filled_by(3, k => F64(Int(j == k)) / fit.regression.rows[0].columns[j]),
-  )
   check = check_gradient_within(fit.bounds, fit.solve().point, w => {
     expect_within(fit.bounds, w)
     fit.regression.evaluate(w)
-  }, directions)
+  }, fit.regression.directions())
 
   expect check.verdict != :disagrees
 }

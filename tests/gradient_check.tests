@@ -1,26 +1,11 @@
-import lbfgs { Evaluation, NotFinite }
+import lbfgs { NotFinite }
 import random
 import lbfgs/gradient_check { CheckOptions, Verdict, check_gradient }
 import ./problems { Point, Problem, at }
+import ./verdicts { verdict_at }
 
 fn axes(size: Size) -> List<Point> {
   List.filled_by(size, i => List.filled_by(size, j => if i == j { 1.0 } else { 0.0 }))
-}
-
-// Checks a function of one variable, which returns its value and slope.
-fn verdict_at(
-  x: F64,
-  curve: fn(F64) -> (F64, F64),
-  options: CheckOptions = CheckOptions {},
-) -> Verdict {
-  check = check_gradient(x, t => {
-    (value, gradient) = curve(t)
-    Evaluation { value, gradient }
-  }, [1.0], options) catch _ {
-    panic("the point is finite")
-  }
-
-  check.verdict
 }
 
 test "a right gradient agrees, and a slip is traced to its direction" {

@@ -2,20 +2,14 @@
 // inconclusive, but it's no reason to blame the gradient.
 
 import lbfgs { Evaluation, minimise }
-import random
 import lbfgs/gradient_check { Verdict, check_gradient }
 import ./regression { Regression, Row, draw_close }
+import ./verdicts { verdict_after_cancelling }
 
 // Fits, and then checks the gradient at the outcome, as README.md says to.
 fn verdict_after(fit: Regression) -> Verdict {
   outcome = minimise(fit.zeros(), w => fit.evaluate(w))
-  directions = List.filled_by(outcome.point.size, j => {
-    var direction = fit.zeros()
-    direction[j] = 1.0 / fit.rows[0].columns[j]
-    direction
-  })
-
-  check_gradient(outcome.point, w => fit.evaluate(w), directions).verdict
+  check_gradient(outcome.point, w => fit.evaluate(w), fit.directions()).verdict
 }
 
 test "a line that fits exactly doesn't get its gradient blamed" {
@@ -54,26 +48,7 @@ test "nor does any fit, however close it is" (
   expect verdict_after(fit) != :disagrees
 }
 
-// Checks exp(x), rounded by way of a number that has up to `digits` more digits, and perhaps with
-// a term beside it that keeps all its digits.
-fn verdict_after_cancelling(seed: u32, digits: F64, slip: F64) -> Verdict {
-  var rng = random.new(seed)
-  (x, large, weight) = (rng.float(), 10.0.pow(digits * rng.float()), F64(rng.below(2)))
-  check = check_gradient(
-    x,
-    t => Evaluation {
-      value: ((large + t.exp()) - large) + weight * t * t,
-      gradient: slip * t.exp() + weight * 2.0 * t,
-    },
-    [1.0],
-  ) catch _ {
-    panic("the point is finite")
-  }
-
-  check.verdict
-}
-
 test "nor does a value that has lost 11 digits, and with 5 lost a slip is still found" (seed: u32) {
-  expect verdict_after_cancelling(seed, 11.0, slip: 1.0) != :disagrees
-  expect verdict_after_cancelling(seed, 5.0, slip: 1.1) == :disagrees
+  expect verdict_after_cancelling(seed, 11.0, slip: 1.0, is_on_bound: false) != :disagrees
+  expect verdict_after_cancelling(seed, 5.0, slip: 1.1, is_on_bound: false) == :disagrees
 }

@@ -31,6 +31,16 @@ pub data Regression { model: Model, rows: List<Row> }
 
 pub fn Regression.zeros(self) -> List<F64> { List.filled(@rows[0].columns.size, 0.0) }
 
+// The directions that README.md gives for checking a fit's gradient. Each changes one coefficient,
+// by 1 over the size of its column.
+pub fn Regression.directions(self) -> List<List<F64>> {
+  List.filled_by(@rows[0].columns.size, j => {
+    var direction = @zeros()
+    direction[j] = 1.0 / @rows[0].columns[j]
+    direction
+  })
+}
+
 pub fn Regression.evaluate(self, weights: [F64]) -> Evaluation<List<F64>> {
   var value = 0.0, gradient = @zeros()
   for row in @rows {

@@ -1,7 +1,7 @@
 // With a wrong gradient, a run can stop as if at the minimum. README.md says how to find that out.
 
 import lbfgs { Evaluation, minimise }
-import lbfgs/gradient_check { Verdict, check_gradient }
+import lbfgs/gradient_check { check_gradient }
 import ./ends { end_of }
 import ./regression { Model, Regression, draw }
 
@@ -10,22 +10,6 @@ fn slipped(fit: Regression, column: Int, weights: List<F64>) -> Evaluation<List<
   var evaluation = fit.evaluate(weights)
   evaluation.gradient[column] += weights[column] + 1.0
   evaluation
-}
-
-// Each direction changes one coefficient, by 1 over the size of its column.
-fn verdict_at(
-  point: List<F64>,
-  fit: Regression,
-  objective: fn(List<F64>) -> Evaluation<List<F64>>,
-) -> Verdict {
-  directions = List.filled_by(point.size, j => {
-    var direction = fit.zeros()
-    direction[j] = 1.0 / fit.rows[0].columns[j]
-    direction
-  })
-
-  check = check_gradient(point, objective, directions) catch _ { panic("an outcome is finite") }
-  check.verdict
 }
 
 test "where a slip stops a fit short of its minimum, checking the gradient there finds it" {
@@ -37,7 +21,8 @@ test "where a slip stops a fit short of its minimum, checking the gradient there
     outcome = minimise(fit.zeros(), w => slipped(fit, column, w))
     if end_of(outcome, fit.least_value(), tolerance: 1e-3) == :short {
       misled += 1
-      expect verdict_at(outcome.point, fit, w => slipped(fit, column, w)) == :disagrees
+      expect check_gradient(outcome.point, w => slipped(fit, column, w), fit.directions()).verdict
+        == :disagrees
     }
   }
 
@@ -50,6 +35,7 @@ test "that check doesn't blame a right gradient" {
   for seed in 0..300 {
     fit = draw(seed, Model.all[seed % 3], 3, ratio)
     outcome = minimise(fit.zeros(), w => fit.evaluate(w))
-    expect verdict_at(outcome.point, fit, w => fit.evaluate(w)) != :disagrees
+    expect check_gradient(outcome.point, w => fit.evaluate(w), fit.directions()).verdict
+      != :disagrees
   }
 }
