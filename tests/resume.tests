@@ -3,7 +3,7 @@ import lbfgs { Budget, Evaluation, Minimiser, Options, Sample, Stop, minimise }
 import ./problems { Point, Problem }
 import ./regression { Model, Regression, draw }
 
-// A tolerance of 0 makes most runs end in a failed line search, and a short history soon fills.
+// A tolerance of 0 keeps each run going for as long as it can, and a short history soon fills.
 const options = Options { gradient_tolerance: 0.0, history_size: 3 }
 
 fn begin(problem: Problem) -> Minimiser<Point> {
