@@ -11,17 +11,17 @@ pub fn Probe.is_finite(self) -> Bool { @value.is_finite() and @slope.is_finite()
 pub data Bracket {
   short: Probe,
   long: Probe? = none,
-  short_estimates: Int = 0,  // How many trials have fallen short since it had a long end.
+  patience: Int = 3,  // How many more estimates may fall short before it's said to creep.
 }
 
 // Makes a trial one of its ends.
 pub fn Bracket.narrow(edit self, probe: Probe, is_short: Bool) {
   if is_short and probe.is_finite() { @short = probe } else { @long = probe }
-  if is_short and @long is not none { @short_estimates += 1 }
+  if is_short and @long is not none and @patience > 0 { @patience -= 1 }
 }
 
 // Whether its estimates of the minimum keep falling short.
-pub fn Bracket.is_creeping(self) -> Bool { @short_estimates >= 3 }
+pub fn Bracket.is_creeping(self) -> Bool { @patience == 0 }
 
 const growth = 4.0
 

@@ -86,8 +86,8 @@ pub fn Prober.measure<V: Vector, R: Region<V>, E>(
     match take verdict {
       :shows(shape) => return shape
       :too_short(reading) => {
+        if not @lengthen() { return :unclear }
         shorter = reading
-        @lengthen()
       }
       :too_long if shorter is none => @shorten()
       :too_long => return :unclear
@@ -101,10 +101,11 @@ type Verdict<V> = shows(Shape<V>) | too_short(Reading) | too_long
 
 fn Prober.shorten(edit self) { @length *= 1.0 / growth }
 
-fn Prober.lengthen(edit self) {
-  require @can_lengthen()
-
+// Returns false, and does nothing, if the probe would then be out of reach.
+fn Prober.lengthen(edit self) -> Bool {
+  if not @can_lengthen() { return false }
   @length *= growth
+  true
 }
 
 fn Prober.can_lengthen(self) -> Bool { @length * growth <= @reach }
@@ -186,7 +187,7 @@ fn Prober.judge_close(edit self, take chord: Chord<V>, width: F64) -> Verdict<V>
   if @length == width { return :shows(:cramped(take chord.pair.gradient_change)) }
 
   @straight_length = @length / growth
-  if @can_lengthen() { :too_short(chord.reading()) } else { :shows(:unclear) }
+  :too_short(chord.reading())
 }
 
 // Just off a bent valley's floor, the way along it can curve down. The model's step is still

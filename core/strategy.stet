@@ -86,13 +86,14 @@ fn is_survey_due<V: Vector>(iterations: Int, history: History<V>) -> Bool {
     and (since == 0 or (since < surveys_in_a_row and history.is_fresh()))
 }
 
+// A survey keeps one pair at most for each direction, so more room would go unused.
+fn room_for_pairs(options: Options) -> Size { min(options.history_size, max_directions) }
+
 fn periodic_plan(options: Options) -> Plan {
   Plan {
     first_step: options.first_step,
     max_trials: options.line_search.max_trials,
-
-    // It keeps one pair at most for each direction, so more room would go unused.
-    capacity: min(options.history_size, max_directions),
+    capacity: room_for_pairs(options),
     negligible_gradient: 1e-3 * options.gradient_tolerance,
 
     // Half a survey is no better than the history, whose progress such a step would upset.
@@ -102,13 +103,12 @@ fn periodic_plan(options: Options) -> Plan {
 
 // The survey before a run gives up.
 fn last_plan(options: Options) -> Plan {
-  periodic = periodic_plan(options)
   Plan {
-    ..periodic,
+    ..periodic_plan(options),
 
     // A survey that can't keep all the sharply curved directions goes round among them. This one
     // comes once the history is dropped, so it has that room too.
-    capacity: 2 * periodic.capacity,
+    capacity: 2 * room_for_pairs(options),
 
     // A slope far within the tolerance can hide a long fall, so this leaves none out.
     negligible_gradient: 0.0,
