@@ -1,11 +1,12 @@
 // README.md gives a way round each of its limits. These show that they work.
 
-import lbfgs { Bounds, Evaluation, Options, Vector, minimise, minimise_within }
+import lbfgs { Bounds, Evaluation, LineSearch, Options, Vector, minimise, minimise_within }
 import math { tau }
 import lbfgs/gradient_check { check_gradient }
 import ./atoms { Xyz, energy }
 import ./ends { says_minimum }
 import ./problems { Point, at }
+import ./regression { Model, draw, regression_end }
 
 const no_tolerance = Options { gradient_tolerance: 0.0 }
 
@@ -78,6 +79,29 @@ test "with a first step and a tolerance to suit, a molecule relaxes in metres" {
   }
 }
 
+// With the default first step, this reaches its minimum and then reports a failed line search.
+test "a first step to suit lets a run on a tiny variable say that it's at its minimum" {
+  outcome = minimise(
+    0.0,
+    x => {
+      miss = 1e18 * x - 1.0
+      Evaluation { value: miss.cosh(), gradient: 1e18 * miss.sinh() }
+    },
+    Options { first_step: 1e-18 },
+  )
+
+  expect says_minimum(outcome.stop) and outcome.point.is_near(1e-18, 1e-24)
+}
+
+// With 30, about one in seven of these reaches its minimum and then blames its gradient.
+test "40 trials in a search are enough for columns that are 1e10 apart" {
+  seed = each(0..100)
+  fit = draw(seed, Model.all[seed % 3], 3 + seed % 4, 1e10)
+  options = Options { line_search: LineSearch { max_trials: 40 } }
+  outcome = minimise(fit.zeros(), w => fit.evaluate(w), options)
+  expect regression_end(outcome, fit.least_value()) == :at_minimum
+}
+
 test "along a direction of one period, a check finds a periodic term that was left out" {
   check = check_gradient(
     2000.3,
@@ -87,4 +111,24 @@ test "along a direction of one period, a check finds a periodic term that was le
 
   expect check.verdict == :disagrees
   expect check.directions[0].measured is some(measured) and measured.slope.is_near(-193.16, 0.005)
+}
+
+test "and along one that's as short as a faint ripple, it finds that" {
+  check = check_gradient(
+    1.0,
+    x => Evaluation { value: x * x + 1e-10 * (1e10 * x).sin(), gradient: 2.0 * x },
+    [1e-10],
+  )
+
+  expect check.verdict == :disagrees
+}
+
+test "with log1p, a logistic loss keeps the digits that a check needs" {
+  check = check_gradient(
+    35.0,
+    z => Evaluation { value: (-z).exp().log1p(), gradient: -1.0 / (1.0 + z.exp()) },
+    [1.0],
+  )
+
+  expect check.verdict == :agrees
 }
