@@ -23,9 +23,9 @@
    `first_step`, or that point's own length if that's more, apart from rounding.
 9. My objective is never called outside my bounds, even by a rounding error, by any part of a run or
    a check. No point that I'm given is outside them.
-10. Changing a run's bounds makes no evaluation, and keeps its point, value and gradient, its options,
-    its remembered steps, its budget and its counts. Every rule here is then about the new bounds. A
-    change that's refused, or that gives a run the bounds that it has, changes nothing.
+10. Changing a run's bounds makes no evaluation, and keeps its point, value and gradient, its
+    options, its remembered steps, its budget and its counts. Every rule here is then about the new
+    bounds. A change that's refused, or that gives a run the bounds that it has, changes nothing.
 
 ## Other rules
 
@@ -51,8 +51,8 @@
 - A trial that only rounding would leave short of a bound is put on it.
 - If bounds stop every variable that a search moves, and the slope is still steep by its last trial,
   that trial goes all the way to them.
-- A step that lands on a bound with a rise over 10,000 times as steep as its first fall is only taken
-  if its search finds no other.
+- A step that lands on a bound with a rise over 10,000 times as steep as its first fall is only
+  taken if its search finds no other.
 
 **When a search finds no step**
 - When a search in the quasi-Newton direction finds no step, the history is dropped and one more
@@ -68,10 +68,10 @@
 - A survey proposes nothing unless it expects a fall of more than `precision`, or finds a steady
   slope as far as it may probe. A step along such a slope is only taken if it lowers the value by a
   millionth, or by what the gradients at its two ends predict, to 1%.
-- A survey is blocked if it ends before its limit of directions, with a gradient left unexplained that
-  could hide a fall of 100 times the value's rounding error. A second one then goes by the gradients
-  alone. If that's blocked too, a run with a finite bound balances its variables, by 48 evaluations.
-  The run searches where each points, and takes the lowest step.
+- A survey is blocked if it ends before its limit of directions, with a gradient left unexplained
+  that could hide a fall of 100 times the value's rounding error. A second one then goes by the
+  gradients alone. If that's blocked too, a run with a finite bound balances its variables, by 48
+  evaluations. The run searches where each points, and takes the lowest step.
 - The survey after every 1,000th iteration is only followed if it ran out of directions to measure
   before its limit of 100. Such a step drops the history, and the next iteration makes a survey too,
   up to 30 in a row, unless `history_size` is 1.
