@@ -109,6 +109,7 @@ fn least_of_items<T: Boundable>(items: [T]) -> F64 {
 
   var least = F64.infinity()
   for i, item in items {
+    // These are the two claims, for the items so far.
     invariant every j in 0..i { not (items[j].least_coordinate() < least) }
     invariant least == F64.infinity() or any j in 0..i { items[j].least_coordinate() == least }
 
